@@ -1,0 +1,1 @@
+// Plays a restaurant's service, to show which missing shift makes dinner late.
