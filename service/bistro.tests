@@ -1,0 +1,63 @@
+// A small restaurant that the tests share.
+
+import ./evening { Booking, Course, Dish, Evening, Seconds, Shift, Spot, Station, Step, Table }
+
+pub const minute = 60
+
+pub fn clock(hours: Int, minutes: Int = 0) -> Seconds { u32(hours * 3600 + minutes * minute) }
+
+pub fn cook(person: Str, start: Seconds = clock(17), end: Seconds = clock(24)) -> Shift {
+  Shift { person, role: :cook, start, end }
+}
+
+pub fn waiter(person: Str, start: Seconds = clock(17), end: Seconds = clock(24)) -> Shift {
+  Shift { person, role: :waiter, start, end }
+}
+
+// Each course is the names of its dishes, as in "steak fish", and takes 15 minutes to eat.
+pub fn party(time: Seconds, guests: u16, courses: [Str]) -> Booking {
+  Booking {
+    name: "party of {guests}",
+    time,
+    guests,
+    courses: courses.map(names => Course {
+      dishes: names.words().map(name => "{name}"),
+      eating: 900,
+    }),
+  }
+}
+
+pub fn bistro(bookings: [Booking], shifts: [Shift]) -> Evening {
+  Evening {
+    tables: [
+      Table { name: "window", seats: 2, spot: Spot { x: 10, y: 0 } },
+      Table { name: "corner", seats: 2, spot: Spot { x: 10, y: 2 } },
+      Table { name: "round", seats: 8, spot: Spot { x: 4, y: -2 } },
+    ],
+    stations: [
+      Station { name: "grill", places: 2 },
+      Station { name: "stove", places: 4 },
+      Station { name: "larder", places: 2 },
+    ],
+    menu: [
+      Dish { name: "salad", steps: [Step { station: "larder", hands_on: 120 }], hold_limit: 900 },
+      Dish {
+        name: "steak",
+        steps: [
+          Step { station: "grill", hands_on: 60, unattended: 480 },
+          Step { station: "stove", hands_on: 60 },
+        ],
+        hold_limit: 360,
+        stays_hot: 180,
+      },
+      Dish {
+        name: "fish",
+        steps: [Step { station: "stove", hands_on: 60, unattended: 180 }],
+        hold_limit: 300,
+        stays_hot: 120,
+      },
+    ],
+    bookings,
+    shifts,
+  }
+}
