@@ -1,0 +1,211 @@
+// Times the dishes of a ticket so that they finish together.
+//
+// Each step is first booked as early as a cook and a place allow, which shows how soon the whole
+// ticket can be ready. Then each is moved as late as it can go without making the ticket later.
+// Tickets that are already planned are never moved for a new one.
+
+import ./crew { Person }
+import ./diary { Diary }
+import ./evening { Dish, Evening, Step }
+
+pub type Kitchen { menu: Map<Text, Dish>, stations: Map<Text, Station> }
+
+type Station { places: List<Diary>, cover: List<Cover> }
+
+// A stretch of time for which a cook can work at a station.
+type Cover { cook: Size, start: Int, end: Int }
+
+// One plate, and the plan for making it.
+pub type Plate { pub readonly dish: Dish, pub readonly ready: Int, slots: List<Slot> }
+
+// When and where a step is done. It has no cook if it has no hands-on time.
+type Slot { start: Int, place: Size, cook: Size? }
+
+type Direction = later | earlier
+
+pub fn Kitchen.new(evening: Evening, crew: [Person]) -> Kitchen {
+  Kitchen {
+    menu: Map.of(evening.menu, dish => (dish.name, dish)),
+    stations: Map.of(
+      evening.stations,
+      station => (
+        station.name,
+        Station {
+          places: List.filled(station.places, Diary()),
+          cover: cover_of(station.name, crew),
+        },
+      ),
+    ),
+  }
+}
+
+// Cooks with fewer stations come first, which keeps the all-rounders free for other work.
+fn cover_of(station: Str, crew: [Person]) -> List<Cover> {
+  var ranked = List<(Int, Cover)>()
+  for cook, person in crew {
+    for shift in person.shifts {
+      if not shift.can_cook_at(station) { continue }
+      breadth = if shift.stations.is_empty() { Int.max_value() } else { shift.stations.size }
+      ranked.push((breadth, Cover { cook, start: shift.start, end: shift.end }))
+    }
+  }
+
+  ranked.sorted_by(((breadth, _)) => breadth).map(((_, cover)) => cover)
+}
+
+pub fn Plate.spoils(self) -> Int { @ready + @dish.hold_limit }
+
+pub fn Plate.step_starts(self) -> List<Int> { @slots.map(slot => slot.start) }
+
+// Plans these dishes to start no sooner than `now` and be ready at `aim`, or as soon after it as
+// they all can be. Returns none, and books nothing, if no cook is left to make one of them.
+pub fn Kitchen.plan(
+  edit self,
+  edit crew: [Person],
+  booking: Size,
+  names: [Text],
+  now: Int,
+  aim: Int,
+) -> List<Plate>? {
+  var dishes = names.map(name => copy @menu.get(name) else panic("orders are validated"))
+  dishes.sort_by(dish => -dish.cooking_time())
+
+  var plates = List<Plate>(), finish = aim
+  for dish in take dishes {
+    plate = @book_early(edit crew, booking, dish, now) else {
+      for booked in plates { @cancel(edit crew, booked, now) }
+      return none
+    }
+
+    finish = max(finish, plate.ready)
+    plates.push(plate)
+  }
+
+  // The dishes that keep worst get the last slots. The second round lets a step move into a slot
+  // that another left in the first.
+  plates.sort_by(plate => plate.dish.hold_limit)
+  for _ in 0..2 {
+    for edit plate in plates { @postpone(edit crew, booking, edit plate, finish) }
+  }
+
+  plates
+}
+
+// Frees the cooks and places for each of a plate's steps that hasn't begun before `now`.
+pub fn Kitchen.cancel(edit self, edit crew: [Person], plate: Plate, now: Int) {
+  for at, slot in plate.slots {
+    if slot.start >= now { @station_for(plate.dish.steps[at]).release(edit crew, slot) }
+  }
+}
+
+fn Kitchen.book_early(
+  edit self,
+  edit crew: [Person],
+  booking: Size,
+  take dish: Dish,
+  now: Int,
+) -> Plate? {
+  var slots = List<Slot>(), ready = now
+  for step in dish.steps {
+    edit station = @station_for(step)
+    slot = station.nearest_slot(crew, step, ready, :later) else {
+      @cancel(edit crew, Plate { dish, ready, slots }, now)
+      return none
+    }
+
+    station.reserve(edit crew, booking, step, slot)
+    ready = slot.start + step.length()
+    slots.push(slot)
+  }
+
+  Plate { dish, ready, slots }
+}
+
+fn Kitchen.postpone(edit self, edit crew: [Person], booking: Size, edit plate: Plate, finish: Int) {
+  var deadline = finish
+  for at, step in reverse plate.dish.steps {
+    edit station = @station_for(step)
+    station.release(edit crew, plate.slots[at])
+    slot = station.nearest_slot(crew, step, deadline - step.length(), :earlier)
+      else panic("the slot that was just released still fits")
+
+    station.reserve(edit crew, booking, step, slot)
+    plate.slots[at] = slot
+    deadline = slot.start
+    if at == plate.slots.size - 1 { plate.ready = slot.start + step.length() }
+  }
+}
+
+fn Kitchen.station_for(self, step: Step) -> edit Station {
+  @stations.get(step.station) else panic("a dish's stations are validated")
+}
+
+// Returns the slot nearest to `from`, in one direction, that has both a place and a cook free.
+fn Station.nearest_slot(
+  self,
+  crew: [Person],
+  step: Step,
+  from: Int,
+  direction: Direction,
+) -> Slot? {
+  var start = from
+  loop {
+    (place, place_free) = try nearest(@places.size, start, at => {
+      direction.opening(@places[at], start, step.length())
+    })
+
+    if step.hands_on == 0 { return Slot { start: place_free, place, cook: none } }
+    (cover, cook_free) = try nearest(@cover.size, place_free, at => {
+      @cover[at].opening(crew, place_free, step.hands_on, direction)
+    })
+
+    if cook_free == place_free {
+      return Slot { start: cook_free, place, cook: @cover[cover].cook }
+    }
+
+    start = cook_free
+  }
+}
+
+// Returns the first of `count` candidates whose opening is nearest to `from`, and that opening.
+fn nearest(count: Size, from: Int, opening_of: fn(Size) -> Int?) -> (Size, Int)? {
+  var best: (Size, Int)? = none
+  for at in 0..count {
+    opening = opening_of(at) else continue
+    if opening == from { return (at, opening) }
+    if best is some((_, other)) and (other - from).abs() <= (opening - from).abs() { continue }
+    best = (at, opening)
+  }
+
+  best
+}
+
+fn Cover.opening(self, crew: [Person], from: Int, length: Int, direction: Direction) -> Int? {
+  last_start = @end - length
+  on_shift = match direction {
+    :later => max(from, @start)
+    :earlier => min(from, last_start)
+  }
+
+  start = direction.opening(crew[@cook].diary, on_shift, length)
+  if @start <= start <= last_start { start } else { none }
+}
+
+fn Direction.opening(self, diary: Diary, from: Int, length: Int) -> Int {
+  match self {
+    :later => diary.opening_after(from, length)
+    :earlier => diary.opening_before(from, length)
+  }
+}
+
+fn Station.reserve(edit self, edit crew: [Person], booking: Size, step: Step, slot: Slot) {
+  @places[slot.place].book(:cook, booking, slot.start, step.length())
+  if slot.cook is some(cook) {
+    crew[cook].diary.book(:cook, booking, slot.start, step.hands_on)
+  }
+}
+
+fn Station.release(edit self, edit crew: [Person], slot: Slot) {
+  @places[slot.place].cancel(slot.start)
+  if slot.cook is some(cook) { crew[cook].diary.cancel(slot.start) }
+}
