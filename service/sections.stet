@@ -1,0 +1,60 @@
+// Which waiter looks after each open table.
+
+// One table passing from a departing waiter to a colleague.
+pub data Handover { time: Int, table: Size, from: Size, to: Size }
+
+// A table has room for one waiter, so it can't be shared. A free table has none.
+pub type Sections { pub readonly waiters: List<Size?> }
+
+pub fn Sections.new(table_count: Size) -> Sections {
+  Sections { waiters: List.filled_by(table_count, _ => none) }
+}
+
+pub fn Sections.open(edit self, table: Size, waiter: Size) {
+  require @waiters[table] is none
+
+  @waiters[table] = waiter
+}
+
+pub fn Sections.close(edit self, table: Size) { @waiters[table] = none }
+
+pub fn Sections.table_count(self, waiter: Size) -> Int { @waiters.count(each => each == waiter) }
+
+// Passes each of a waiter's tables to whichever colleague has the fewest at that point.
+pub fn Sections.hand_over(edit self, from: Size, colleagues: [Size], time: Int) -> List<Handover> {
+  proved require not colleagues.is_empty() and not colleagues.has(from)
+
+  // Each of their tables is passed on once, and nobody else's is touched.
+  claim @waiters.size == old @waiters.size
+  claim every table, waiter in old @waiters {
+    if waiter == from {
+      result.count(handover => handover.table == table) == 1
+    } else {
+      @waiters[table] == waiter
+    }
+  }
+
+  // What's reported is what happened.
+  claim every handover in result {
+    handover.from == from
+      and handover.time == time
+      and colleagues.has(handover.to)
+      and (old @waiters)[handover.table] == from
+      and @waiters[handover.table] == handover.to
+  }
+
+  // The waiter leaves with no table, and no table is left with no waiter.
+  claim every table, waiter in @waiters {
+    waiter != from and (waiter is none) == ((old @waiters)[table] is none)
+  }
+
+  var handovers = List<Handover>()
+  for table in 0..@waiters.size {
+    if @waiters[table] != from { continue }
+    to = colleagues.min_by(colleague => @table_count(colleague)) else panic("there's a colleague")
+    @waiters[table] = to
+    handovers.push(Handover { time, table, from, to })
+  }
+
+  handovers
+}
