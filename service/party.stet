@@ -1,0 +1,256 @@
+// One party's way through the evening, from the door to the bill.
+//
+// An errand is recorded as soon as a waiter sets out on it, with the time at which it will be done.
+// So the times here may still be in the future.
+
+import ./crew { Person }
+import ./evening { Booking, House }
+import ./kitchen { Kitchen, Plate }
+import ./visit { CourseResult, Ending, Remake, Seating, ServedPlate, Visit, course_delay }
+
+pub type Party {
+  // The position of its booking.
+  pub readonly id: Size,
+  pub readonly booking: Booking,
+  pub readonly seating: Seating? = none,
+  house: House,
+  stage: Stage = :expected,
+  // How long before a course is due the kitchen aims to have it ready.
+  lead: Int = 0,
+  // When the last errand that a waiter has begun for it ends.
+  attended_until: Int = 0,
+  // These have a time for each course that has got so far.
+  due: List<Int>,
+  served: List<Int> = [],
+  cleared: List<Int> = [],
+  ticket: Ticket = Ticket {},
+  plates: List<ServedPlate> = [],
+  remakes: List<Remake> = [],
+}
+
+type Stage =
+  | expected
+  | choosing(Int)
+  | awaiting_food(Int)
+  | eating(Int)
+  | awaiting_bill(Int)
+  | gone(Departure)
+
+data Departure { time: Int, ending: Ending }
+
+// The plates of the next course that are cooking or waiting at the pass.
+type Ticket {
+  plates: List<Plate> = [],
+  // Once a plate has been remade, the rest go out as they're ready. Otherwise they would spoil
+  // while they waited for it, and the course might never be served.
+  is_split: Bool = false,
+  lacks_cook: Bool = false,
+}
+
+pub type Errand = seat | take_order | serve | clear | bill
+
+// What a party needs from a waiter next, and from when.
+pub data Want { errand: Errand, since: Int }
+
+pub fn Party.new(id: Size, take booking: Booking, house: House) -> Party {
+  due = Int(booking.time) + house.first_course
+  Party { id, booking, house, due: [due] }
+}
+
+pub fn Party.want(self) -> Want? {
+  match @stage {
+    :expected => Want { errand: :seat, since: @booking.time }
+    :choosing(until) => Want { errand: :take_order, since: until }
+    :awaiting_food(since) => Want { errand: :serve, since: max(since, try @ticket.ready()) }
+    :eating(until) => Want { errand: :clear, since: until }
+    :awaiting_bill(since) => Want { errand: :bill, since }
+    :gone(_) => none
+  }
+}
+
+fn Ticket.ready(self) -> Int? {
+  times = @plates.map(plate => plate.ready)
+  if @is_split { times.min() } else { times.max() }
+}
+
+pub fn Party.left(self) -> Int? {
+  if @stage is :gone(departure) { departure.time } else { none }
+}
+
+// `walk` is how far their table is from the pass.
+pub fn Party.seat(edit self, seating: Seating, walk: Size) {
+  require @stage is :expected
+
+  @seating = seating
+  @attended_until = seating.time
+  @stage = :choosing(seating.time + @house.choosing)
+
+  // A waiter may have to come from the table to fetch the food.
+  @lead = 2 * walk + @house.picking_up + @house.serving
+}
+
+pub fn Party.order(edit self, edit kitchen: Kitchen, edit crew: [Person], time: Int) {
+  require @stage is :choosing(_)
+
+  @attended_until = time
+  @stage = :awaiting_food(time)
+  @send_to_kitchen(edit kitchen, edit crew, @booking.courses[0].dishes, time)
+}
+
+fn Party.send_to_kitchen(
+  edit self,
+  edit kitchen: Kitchen,
+  edit crew: [Person],
+  dishes: [Text],
+  now: Int,
+) {
+  match kitchen.plan(edit crew, @id, dishes, now, @due[@served.size] - @lead) {
+    some(plates) => @ticket.plates.append(plates)
+    none => @ticket.lacks_cook = true
+  }
+}
+
+// Returns how many plates a waiter could take from the pass for this party at this time.
+pub fn Party.plates_to_go(self, time: Int) -> Int {
+  if not @can_be_served(time) { return 0 }
+  @ticket.plates.count(plate => can_go(plate, time))
+}
+
+fn Party.can_be_served(self, time: Int) -> Bool {
+  @want() is some(want) and want.errand == :serve and want.since <= time
+}
+
+fn can_go(plate: Plate, time: Int) -> Bool { plate.ready <= time <= plate.spoils() }
+
+// Brings up to `room` of the plates that can go. If that completes the course, the kitchen is told
+// when the next is due.
+pub fn Party.serve(
+  edit self,
+  edit kitchen: Kitchen,
+  edit crew: [Person],
+  room: Int,
+  picked_up: Int,
+  served: Int,
+) {
+  require @can_be_served(picked_up) and picked_up <= served
+
+  course = @cleared.size
+  for _ in 0..room {
+    at = @ticket.plates.find_where(plate => can_go(plate, picked_up)) else break
+    @plates.push(served_plate(@ticket.plates.remove(at), course, picked_up, served))
+  }
+
+  @attended_until = max(@attended_until, served)
+  if not @ticket.plates.is_empty() or @ticket.lacks_cook { return }
+
+  // Another waiter may still be on the way with the rest of the course.
+  complete = @attended_until
+  eaten = complete + @booking.courses[course].eating
+  @served.push(complete)
+  @stage = :eating(eaten)
+  @ticket = Ticket {}
+  if @booking.courses.get(course + 1) is some(next) {
+    @due.push(eaten + @house.pause)
+    @send_to_kitchen(edit kitchen, edit crew, next.dishes, complete)
+  }
+}
+
+fn served_plate(plate: Plate, course: Size, picked_up: Int, served: Int) -> ServedPlate {
+  ServedPlate {
+    course,
+    dish: plate.dish.name,
+    step_starts: plate.step_starts(),
+    ready: plate.ready,
+    spoils: plate.spoils(),
+    picked_up,
+    served,
+    has_cooled: plate.dish.stays_hot is some(limit) and served - plate.ready > limit,
+  }
+}
+
+pub fn Party.plates_to_clear(self) -> Size { @booking.courses[@cleared.size].dishes.size }
+
+pub fn Party.clear(edit self, time: Int) {
+  require @stage is :eating(until) and until <= time
+
+  @cleared.push(time)
+  @attended_until = time
+  is_last = @cleared.size == @booking.courses.size
+  @stage = if is_last { :awaiting_bill(time) } else { :awaiting_food(time) }
+}
+
+pub fn Party.pay(edit self, time: Int) {
+  require @stage is :awaiting_bill(_)
+
+  @stage = :gone(Departure { time, ending: :finished })
+}
+
+// Does what happens with no waiter: the party gives up, or a plate spoils and is ordered again.
+pub fn Party.pass_time(edit self, edit kitchen: Kitchen, edit crew: [Person], now: Int) {
+  if @patience_ends() is some(time) and time <= now {
+    @give_up(edit kitchen, edit crew, now)
+    return
+  }
+
+  spoiled = @ticket.plates.filter(plate => plate.spoils() <= now)
+  if spoiled.is_empty() { return }
+  for plate in spoiled {
+    @remakes.push(Remake {
+      course: @served.size,
+      dish: plate.dish.name,
+      ready: plate.ready,
+      binned: now,
+    })
+  }
+
+  @ticket.plates.retain(plate => plate.spoils() > now)
+  @ticket.is_split = true
+  @send_to_kitchen(edit kitchen, edit crew, spoiled.map(plate => plate.dish.name), now)
+}
+
+fn Party.patience_ends(self) -> Int? {
+  if @stage is :gone(_) { return none }
+  (try @due.get(@served.size)) + @house.patience
+}
+
+fn Party.give_up(edit self, edit kitchen: Kitchen, edit crew: [Person], now: Int) {
+  for plate in @ticket.plates { kitchen.cancel(edit crew, plate, now) }
+
+  ending: Ending = if @stage is :expected {
+    :never_seated
+  } else if @ticket.lacks_cook {
+    :no_cook
+  } else {
+    :walked_out
+  }
+
+  // They let a waiter who is already on the way finish.
+  @stage = :gone(Departure { time: max(now, @attended_until), ending })
+  @ticket = Ticket {}
+}
+
+// Returns the first time after `now` at which something changes for this party.
+pub fn Party.next_event(self, now: Int) -> Int? {
+  var times = [@want()?.since, @patience_ends(), @left()].filter_map(time => time)
+  for plate in @ticket.plates { times.extend([plate.ready, plate.spoils()]) }
+  times.filter(time => time > now).min()
+}
+
+pub fn Party.visit(self) -> Visit {
+  :gone(departure) = @stage else panic("a service goes on until every party has left")
+  courses = List.filled_by(@booking.courses.size, at => CourseResult {
+    due: @due.get(at),
+    served: @served.get(at),
+    cleared: @cleared.get(at),
+    delay: course_delay(@due.get(at), @served.get(at), @house.patience),
+  })
+
+  Visit {
+    ending: departure.ending,
+    seating: @seating,
+    left: departure.time,
+    courses,
+    plates: @plates,
+    remakes: @remakes,
+  }
+}

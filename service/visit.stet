@@ -1,0 +1,59 @@
+// What became of one booking. Times are seconds since midnight.
+
+pub data Visit {
+  ending: Ending,
+  seating: Seating?,
+  left: Int,
+  // One for each course that was booked, whether or not it came.
+  courses: List<CourseResult>,
+  // The plates that reached the table, in the order that waiters came for them.
+  plates: List<ServedPlate>,
+  remakes: List<Remake>,
+}
+
+// The last three are ways of running out of patience: at the door, at the table, or at the table
+// with no cook left who could make the order.
+pub type Ending = finished | never_seated | walked_out | no_cook
+
+pub data Seating { time: Int, table: Size, waiter: Size }
+
+pub data CourseResult {
+  // This is none if the course before never came.
+  due: Int?,
+  // When its last plate reached the table.
+  served: Int?,
+  cleared: Int?,
+  delay: Int,
+}
+
+pub data ServedPlate {
+  course: Size,
+  dish: Text,
+  step_starts: List<Int>,
+  ready: Int,
+  // The last moment at which it could have left the pass.
+  spoils: Int,
+  picked_up: Int,
+  served: Int,
+  has_cooled: Bool,
+}
+
+// A plate that was thrown away for being held too long, and ordered again.
+pub data Remake { course: Size, dish: Text, ready: Int, binned: Int }
+
+pub fn course_delay(due: Int?, served: Int?, patience: Size) -> Int {
+  claim if due is some(wanted) and served is some(came) and wanted <= came <= wanted + patience {
+    result == came - wanted
+  }
+
+  // An early course can't make up for a late one, and no course is worse than one that never came.
+  claim 0 <= result <= patience
+  claim if served is none { result == patience }
+
+  wanted = due else return patience
+  came = served else return patience
+  (came - wanted).clamp(0, patience)
+}
+
+expect course_delay(100, 160, 900) == 60 and course_delay(100, 90, 900) == 0
+expect course_delay(100, 1010, 900) == 900 and course_delay(none, none, 900) == 900
