@@ -73,9 +73,11 @@ fn Ticket.ready(self) -> Int? {
   if @is_split { times.min() } else { times.max() }
 }
 
-pub fn Party.left(self) -> Int? {
+fn Party.left(self) -> Int? {
   if @stage is :gone(departure) { departure.time } else { none }
 }
+
+pub fn Party.has_left(self, now: Int) -> Bool { @left() is some(time) and time <= now }
 
 // `walk` is how far their table is from the pass.
 pub fn Party.seat(edit self, seating: Seating, walk: Size) {

@@ -18,6 +18,15 @@ pub fn Sections.open(edit self, table: Size, waiter: Size) {
 
 pub fn Sections.close(edit self, table: Size) { @waiters[table] = none }
 
+pub fn Sections.free_tables(self) -> List<Size> {
+  var tables = List<Size>()
+  for table, waiter in @waiters {
+    if waiter is none { tables.push(table) }
+  }
+
+  tables
+}
+
 pub fn Sections.table_count(self, waiter: Size) -> Int { @waiters.count(each => each == waiter) }
 
 // Passes each of a waiter's tables to whichever colleague has the fewest at that point.

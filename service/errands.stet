@@ -1,0 +1,151 @@
+// What a free waiter does next.
+
+part of floor
+
+// A party that's waiting for a waiter.
+type Call { id: Size, errand: Errand, since: Int, table: Size }
+
+// Food comes first, since it's cooling. Then it's whoever has waited longest, allowing for the
+// walk.
+fn Floor.start_errands(edit self, now: Int) {
+  var free = List<Size>()
+  for waiter, state in @waiters {
+    if state.free_at > now { continue }
+    if @crew[waiter].is_on_shift(:waiter, now) or @has_work_left(waiter) { free.push(waiter) }
+  }
+
+  if free.is_empty() { return }
+
+  // A new party goes to the free waiter who has the fewest tables.
+  var calls = @calls(now)
+  if not calls.is_empty() { free.sort_by(waiter => @sections.table_count(waiter)) }
+
+  for waiter in free {
+    own = calls.filter(call => call.errand == :seat or @sections.waiters[call.table] == waiter)
+    if @start_errand(waiter, own, now) { calls = @calls(now) }
+  }
+}
+
+fn Floor.has_work_left(self, waiter: Size) -> Bool {
+  @waiters[waiter].dirty_plates > 0 or @sections.table_count(waiter) > 0
+}
+
+// A party at the door only calls if there's a table for it.
+fn Floor.calls(self, now: Int) -> List<Call> {
+  var calls = List<Call>(), free_tables = @sections.free_tables()
+  for id in @present {
+    want = @parties[id].want() else continue
+    if want.since > now { continue }
+    table = (@parties[id].seating?.table else @table_for(id, free_tables, now)) else continue
+    calls.push(Call { id, errand: want.errand, since: want.since, table })
+  }
+
+  calls
+}
+
+fn Floor.table_for(self, id: Size, free_tables: [Size], now: Int) -> Size? {
+  booking = @parties[id].booking
+  choose_table(@tables, free_tables, booking.guests, seats => {
+    @tables_needed(seats, now + expected_stay(booking, @house))
+  })
+}
+
+// Counts the parties that need a table of this size before a given time.
+fn Floor.tables_needed(self, seats: u16, before: Int) -> Int {
+  var count = @present.count(id => @best_fits[id] == seats and @parties[id].seating is none)
+  for id in @coming {
+    if @parties[id].booking.time >= before { break }
+    if @best_fits[id] == seats { count += 1 }
+  }
+
+  count
+}
+
+// Returns false if there's nothing for the waiter to do.
+fn Floor.start_errand(edit self, waiter: Size, calls: [Call], now: Int) -> Bool {
+  if @waiters[waiter].dirty_plates > 0 {
+    @drop_off(waiter, now)
+    return true
+  }
+
+  if @run_food(waiter, calls, now) { return true }
+
+  may_seat = @crew[waiter].is_on_shift(:waiter, now)
+  open = calls.filter(call => call.errand != :serve and (may_seat or call.errand != :seat))
+  call = open.min_by(call => call.since + @walk(waiter, call.table)) else return false
+  @attend(waiter, call, now)
+  true
+}
+
+fn Floor.walk(self, waiter: Size, table: Size) -> Size {
+  @waiters[waiter].spot.walk_to(@tables[table].spot)
+}
+
+// Sends a waiter to a spot to do something there, as soon as they can, and returns when it's done.
+fn Floor.send(
+  edit self,
+  waiter: Size,
+  work: Work,
+  id: Size,
+  spot: Spot,
+  length: Int,
+  now: Int,
+) -> Int {
+  edit state = @waiters[waiter]
+  from = max(now, state.free_at)
+  task = @crew[waiter].diary.book(work, id, from, state.spot.walk_to(spot) + length)
+  state.free_at = task.end
+  state.spot = spot
+  state.last_booking = id
+  task.end
+}
+
+fn Floor.attend(edit self, waiter: Size, call: Call, now: Int) {
+  spot = @tables[call.table].spot
+  match call.errand {
+    :seat => {
+      time = @send(waiter, :seat, call.id, spot, @house.seating, now)
+      @sections.open(call.table, waiter)
+      @parties[call.id].seat(Seating { time, table: call.table, waiter }, spot.walk_to(pass))
+    }
+    :take_order => {
+      time = @send(waiter, :take_order, call.id, spot, @house.ordering, now)
+      @parties[call.id].order(edit @kitchen, edit @crew, time)
+    }
+    :clear => @clear(waiter, call.id, spot, now)
+    :bill => {
+      time = @send(waiter, :bill, call.id, spot, @house.billing, now)
+      @parties[call.id].pay(time)
+    }
+    :serve => panic("food is fetched from the pass")
+  }
+}
+
+// A table with more plates than a tray holds takes extra trips to the pass and back.
+fn Floor.clear(edit self, waiter: Size, id: Size, spot: Spot, now: Int) {
+  plates = @parties[id].plates_to_clear()
+  extra_trips = (plates - 1) / @house.tray
+  trip = 2 * spot.walk_to(pass) + @house.dropping_off + @house.clearing
+  time = @send(waiter, :clear, id, spot, @house.clearing + extra_trips * trip, now)
+  @waiters[waiter].dirty_plates += plates - extra_trips * @house.tray
+  @parties[id].clear(time)
+}
+
+fn Floor.drop_off(edit self, waiter: Size, now: Int) {
+  _ = @send(waiter, :drop_off, @waiters[waiter].last_booking, pass, @house.dropping_off, now)
+  @waiters[waiter].dirty_plates = 0
+}
+
+// Fetches the food that has waited longest. Returns false if there's none that would still be good
+// when the waiter got to the pass.
+fn Floor.run_food(edit self, waiter: Size, calls: [Call], now: Int) -> Bool {
+  length = @waiters[waiter].spot.walk_to(pass) + @house.picking_up
+  picked_up = @crew[waiter].diary.opening_after(now, length) + length
+  hungry = calls.filter(call => @parties[call.id].plates_to_go(picked_up) > 0)
+  first = hungry.min_by(call => call.since) else return false
+
+  _ = @send(waiter, :pick_up, first.id, pass, @house.picking_up, now)
+  served = @send(waiter, :serve, first.id, @tables[first.table].spot, @house.serving, picked_up)
+  @parties[first.id].serve(edit @kitchen, edit @crew, @house.tray, picked_up, served)
+  true
+}

@@ -1,0 +1,107 @@
+// Plays a service, by jumping from each moment at which something changes to the next.
+
+part errands
+
+import ./crew { Person, gather }
+import ./diary { Task, Work }
+import ./evening { Evening, House, Spot, Table }
+import ./kitchen { Kitchen }
+import ./party { Errand, Party }
+import ./seating { best_fit, choose_table, expected_stay }
+import ./sections { Sections }
+import ./visit { Seating, Visit }
+
+// Everything that happened in a service.
+pub data Service {
+  // One for each booking, in the same order.
+  visits: List<Visit>,
+  // One for each person, in the order in which the shifts first name them.
+  staff: List<Timesheet>,
+}
+
+pub data Timesheet { person: Text, tasks: List<Task> }
+
+type Floor {
+  house: House,
+  tables: List<Table>,
+  kitchen: Kitchen,
+  sections: Sections,
+  crew: List<Person>,
+  // One for each of the crew, since a cook may have a later shift as a waiter.
+  waiters: List<Waiter>,
+  parties: List<Party>,
+  // The size of table that suits each party best.
+  best_fits: List<u16>,
+  // The parties that are still to come, and those that are at the door or a table. Both are in the
+  // order of their booked times.
+  coming: Deque<Size>,
+  present: List<Size> = [],
+}
+
+type Waiter {
+  // When their last errand ends, and where.
+  free_at: Int = 0,
+  spot: Spot = pass,
+  dirty_plates: Int = 0,
+  last_booking: Size = 0,
+}
+
+const pass = Spot { x: 0, y: 0 }
+
+// The evening has to have been validated.
+pub fn run(evening: Evening) -> Service {
+  var floor = Floor(evening), now = 0
+  loop {
+    floor.update_parties(now)
+    floor.start_errands(now)
+    now = floor.next_event(now) else break
+  }
+
+  Service {
+    visits: floor.parties.map(party => party.visit()),
+    staff: floor.crew.map(person => Timesheet { person: person.name, tasks: person.diary.tasks }),
+  }
+}
+
+fn Floor.new(evening: Evening) -> Floor {
+  crew = gather(evening.shifts)
+  bookings = evening.bookings
+  ids: List<Size> = List.filled_by(bookings.size, id => id)
+  Floor {
+    house: evening.house,
+    tables: evening.tables,
+    kitchen: Kitchen(evening, crew),
+    sections: Sections(evening.tables.size),
+    waiters: List.filled(crew.size, Waiter {}),
+    crew,
+    parties: ids.map(id => Party(id, bookings[id], evening.house)),
+    best_fits: bookings.map(booking => best_fit(evening.tables, booking.guests)),
+    coming: Deque.of(ids.sorted_by(id => bookings[id].time)),
+  }
+}
+
+fn Floor.update_parties(edit self, now: Int) {
+  while @coming.first() is some(id) and @parties[id].booking.time <= now {
+    @present.push(id)
+    @coming.pop_front()
+  }
+
+  for id in @present {
+    edit party = @parties[id]
+    party.pass_time(edit @kitchen, edit @crew, now)
+    if party.has_left(now) and party.seating is some(seating) { @sections.close(seating.table) }
+  }
+
+  @present.retain(id => not @parties[id].has_left(now))
+}
+
+fn Floor.next_event(self, now: Int) -> Int? {
+  var times = @present.filter_map(id => @parties[id].next_event(now))
+  if @coming.first() is some(id) { times.push(@parties[id].booking.time) }
+  for waiter in @waiters { times.push(waiter.free_at) }
+  for person in @crew {
+    for shift in person.shifts { times.extend([Int(shift.start), Int(shift.end)]) }
+  }
+
+  times.filter(time => time > now).min()
+}

@@ -1,0 +1,64 @@
+import ./bistro { bistro, clock, cook, party, waiter }
+import ./evening { Booking, Shift }
+
+// Plays the bistro with these waiters, and with more cooks than it needs.
+fn with_waiters(bookings: [Booking], waiters: [Shift] = [waiter("Wu")]) -> Service {
+  run(bistro(bookings, waiters + [cook("Al"), cook("Bo"), cook("Cy")]))
+}
+
+// Lists a person's errands, each with the position of its booking.
+fn Service.errands(self, person: Size) -> Text {
+  @staff[person].tasks.map(task => "{task.work.name}:{task.booking}").join(" ")
+}
+
+test "a quiet evening runs on time" {
+  service = with_waiters([party(clock(19), 2, ["salad salad", "steak fish"])])
+  expect service.errands(0)
+    == "seat:0 take_order:0 pick_up:0 serve:0 clear:0 drop_off:0 "
+      + "pick_up:0 serve:0 clear:0 drop_off:0 bill:0"
+
+  visit = service.visits[0]
+  expect visit.seating == Seating { time: clock(19, 1) + 10, table: 0, waiter: 0 }
+  expect visit.courses[0].served == clock(19, 20)
+  expect visit.courses.map(course => course.delay) == [0, 0]
+  expect visit.ending == :finished and visit.remakes.is_empty()
+}
+
+test "a wait for a table delays the first course" {
+  service = with_waiters([party(clock(19, 10), 6, ["salad"]), party(clock(19), 6, ["salad"])])
+  expect service.visits[0].seating?.time == service.visits[1].left + 60
+  expect service.visits[0].courses[0].delay > 20 * 60 and service.visits[1].courses[0].delay == 0
+}
+
+test "a couple only gets the big table if no big party is due" {
+  couple = party(clock(19), 2, ["salad"])
+  big_time = each(clock(19, 30), clock(21))
+  service = with_waiters([couple, couple, couple, party(big_time, 8, ["salad"])])
+  expect (service.visits[2].seating?.table == 2) == (big_time == clock(21))
+  expect service.visits[3].seating?.table == 2
+}
+
+test "new parties are shared among the waiters" {
+  bookings = [party(clock(19), 2, ["salad"]), party(clock(19, 3), 2, ["salad"])]
+  service = with_waiters(bookings, [waiter("Wu"), waiter("Vi")])
+  expect service.visits.map(visit => visit.seating?.waiter) == [0, 1]
+}
+
+test "a big table takes several trays to serve and to clear" {
+  service = with_waiters([party(clock(19), 8, ["salad ".repeat(8)])])
+  expect service.errands(0).contains("pick_up:0 serve:0 pick_up:0 serve:0 clear:0")
+  clearing = service.staff[0].tasks.filter(task => task.work == :clear)
+  expect clearing.map(task => task.end - task.start) == [60 + 6 + 15 + 6 + 60]
+}
+
+test "with no waiter, a party is never seated" {
+  visit = with_waiters([party(clock(19), 2, ["salad"])], []).visits[0]
+  expect visit.ending == :never_seated and visit.left == clock(20, 5)
+}
+
+test "a party that walks out frees its table" {
+  service =
+    run(bistro([party(clock(19), 6, ["fish"]), party(clock(20), 6, ["fish"])], [waiter("Wu")]))
+  expect service.visits.map(visit => visit.ending) == [:no_cook, :no_cook]
+  expect service.visits[1].seating?.time == clock(20, 6)
+}
