@@ -20,9 +20,27 @@ fn Floor.start_errands(edit self, now: Int) {
   var calls = @calls(now)
   if not calls.is_empty() { free.sort_by(waiter => @sections.table_count(waiter)) }
 
-  for waiter in free {
-    own = calls.filter(call => call.errand == :seat or @sections.waiters[call.table] == waiter)
-    if @start_errand(waiter, own, now) { calls = @calls(now) }
+  // Everyone sees to their own tables before anyone helps a colleague.
+  for is_helping in [false, true] {
+    for waiter in free {
+      if @waiters[waiter].free_at > now { continue }
+      open = calls.filter(
+        call => @may_answer(waiter, call, now) and (is_helping or @is_own(waiter, call))
+      )
+      if @start_errand(waiter, open, now) { calls = @calls(now) }
+    }
+  }
+}
+
+fn Floor.is_own(self, waiter: Size, call: Call) -> Bool {
+  call.errand == :seat or @sections.waiters[call.table] == waiter
+}
+
+// Anyone on shift can carry plates, but only a table's own waiter takes its order and its bill.
+fn Floor.may_answer(self, waiter: Size, call: Call, now: Int) -> Bool {
+  @sections.waiters[call.table] == waiter or match call.errand {
+    :seat | :serve | :clear => @crew[waiter].is_on_shift(:waiter, now)
+    :take_order | :bill => false
   }
 }
 
@@ -61,18 +79,29 @@ fn Floor.tables_needed(self, seats: u16, before: Int) -> Int {
   count
 }
 
-// Returns false if there's nothing for the waiter to do.
+// Starts on one of these calls, and may combine it with others. Returns false if there's nothing
+// for the waiter to do.
 fn Floor.start_errand(edit self, waiter: Size, calls: [Call], now: Int) -> Bool {
   if @waiters[waiter].dirty_plates > 0 {
-    @drop_off(waiter, now)
+    is_food_waiting = calls.any(call => call.errand == :serve)
+    if is_food_waiting or not @clear_another(waiter, now) { @drop_off(waiter, now) }
     return true
   }
 
   if @run_food(waiter, calls, now) { return true }
 
-  may_seat = @crew[waiter].is_on_shift(:waiter, now)
-  open = calls.filter(call => call.errand != :serve and (may_seat or call.errand != :seat))
+  open = calls.filter(call => call.errand != :serve)
   call = open.min_by(call => call.since + @walk(waiter, call.table)) else return false
+  @attend(waiter, call, now)
+  true
+}
+
+// Clears the nearest table whose plates fit on the tray. Returns false if there's none.
+fn Floor.clear_another(edit self, waiter: Size, now: Int) -> Bool {
+  room = @house.tray - @waiters[waiter].dirty_plates
+  dirty = @calls(now).filter(call => call.errand == :clear and @may_answer(waiter, call, now))
+  fitting = dirty.filter(call => @parties[call.id].plates_to_clear() <= room)
+  call = fitting.min_by(call => @walk(waiter, call.table)) else return false
   @attend(waiter, call, now)
   true
 }
@@ -136,16 +165,28 @@ fn Floor.drop_off(edit self, waiter: Size, now: Int) {
   @waiters[waiter].dirty_plates = 0
 }
 
-// Fetches the food that has waited longest. Returns false if there's none that would still be good
-// when the waiter got to the pass.
+// Fetches the food that has waited longest, and fills the tray with other tables' if all that's
+// ready for them fits. Returns false if there's none that would still be good when the waiter got
+// to the pass.
 fn Floor.run_food(edit self, waiter: Size, calls: [Call], now: Int) -> Bool {
   length = @waiters[waiter].spot.walk_to(pass) + @house.picking_up
   picked_up = @crew[waiter].diary.opening_after(now, length) + length
   hungry = calls.filter(call => @parties[call.id].plates_to_go(picked_up) > 0)
   first = hungry.min_by(call => call.since) else return false
-
   _ = @send(waiter, :pick_up, first.id, pass, @house.picking_up, now)
-  served = @send(waiter, :serve, first.id, @tables[first.table].spot, @house.serving, picked_up)
-  @parties[first.id].serve(edit @kitchen, edit @crew, @house.tray, picked_up, served)
+
+  // This includes food that comes up while the waiter is on the way.
+  others = @calls(picked_up).filter(call => call.id != first.id and @may_answer(waiter, call, now))
+
+  var room = Int(@house.tray)
+  for call in [first] + others.sorted_by(call => call.since) {
+    plates = @parties[call.id].plates_to_go(picked_up)
+    if plates == 0 or (plates > room and call.id != first.id) { continue }
+
+    served = @send(waiter, :serve, call.id, @tables[call.table].spot, @house.serving, picked_up)
+    @parties[call.id].serve(edit @kitchen, edit @crew, room, picked_up, served)
+    room -= min(plates, room)
+  }
+
   true
 }

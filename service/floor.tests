@@ -1,5 +1,5 @@
 import ./bistro { bistro, clock, cook, party, waiter }
-import ./evening { Booking, Shift }
+import ./evening { Booking, Shift, Station }
 
 // Plays the bistro with these waiters, and with more cooks than it needs.
 fn with_waiters(bookings: [Booking], waiters: [Shift] = [waiter("Wu")]) -> Service {
@@ -61,4 +61,37 @@ test "a party that walks out frees its table" {
     run(bistro([party(clock(19), 6, ["fish"]), party(clock(20), 6, ["fish"])], [waiter("Wu")]))
   expect service.visits.map(visit => visit.ending) == [:no_cook, :no_cook]
   expect service.visits[1].seating?.time == clock(20, 6)
+}
+
+// Both are due at once. The second sits further away, so its food is ready a few seconds sooner.
+fn two_couples(tray: u16) -> Service {
+  couple = party(clock(19), 2, ["salad salad"])
+  evening = bistro([couple, couple], [waiter("Wu"), cook("Al"), cook("Bo")])
+  run(Evening {
+    ..evening,
+    stations: evening.stations.map(station => Station { ..station, places: 4 }),
+    shifts: evening.shifts + [cook("Cy"), cook("Di")],
+    house: House { tray },
+  })
+}
+
+test "a waiter serves two tables in one trip, and clears both in another" {
+  expect two_couples(4).errands(0).contains("pick_up:1 serve:1 serve:0 clear:1 clear:0 drop_off:0")
+}
+
+test "errands aren't combined if the plates don't fit on the tray" {
+  expect two_couples(3)
+    .errands(0)
+    .contains("pick_up:1 serve:1 pick_up:0 serve:0 clear:1 drop_off:1")
+}
+
+test "an idle waiter carries a busy colleague's plates, but doesn't take their orders or bills" {
+  bookings = [party(clock(19), 2, ["salad"]), party(clock(19, 17), 2, ["salad"])]
+  evening = bistro(bookings, [waiter("Wu"), waiter("Vi", clock(19, 18)), cook("Al")])
+  service = run(Evening { ..evening, house: House { seating: 240 } })
+
+  // Wu is seating the second party when the first's food is up, and clearing for the first when the
+  // second's is.
+  expect service.errands(1) == "pick_up:0 serve:0 pick_up:1 serve:1"
+  expect service.visits[0].courses[0].delay == 0
 }
