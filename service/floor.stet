@@ -8,7 +8,7 @@ import ./evening { Evening, House, Spot, Table }
 import ./kitchen { Kitchen }
 import ./party { Errand, Party }
 import ./seating { best_fit, choose_table, expected_stay }
-import ./sections { Sections }
+import ./sections { Handover, Sections }
 import ./visit { Seating, Visit }
 
 // Everything that happened in a service.
@@ -17,9 +17,15 @@ pub data Service {
   visits: List<Visit>,
   // One for each person, in the order in which the shifts first name them.
   staff: List<Timesheet>,
+  handovers: List<Handover>,
 }
 
-pub data Timesheet { person: Text, tasks: List<Task> }
+pub data Timesheet {
+  person: Text,
+  tasks: List<Task>,
+  // How long they stayed outside their shifts, to finish an errand or to see their tables out.
+  overtime: Int,
+}
 
 type Floor {
   house: House,
@@ -36,6 +42,7 @@ type Floor {
   // order of their booked times.
   coming: Deque<Size>,
   present: List<Size> = [],
+  handovers: List<Handover> = [],
 }
 
 type Waiter {
@@ -44,6 +51,7 @@ type Waiter {
   spot: Spot = pass,
   dirty_plates: Int = 0,
   last_booking: Size = 0,
+  overtime: Int = 0,
 }
 
 const pass = Spot { x: 0, y: 0 }
@@ -53,13 +61,21 @@ pub fn run(evening: Evening) -> Service {
   var floor = Floor(evening), now = 0
   loop {
     floor.update_parties(now)
+    floor.hand_over_tables(now)
     floor.start_errands(now)
-    now = floor.next_event(now) else break
+    next = floor.next_event(now) else break
+    floor.count_overtime(now, next)
+    now = next
   }
 
   Service {
     visits: floor.parties.map(party => party.visit()),
-    staff: floor.crew.map(person => Timesheet { person: person.name, tasks: person.diary.tasks }),
+    staff: List.filled_by(floor.crew.size, at => Timesheet {
+      person: floor.crew[at].name,
+      tasks: floor.crew[at].diary.tasks,
+      overtime: floor.waiters[at].overtime,
+    }),
+    handovers: floor.handovers,
   }
 }
 
@@ -93,6 +109,38 @@ fn Floor.update_parties(edit self, now: Int) {
   }
 
   @present.retain(id => not @parties[id].has_left(now))
+}
+
+// A waiter who has no colleague to pass their tables to keeps them, and stays on.
+fn Floor.hand_over_tables(edit self, now: Int) {
+  loop {
+    leaving = @waiter_off_shift(now) else return
+    var colleagues = List<Size>()
+    for waiter, person in @crew {
+      if person.is_on_shift(:waiter, now) { colleagues.push(waiter) }
+    }
+
+    if colleagues.is_empty() { return }
+    @handovers.append(@sections.hand_over(leaving, colleagues, now))
+  }
+}
+
+// Returns a waiter who has an open table, though they aren't on shift.
+fn Floor.waiter_off_shift(self, now: Int) -> Size? {
+  for entry in @sections.waiters {
+    if entry is some(waiter) and not @crew[waiter].is_on_shift(:waiter, now) { return waiter }
+  }
+
+  none
+}
+
+fn Floor.count_overtime(edit self, now: Int, next: Int) {
+  for waiter, person in @crew {
+    if person.is_on_shift(:waiter, now) or person.is_on_shift(:cook, now) { continue }
+    if @waiters[waiter].free_at > now or @has_work_left(waiter) {
+      @waiters[waiter].overtime += next - now
+    }
+  }
 }
 
 fn Floor.next_event(self, now: Int) -> Int? {

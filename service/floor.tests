@@ -95,3 +95,56 @@ test "an idle waiter carries a busy colleague's plates, but doesn't take their o
   expect service.errands(1) == "pick_up:0 serve:0 pick_up:1 serve:1"
   expect service.visits[0].courses[0].delay == 0
 }
+
+fn three_parties() -> List<Booking> { List.filled(3, party(clock(19), 2, ["salad"])) }
+
+test "a departing waiter's tables pass to the colleagues who stay" {
+  change = clock(19, 30)
+  service = with_waiters(three_parties(), [
+    waiter("Wu", clock(17), change),
+    waiter("Vi", change),
+    waiter("Xi", change),
+  ])
+  expect service.handovers.map(handover => (handover.table, handover.to))
+    == [(0, 1), (1, 2), (2, 1)]
+  expect service.handovers.all(handover => handover.time == change and handover.from == 0)
+  expect service.staff[0].overtime == 0 and service.staff[0].tasks.all(task => task.end <= change)
+  expect service.errands(2).contains("bill:1")
+}
+
+test "waiters who leave together don't pass tables to each other" {
+  change = clock(19, 30)
+  service = with_waiters(three_parties(), [
+    waiter("Wu", clock(17), change),
+    waiter("Vi", clock(17), change),
+    waiter("Xi", change),
+  ])
+  expect service.handovers.map(handover => handover.to) == [2, 2, 2]
+}
+
+test "the last waiter stays to see their tables out, but seats nobody new" {
+  bookings = [party(clock(19), 2, ["salad"]), party(clock(19, 15), 2, ["salad"])]
+  service = with_waiters(bookings, [waiter("Wu", clock(17), clock(19, 10))])
+  expect service.visits.map(visit => visit.ending) == [:finished, :never_seated]
+  expect service.staff[0].overtime == service.visits[0].left - clock(19, 10)
+  expect service.handovers.is_empty()
+}
+
+test "a waiter who stays on hands over as soon as a colleague arrives" {
+  service = with_waiters(
+    [party(clock(19), 2, ["salad"])],
+    [waiter("Wu", clock(17), clock(19, 10)), waiter("Vi", clock(19, 25))],
+  )
+  expect service.handovers == [Handover { time: clock(19, 25), table: 0, from: 0, to: 1 }]
+  expect service.staff[0].overtime == 15 * 60
+}
+
+test "a waiter keeps their tables from one shift straight into the next" {
+  shifts = [
+    waiter("Wu", clock(17), clock(19, 10)),
+    waiter("Wu", clock(19, 10)),
+    waiter("Vi", clock(19, 5)),
+  ]
+  service = with_waiters([party(clock(19), 2, ["salad"])], shifts)
+  expect service.handovers.is_empty() and service.staff[0].overtime == 0
+}
