@@ -4,12 +4,31 @@ import ./service/evening { Evening }
 import ./service/floor { Service, run }
 import ./service/totals { Totals, add_up }
 import ./service/validation { Problem, validate }
+import ./service/what_if { Absence, Need, absences, needs }
 
-pub data Report { service: Service, totals: Totals }
+pub data Report {
+  service: Service,
+  totals: Totals,
+  // The half hours in which another cook or waiter would have saved some delay, greatest first.
+  needs: List<Need>,
+}
+
+pub data Comparison {
+  full_rota: Totals,
+  // One for each shift, with the one that's missed most first.
+  absences: List<Absence>,
+}
 
 // Plays the evening as its rota stands. The same evening always gives the same report.
 export fn play(evening: Evening) -> Report fails Problem {
   validate(evening)
   service = run(evening)
-  Report { totals: add_up(evening, service), service }
+  Report { totals: add_up(evening, service), needs: needs(evening, service), service }
+}
+
+// Plays the evening once with the full rota, and once without each shift.
+export fn one_fewer(evening: Evening) -> Comparison fails Problem {
+  validate(evening)
+  full_rota = add_up(evening, run(evening))
+  Comparison { full_rota, absences: absences(evening, full_rota) }
 }

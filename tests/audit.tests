@@ -2,12 +2,13 @@
 // report.
 
 import random
-import /friday { play }
+import /friday { one_fewer, play }
 import /service/diary { Task, Work }
 import /service/evening {
   Booking, Course, Dish, Evening, House, Role, Shift, Spot, Station, Step, Table,
 }
-import /service/floor { Service }
+import /service/floor { Service, run }
+import /service/validation { validate }
 import /service/visit { Visit }
 
 // Times are drawn on a grid, so that things often happen at the same moment. Rotas are often too
@@ -85,7 +86,8 @@ type Audit { evening: Evening, service: Service }
 
 fn Audit.new(seed: u32) -> Audit {
   evening = random_evening(seed)
-  Audit { service: play(evening).service, evening }
+  validate(evening)
+  Audit { service: run(evening), evening }
 }
 
 fn Audit.dish(self, name: Str) -> read Dish {
@@ -261,4 +263,28 @@ test "the random evenings reach every ending, and remakes, handovers and overtim
   expect visits.count(visit => visit.ending == :finished and not visit.remakes.is_empty()) >= 10
   expect audits.sum(audit => audit.service.handovers.size) >= 10
   expect audits.any(audit => audit.service.staff.any(sheet => sheet.overtime > 600))
+}
+
+test "a need or an absence is what changing the rota by hand gives" (seed: u32) {
+  set_time_limit(120s)
+  evening = random_evening(seed)
+  report = play(evening)
+  expect report.service == run(evening)
+
+  if report.needs.first() is some(need) {
+    extra = Shift { person: "extra", role: need.role, start: need.start, end: need.start + 1800 }
+    helped = play(Evening { ..evening, shifts: evening.shifts + [extra] })
+    expect helped.totals.guest_delay == report.totals.guest_delay - need.delay_saved
+    expect report.needs.all(other => 0 < other.delay_saved <= need.delay_saved)
+  }
+
+  comparison = one_fewer(evening)
+  expect comparison.full_rota == report.totals
+  expect comparison.absences.map(absence => Int(absence.shift)).sorted()
+    == List.filled_by(evening.shifts.size, at => at)
+  worst = comparison.absences.first() else return
+  var short = copy evening
+  _ = short.shifts.remove(worst.shift)
+  expect play(short).totals == worst.totals
+  expect comparison.absences.all(other => other.totals.guest_delay <= worst.totals.guest_delay)
 }
