@@ -39,9 +39,20 @@ fn Floor.is_own(self, waiter: Size, call: Call) -> Bool {
 // Anyone on shift can carry plates, but only a table's own waiter takes its order and its bill.
 fn Floor.may_answer(self, waiter: Size, call: Call, now: Int) -> Bool {
   @sections.waiters[call.table] == waiter or match call.errand {
-    :seat | :serve | :clear => @crew[waiter].is_on_shift(:waiter, now)
+    :seat | :serve | :clear =>
+      @crew[waiter].is_on_shift(:waiter, now) and @has_time_for(waiter, call, now)
     :take_order | :bill => false
   }
+}
+
+// A waiter whose next shift is in the kitchen may have dishes to start, and a table would then have
+// to wait for those too.
+fn Floor.has_time_for(self, waiter: Size, call: Call, now: Int) -> Bool {
+  state = @waiters[waiter]
+  from = max(now, state.free_at)
+  walk = state.spot.walk_to(pass) + pass.walk_to(@tables[call.table].spot)
+  longest = max(Int(max(@house.seating, @house.clearing)), Int(@house.picking_up) + @house.serving)
+  @crew[waiter].diary.opening_after(from, walk + longest) == from
 }
 
 fn Floor.has_work_left(self, waiter: Size) -> Bool {

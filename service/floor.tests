@@ -148,3 +148,11 @@ test "a waiter keeps their tables from one shift straight into the next" {
   service = with_waiters([party(clock(19), 2, ["salad"])], shifts)
   expect service.handovers.is_empty() and service.staff[0].overtime == 0
 }
+
+test "a waiter who is about to cook leaves a new party to a colleague" {
+  change = clock(19, 31)
+  shifts = [waiter("Wu", clock(17), change), cook("Wu", change), waiter("Vi", clock(19, 32))]
+  service = run(bistro([party(clock(19), 2, ["salad"]), party(change - 10, 2, ["salad"])], shifts))
+  expect service.staff[0].tasks.any(task => task.work == :cook and task.start == change)
+  expect service.visits[1].seating?.waiter == 1
+}

@@ -212,7 +212,7 @@ fn Audit.check_table(self, id: Size, visit: Visit) {
   expect (visit.seating is none) == (visit.ending == :never_seated)
   seating = visit.seating else return
   opened = @tasks_for(id, :seat)[0].start
-  expect opened >= @evening.bookings[id].time
+  expect opened >= @evening.bookings[id].time and @is_waiting(seating.waiter, opened)
   expect @evening.tables[seating.table].seats >= @evening.bookings[id].guests
   for other, rival in @service.visits {
     if other == id or rival.seating?.table != seating.table { continue }
@@ -253,6 +253,8 @@ fn Audit.check(self) {
 }
 
 test "any evening keeps the rules" (seed: u32) { Audit(seed).check() }
+
+test "a waiter who is about to cook doesn't take on a party" { Audit(6721).check() }
 
 test "the random evenings reach every ending, and remakes, handovers and overtime" {
   audits = List.filled_by(60, seed => Audit(u32(seed)))
