@@ -1,6 +1,6 @@
 // Plays a restaurant's service, to show which missing shift makes dinner late.
 
-import ./service/evening { Evening }
+import ./service/evening { Evening, House }
 import ./service/floor { Service, run }
 import ./service/totals { Totals, add_up }
 import ./service/validation { Problem, validate }
@@ -18,6 +18,9 @@ pub data Comparison {
   // One for each shift, with the one that's missed most first.
   absences: List<Absence>,
 }
+
+// The pace of a typical table-service restaurant, for a caller to adjust.
+export fn default_house() -> House { House {} }
 
 // Plays the evening as its rota stands. The same evening always gives the same report.
 export fn play(evening: Evening) -> Report fails Problem {

@@ -1,0 +1,83 @@
+// Package friday plays a restaurant's service, to show which missing shift makes dinner late.
+//
+// It keeps no state, so any number of goroutines may call it at once, and the same evening always
+// gives the same answer.
+package friday
+
+// #cgo LDFLAGS: ${SRCDIR}/lib/libfriday.a
+// #include <stdlib.h>
+// #include "library.h"
+import "C"
+
+import (
+	_ "embed"
+	"fmt"
+	"runtime"
+	"unsafe"
+)
+
+// Go's build cache doesn't look at an archive in LDFLAGS, so this makes it notice a new one.
+//
+//go:embed lib/libfriday.a
+var _ string
+
+// Problem is the error for an evening that makes no sense. Being short of staff isn't one.
+type Problem struct {
+	Place  string // The part that's at fault, such as "bookings[3]".
+	Reason string
+}
+
+func (p *Problem) Error() string { return p.Place + ": " + p.Reason }
+
+// DefaultHouse returns the pace of a typical table-service restaurant.
+func DefaultHouse() House {
+	return decodeHouse(C.friday_default_house())
+}
+
+// OneFewer plays the evening once with the full rota, and once without each shift.
+func OneFewer(evening Evening) (Comparison, error) {
+	return call(evening, func(heap *C.friday_Heap, input *C.friday_Evening) (Comparison, error) {
+		var result C.friday_ComparisonOrProblem
+		if C.friday_try_one_fewer(heap, input, &result) != C.friday_RETURNED {
+			return Comparison{}, stopped()
+		}
+		payload := unsafe.Pointer(&result.anon0)
+		if result.kind != C.friday_ComparisonOrProblem_ok {
+			return Comparison{}, decodeProblem(*(*C.friday_Problem)(payload))
+		}
+		return decodeComparison(*(*C.friday_Comparison)(payload)), nil
+	})
+}
+
+// call gives run the encoded evening and a heap. All that the library returns is freed with the
+// heap, so run has to copy it.
+func call[T any](evening Evening, run func(*C.friday_Heap, *C.friday_Evening) (T, error)) (answer T, err error) {
+	var e encoder
+	defer e.pinner.Unpin()
+	input := e.evening(evening)
+	if e.problem != nil {
+		return answer, e.problem
+	}
+
+	// The reason that a call stopped belongs to its thread.
+	runtime.LockOSThread()
+	defer runtime.UnlockOSThread()
+
+	// The library keeps pointers to its heap, so that can't be in Go's memory.
+	heap := (*C.friday_Heap)(C.calloc(1, C.sizeof_friday_Heap))
+	defer C.free(unsafe.Pointer(heap))
+	defer C.friday_free_heap(heap)
+
+	defer func() {
+		if r := recover(); r == errTooLong {
+			err = errTooLong
+		} else if r != nil {
+			panic(r)
+		}
+	}()
+	return run(heap, &input)
+}
+
+func stopped() error {
+	return fmt.Errorf("friday: the library stopped: %s", C.GoString(C.friday_stopped()))
+}

@@ -1,0 +1,3 @@
+module onefewer
+
+go 1.24
