@@ -78,3 +78,103 @@ func decodeComparison(in C.friday_Comparison) Comparison {
 func decodeAbsence(in C.friday_Absence) Absence {
 	return Absence{Shift: int(in.shift), Totals: decodeTotals(in.totals), AddedGuestMinutes: minutes(in.added_delay)}
 }
+
+var roles = map[C.friday_Role]Role{C.friday_Role_cook: Cook, C.friday_Role_waiter: Waiter}
+
+var endings = map[C.friday_Ending]Ending{
+	C.friday_Ending_finished:     Finished,
+	C.friday_Ending_never_seated: NeverSeated,
+	C.friday_Ending_walked_out:   WalkedOut,
+	C.friday_Ending_no_cook:      NoCook,
+}
+
+var works = map[C.friday_Work]Work{
+	C.friday_Work_cook:       WorkCook,
+	C.friday_Work_seat:       WorkSeat,
+	C.friday_Work_take_order: WorkTakeOrder,
+	C.friday_Work_pick_up:    WorkPickUp,
+	C.friday_Work_serve:      WorkServe,
+	C.friday_Work_clear:      WorkClear,
+	C.friday_Work_bill:       WorkBill,
+	C.friday_Work_drop_off:   WorkDropOff,
+}
+
+func decodeReport(in C.friday_Report) Report {
+	service := in.service
+	return Report{
+		Totals:    decodeTotals(in.totals),
+		Needs:     decodeList(in.needs.data, in.needs.size, decodeNeed),
+		Visits:    decodeList(service.visits.data, service.visits.size, decodeVisit),
+		Staff:     decodeList(service.staff.data, service.staff.size, decodeTimesheet),
+		Handovers: decodeList(service.handovers.data, service.handovers.size, decodeHandover),
+	}
+}
+
+func decodeNeed(in C.friday_Need) Need {
+	return Need{Role: roles[in.role], Start: duration(in.start), SavedGuestMinutes: minutes(in.delay_saved)}
+}
+
+func decodeVisit(in C.friday_Visit) Visit {
+	out := Visit{
+		Ending:  endings[in.ending],
+		Left:    duration(in.left),
+		Courses: decodeList(in.courses.data, in.courses.size, decodeCourse),
+		Plates:  decodeList(in.plates.data, in.plates.size, decodePlate),
+		Remakes: decodeList(in.remakes.data, in.remakes.size, decodeRemake),
+	}
+	if in.seating.is_some {
+		seating := in.seating.value
+		out.Seating = &Seating{Time: duration(seating.time), Table: int(seating.table), Waiter: int(seating.waiter)}
+	}
+	return out
+}
+
+func decodeCourse(in C.friday_CourseResult) CourseResult {
+	return CourseResult{
+		Due:     optionalTime(in.due),
+		Served:  optionalTime(in.served),
+		Cleared: optionalTime(in.cleared),
+		Delay:   duration(in.delay),
+	}
+}
+
+func optionalTime(in C.friday_IntOrNone) *time.Duration {
+	if !in.is_some {
+		return nil
+	}
+	value := duration(in.value)
+	return &value
+}
+
+func decodePlate(in C.friday_ServedPlate) Plate {
+	return Plate{
+		Course:     int(in.course),
+		Dish:       decodeText(in.dish),
+		StepStarts: decodeList(in.step_starts.data, in.step_starts.size, duration),
+		Ready:      duration(in.ready),
+		Spoils:     duration(in.spoils),
+		PickedUp:   duration(in.picked_up),
+		Served:     duration(in.served),
+		HasCooled:  bool(in.has_cooled),
+	}
+}
+
+func decodeRemake(in C.friday_Remake) Remake {
+	return Remake{Course: int(in.course), Dish: decodeText(in.dish), Ready: duration(in.ready), Binned: duration(in.binned)}
+}
+
+func decodeTimesheet(in C.friday_Timesheet) Timesheet {
+	return Timesheet{
+		Person:   decodeText(in.person),
+		Tasks:    decodeList(in.tasks.data, in.tasks.size, decodeTask),
+		Overtime: duration(in.overtime),
+	}
+}
+
+func decodeTask(in C.friday_Task) Task {
+	return Task{Start: duration(in.start), End: duration(in.end), Work: works[in.work], Booking: int(in.booking)}
+}
+
+func decodeHandover(in C.friday_Handover) Handover {
+	return Handover{Time: duration(in.time), Table: int(in.table), From: int(in.from), To: int(in.to)}
+}

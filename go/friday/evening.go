@@ -1,6 +1,9 @@
 package friday
 
-import "time"
+import (
+	"slices"
+	"time"
+)
 
 // Evening is everything that a service is played from. Every time.Duration in it has to be a whole
 // number of seconds. A time of day is the time since the midnight before the service: see At.
@@ -11,6 +14,12 @@ type Evening struct {
 	Bookings []Booking
 	Shifts   []Shift
 	House    House // Start from DefaultHouse.
+}
+
+// Without returns the evening with one shift left off the rota, and leaves this one as it is.
+func (e Evening) Without(shift int) Evening {
+	e.Shifts = slices.Concat(e.Shifts[:shift], e.Shifts[shift+1:])
+	return e
 }
 
 // At returns a time of day. One o'clock the next morning is At(25, 0).

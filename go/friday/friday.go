@@ -34,6 +34,21 @@ func DefaultHouse() House {
 	return decodeHouse(C.friday_default_house())
 }
 
+// Play plays the evening as its rota stands.
+func Play(evening Evening) (Report, error) {
+	return call(evening, func(heap *C.friday_Heap, input *C.friday_Evening) (Report, error) {
+		var result C.friday_ReportOrProblem
+		if C.friday_try_play(heap, input, &result) != C.friday_RETURNED {
+			return Report{}, stopped()
+		}
+		payload := unsafe.Pointer(&result.anon0)
+		if result.kind != C.friday_ReportOrProblem_ok {
+			return Report{}, decodeProblem(*(*C.friday_Problem)(payload))
+		}
+		return decodeReport(*(*C.friday_Report)(payload)), nil
+	})
+}
+
 // OneFewer plays the evening once with the full rota, and once without each shift.
 func OneFewer(evening Evening) (Comparison, error) {
 	return call(evening, func(heap *C.friday_Heap, input *C.friday_Evening) (Comparison, error) {

@@ -70,6 +70,65 @@ func TestOneFewerRanksTheShifts(t *testing.T) {
 	})
 }
 
+func at(hour, minute, second int) time.Duration {
+	return friday.At(hour, minute) + time.Duration(second)*time.Second
+}
+
+func TestPlayReportsTheWholeEvening(t *testing.T) {
+	report := must(friday.Play(supper()))
+	due, cleared := at(19, 20, 0), at(19, 41, 10)
+	plate := func(start time.Duration, hasCooled bool) friday.Plate {
+		return friday.Plate{
+			Dish: "sole meunière", StepStarts: []time.Duration{start}, Ready: start + 4*time.Minute,
+			Spoils: start + 9*time.Minute, PickedUp: at(19, 19, 20), Served: due, HasCooled: hasCooled,
+		}
+	}
+	same(t, report.Visits, []friday.Visit{{
+		Ending:  friday.Finished,
+		Seating: &friday.Seating{Time: at(19, 1, 10)},
+		Left:    at(19, 44, 45),
+		Courses: []friday.CourseResult{{Due: &due, Served: &due, Cleared: &cleared}},
+		Plates:  []friday.Plate{plate(at(19, 14, 55), false), plate(at(19, 13, 55), true)},
+	}})
+	same(t, report.Handovers, []friday.Handover{{Time: at(19, 30, 0), Table: 0, From: 0, To: 1}})
+	same(t, report.Staff[1], friday.Timesheet{Person: "Zoë", Tasks: []friday.Task{
+		{Start: at(19, 40, 0), End: cleared, Work: friday.WorkClear},
+		{Start: cleared, End: at(19, 41, 35), Work: friday.WorkDropOff},
+		{Start: at(19, 41, 35), End: at(19, 44, 45), Work: friday.WorkBill},
+	}})
+
+	var work []friday.Work
+	for _, task := range slices.Concat(report.Staff[0].Tasks, report.Staff[2].Tasks) {
+		work = append(work, task.Work)
+	}
+	same(t, work, []friday.Work{"seat", "take order", "pick up", "serve", "cook", "cook"})
+}
+
+func TestPlayWithoutAShift(t *testing.T) {
+	evening := supper()
+	noCook := must(friday.Play(evening.Without(2)))
+	same(t, noCook.Visits[0].Ending, friday.NoCook)
+	same(t, noCook.Needs[0], friday.Need{Role: friday.Cook, Start: at(19, 0, 0), SavedGuestMinutes: 90})
+
+	noWaiter := must(friday.Play(evening.Without(0).Without(0)))
+	due := at(19, 20, 0)
+	same(t, noWaiter.Visits, []friday.Visit{{
+		Ending: friday.NeverSeated, Left: at(20, 5, 0),
+		Courses: []friday.CourseResult{{Due: &due, Delay: 45 * time.Minute}},
+	}})
+	same(t, noWaiter.Needs[0].Role, friday.Waiter)
+	same(t, evening, supper())
+}
+
+func TestPlayReportsRemakes(t *testing.T) {
+	// No waiter can pick a plate up within ten seconds.
+	evening := supper()
+	evening.Menu[0].HoldLimit = 10 * time.Second
+	visit := must(friday.Play(evening)).Visits[0]
+	same(t, visit.Ending, friday.WalkedOut)
+	same(t, visit.Remakes[0], friday.Remake{Dish: "sole meunière", Ready: at(19, 17, 55), Binned: at(19, 18, 5)})
+}
+
 func TestProblemsSayWhereAndWhy(t *testing.T) {
 	for want, spoil := range map[string]func(*friday.Evening){
 		`bookings[0]: orders the unknown dish "sole meunière"`: func(e *friday.Evening) { e.Menu = nil },
@@ -87,6 +146,8 @@ func TestProblemsSayWhereAndWhy(t *testing.T) {
 		if !errors.As(err, &problem) || err.Error() != want {
 			t.Errorf("got %v, want %s", err, want)
 		}
+		_, playErr := friday.Play(evening)
+		same(t, playErr, err)
 	}
 }
 
@@ -101,7 +162,7 @@ func TestATimeThatGoCannotHoldIsAnError(t *testing.T) {
 func TestGoroutinesMayCallAtOnce(t *testing.T) {
 	evening := supper()
 	evening.Bookings = slices.Repeat(evening.Bookings, 4)
-	want := must(friday.OneFewer(evening))
+	want, wantReport := must(friday.OneFewer(evening)), must(friday.Play(evening))
 
 	var group sync.WaitGroup
 	for range 8 {
@@ -110,6 +171,7 @@ func TestGoroutinesMayCallAtOnce(t *testing.T) {
 			defer group.Done()
 			for range 20 {
 				same(t, must(friday.OneFewer(evening)), want)
+				same(t, must(friday.Play(evening)), wantReport)
 				runtime.GC()
 			}
 		}()
