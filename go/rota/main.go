@@ -1,0 +1,99 @@
+// Rota tries a sample Friday with one fewer person. With no arguments it ranks the shifts by how
+// much they'd be missed. Given a person's name, it shows the evening without them.
+package main
+
+import (
+	"errors"
+	"fmt"
+	"io"
+	"os"
+	"slices"
+	"text/tabwriter"
+	"time"
+
+	"onefewer/friday"
+)
+
+func main() {
+	if err := run(os.Stdout, sampleFriday(), os.Args[1:]); err != nil {
+		fmt.Fprintln(os.Stderr, "rota:", err)
+		os.Exit(1)
+	}
+}
+
+func run(out io.Writer, evening friday.Evening, args []string) error {
+	switch len(args) {
+	case 0:
+		return rankShifts(out, evening)
+	case 1:
+		shift := slices.IndexFunc(evening.Shifts, func(s friday.Shift) bool { return s.Person == args[0] })
+		if shift < 0 {
+			return fmt.Errorf("%s isn't on the rota", args[0])
+		}
+		return showEvening(out, evening.Without(shift))
+	default:
+		return errors.New("give one name, or none")
+	}
+}
+
+func rankShifts(out io.Writer, evening friday.Evening) error {
+	comparison, err := friday.OneFewer(evening)
+	if err != nil {
+		return err
+	}
+
+	table := tabwriter.NewWriter(out, 0, 0, 2, ' ', 0)
+	fmt.Fprintln(table, "Without\tGuest-minutes late\tLate courses\tLost parties\tCooled\tRemade\tOvertime")
+	row := func(label string, t friday.Totals) {
+		fmt.Fprintf(table, "%s\t%.0f\t%d\t%d\t%d\t%d\t%.0f min\n", label,
+			t.GuestMinutes, t.LateCourses, t.LostParties, t.CooledPlates, t.RemadePlates, t.Overtime.Minutes())
+	}
+	for _, absence := range comparison.Absences {
+		s := evening.Shifts[absence.Shift]
+		row(fmt.Sprintf("%s, %s %s-%s", s.Person, s.Role, clock(s.Start), clock(s.End)), absence.Totals)
+	}
+	row("nobody", comparison.FullRota)
+	return table.Flush()
+}
+
+func showEvening(out io.Writer, evening friday.Evening) error {
+	report, err := friday.Play(evening)
+	if err != nil {
+		return err
+	}
+
+	table := tabwriter.NewWriter(out, 0, 0, 2, ' ', 0)
+	fmt.Fprintln(table, "Booked\tGuests\tMinutes late, by course\tCooled\tRemade\tEnding")
+	for i, visit := range report.Visits {
+		delays, cooled := "", 0
+		for _, course := range visit.Courses {
+			if course.Served == nil {
+				delays += "  -"
+			} else {
+				delays += fmt.Sprintf("%3.0f", course.Delay.Minutes())
+			}
+		}
+		for _, plate := range visit.Plates {
+			if plate.HasCooled {
+				cooled++
+			}
+		}
+		booking := evening.Bookings[i]
+		fmt.Fprintf(table, "%s\t%d\t%s\t%d\t%d\t%s\n", clock(booking.Time), booking.Guests, delays, cooled, len(visit.Remakes), visit.Ending)
+	}
+
+	fmt.Fprintln(table)
+	for _, h := range report.Handovers {
+		fmt.Fprintf(table, "At %s, %s passes table %s to %s.\n", clock(h.Time),
+			report.Staff[h.From].Person, evening.Tables[h.Table].Name, report.Staff[h.To].Person)
+	}
+	for _, need := range report.Needs[:min(3, len(report.Needs))] {
+		fmt.Fprintf(table, "Another %s from %s to %s would save %.0f guest-minutes.\n",
+			need.Role, clock(need.Start), clock(need.Start+30*time.Minute), need.SavedGuestMinutes)
+	}
+	return table.Flush()
+}
+
+func clock(t time.Duration) string {
+	return fmt.Sprintf("%02d:%02d", int(t.Hours())%24, int(t.Minutes())%60)
+}

@@ -1,0 +1,91 @@
+package main
+
+import (
+	"fmt"
+	"slices"
+	"strings"
+	"testing"
+	"time"
+
+	"onefewer/friday"
+)
+
+func output(t *testing.T, args ...string) []string {
+	t.Helper()
+	var out strings.Builder
+	if err := run(&out, sampleFriday(), args); err != nil {
+		t.Fatal(err)
+	}
+	return strings.Split(strings.TrimSpace(out.String()), "\n")
+}
+
+func TestTheClosingWaiterIsMissedMostAndTheEarlyOneLeast(t *testing.T) {
+	lines := output(t)
+	if len(lines) != 10 || !strings.HasPrefix(lines[1], "Ben,") || !strings.HasPrefix(lines[8], "Dev,") {
+		t.Error(strings.Join(lines, "\n"))
+	}
+}
+
+func TestTheGreatestNeedIsForTheRoleThatIsMissing(t *testing.T) {
+	for person, want := range map[string]string{
+		"Jonas": "Another cook from 19:30 to 20:00",
+		"Chloe": "Another waiter from 21:00 to 21:30",
+	} {
+		lines := output(t, person)
+		if got := lines[len(lines)-3]; !strings.HasPrefix(got, want) {
+			t.Errorf("without %s: got %q, want %q", person, got, want)
+		}
+	}
+}
+
+func TestAnUnknownNameIsAnError(t *testing.T) {
+	if err := run(&strings.Builder{}, sampleFriday(), []string{"Zed"}); err == nil {
+		t.Error("Zed was accepted")
+	}
+}
+
+// enlarged returns the sample with this many times the tables, places, bookings and staff.
+func enlarged(times int) friday.Evening {
+	evening := sampleFriday()
+	evening.Tables = slices.Repeat(evening.Tables, times)
+	evening.Bookings = slices.Repeat(evening.Bookings, times)
+	evening.Shifts = slices.Repeat(evening.Shifts, times)
+	for i := range evening.Tables {
+		evening.Tables[i].Name = fmt.Sprint(i)
+	}
+	for i := range evening.Shifts {
+		evening.Shifts[i].Person += fmt.Sprint(i)
+	}
+	for i := range evening.Stations {
+		evening.Stations[i].Places *= times
+	}
+	return evening
+}
+
+func TestAVeryLargeRestaurant(t *testing.T) {
+	evening := enlarged(10)
+	start := time.Now()
+	report, err := friday.Play(evening)
+	if err != nil || len(report.Visits) != 270 || report.Totals.LostParties != 0 {
+		t.Fatal(err, report.Totals)
+	}
+	t.Log("Play took", time.Since(start))
+
+	start = time.Now()
+	comparison, err := friday.OneFewer(evening)
+	if err != nil || len(comparison.Absences) != 80 || comparison.FullRota != report.Totals {
+		t.Fatal(err, comparison.FullRota)
+	}
+	t.Log("OneFewer took", time.Since(start))
+}
+
+func TestAVeryLargeRestaurantWithTheStaffOfASmallOne(t *testing.T) {
+	evening := enlarged(10)
+	evening.Shifts = sampleFriday().Shifts
+	start := time.Now()
+	report, err := friday.Play(evening)
+	if err != nil || report.Totals.LostParties == 0 || len(report.Needs) == 0 {
+		t.Fatal(err, report.Totals)
+	}
+	t.Logf("Play took %v, and gave %+v", time.Since(start), report.Totals)
+}
