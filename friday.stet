@@ -24,6 +24,8 @@ export fn default_house() -> House { House {} }
 
 // Plays the evening as its rota stands. The same evening always gives the same report.
 export fn play(evening: Evening) -> Report fails Problem {
+  claim if succeeds { result.service.keeps_the_rules() }
+
   validate(evening)
   service = run(evening)
   Report { totals: add_up(evening, service), needs: needs(evening, service), service }

@@ -21,3 +21,20 @@ pub fn gather(shifts: [Shift]) -> List<Person> {
 pub fn Person.is_on_shift(self, role: Role, now: Int) -> Bool {
   @shifts.any(shift => shift.role == role and shift.start <= now < shift.end)
 }
+
+pub fn waiters_on_shift(crew: [Person], now: Int) -> List<Size> {
+  claim every waiter in result {
+    waiter < crew.size and crew[waiter].is_on_shift(:waiter, now)
+  }
+
+  claim result.is_empty() == not crew.any(person => person.is_on_shift(:waiter, now))
+
+  var waiters = List<Size>()
+  for at, person in crew {
+    invariant waiters.is_empty() == not crew[..at].any(other => other.is_on_shift(:waiter, now))
+
+    if person.is_on_shift(:waiter, now) { waiters.push(at) }
+  }
+
+  waiters
+}

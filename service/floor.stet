@@ -2,8 +2,8 @@
 
 part errands
 
-import ./crew { Person, gather }
-import ./diary { Task, Work }
+import ./crew { Person, gather, waiters_on_shift }
+import ./diary { Task, Work, one_at_a_time }
 import ./evening { Evening, House, Spot, Table }
 import ./kitchen { Kitchen }
 import ./party { Errand, Party }
@@ -25,6 +25,12 @@ pub data Timesheet {
   tasks: List<Task>,
   // How long they stayed outside their shifts, to finish an errand or to see their tables out.
   overtime: Int,
+}
+
+pub spec fn Service.keeps_the_rules(self) -> Bool {
+  (every sheet in @staff { one_at_a_time(sheet.tasks) }) and every visit in @visits {
+    visit.has_courses_in_turn() and visit.clears_whole_courses() and visit.has_only_fresh_plates()
+  }
 }
 
 type Floor {
@@ -58,6 +64,8 @@ const pass = Spot { x: 0, y: 0 }
 
 // The evening has to have been validated.
 pub fn run(evening: Evening) -> Service {
+  claim result.keeps_the_rules()
+
   var floor = Floor(evening), now = 0
   loop {
     floor.update_parties(now)
@@ -113,13 +121,16 @@ fn Floor.update_parties(edit self, now: Int) {
 
 // A waiter who has no colleague to pass their tables to keeps them, and stays on.
 fn Floor.hand_over_tables(edit self, now: Int) {
+  // While any waiter is on shift, every open table is left with one who is.
+  claim if @crew.any(person => person.is_on_shift(:waiter, now)) {
+    every waiter, person in @crew {
+      if @sections.waiters.has(waiter) { person.is_on_shift(:waiter, now) }
+    }
+  }
+
   loop {
     leaving = @waiter_off_shift(now) else return
-    var colleagues = List<Size>()
-    for waiter, person in @crew {
-      if person.is_on_shift(:waiter, now) { colleagues.push(waiter) }
-    }
-
+    colleagues = waiters_on_shift(@crew, now)
     if colleagues.is_empty() { return }
     @handovers.append(@sections.hand_over(leaving, colleagues, now))
   }

@@ -67,7 +67,9 @@ pub fn Kitchen.plan(
   now: Int,
   aim: Int,
 ) -> List<Plate>? {
-  var dishes = names.map(name => copy @menu.get(name) else panic("orders are validated"))
+  require names.all(name => @menu.has(name))
+
+  var dishes = names.map(name => copy @menu.get(name) else panic("it's on the menu"))
   dishes.sort_by(dish => -dish.cooking_time())
 
   var plates = List<Plate>(), finish = aim

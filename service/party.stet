@@ -27,6 +27,22 @@ pub type Party {
   plates: List<ServedPlate> = [],
   remakes: List<Remake> = [],
 }
+  claim every plate in @plates { plate.ready <= plate.picked_up <= plate.spoils }
+  claim every plate in @plates {
+    plate.course <= @cleared.size and plate.served <= @attended_until
+  }
+  claim every plate in @plates {
+    every course, time in @cleared {
+      (if course == plate.course - 1 { time <= plate.served })
+        and (if course == plate.course { plate.served <= time })
+    }
+  }
+  claim match @stage {
+    :expected | :choosing(_) => @cleared.is_empty() and @plates.is_empty()
+    :awaiting_food(since) => @cleared.is_empty() or @cleared[@cleared.size - 1] <= since
+    :eating(until) => @attended_until <= until
+    :awaiting_bill(_) | :gone(_) => true
+  }
 
 type Stage =
   | expected
@@ -134,15 +150,15 @@ pub fn Party.serve(
   picked_up: Int,
   served: Int,
 ) {
-  require @can_be_served(picked_up) and picked_up <= served
+  proved require @can_be_served(picked_up) and picked_up <= served
 
   course = @cleared.size
+  @attended_until = max(@attended_until, served)
   for _ in 0..room {
     at = @ticket.plates.find_where(plate => can_go(plate, picked_up)) else break
     @plates.push(served_plate(@ticket.plates.remove(at), course, picked_up, served))
   }
 
-  @attended_until = max(@attended_until, served)
   if not @ticket.plates.is_empty() or @ticket.lacks_cook { return }
 
   // Another waiter may still be on the way with the rest of the course.
@@ -239,6 +255,10 @@ pub fn Party.next_event(self, now: Int) -> Int? {
 }
 
 pub fn Party.visit(self) -> Visit {
+  claim result.has_courses_in_turn()
+    and result.clears_whole_courses()
+    and result.has_only_fresh_plates()
+
   :gone(departure) = @stage else panic("a service goes on until every party has left")
   courses = List.filled_by(@booking.courses.size, at => CourseResult {
     due: @due.get(at),

@@ -41,6 +41,28 @@ pub data ServedPlate {
 // A plate that was thrown away for being held too long, and ordered again.
 pub data Remake { course: Size, dish: Text, ready: Int, binned: Int }
 
+// A plate only arrives once the course before it has been cleared.
+pub spec fn Visit.has_courses_in_turn(self) -> Bool {
+  every plate in @plates {
+    every at, course in @courses {
+      if at == plate.course - 1 { course.cleared is some(cleared) and cleared <= plate.served }
+    }
+  }
+}
+
+// No course is cleared while one of its own plates is still to come, so a table never has two.
+pub spec fn Visit.clears_whole_courses(self) -> Bool {
+  every plate in @plates {
+    every at, course in @courses {
+      if at == plate.course and course.cleared is some(cleared) { plate.served <= cleared }
+    }
+  }
+}
+
+pub spec fn Visit.has_only_fresh_plates(self) -> Bool {
+  every plate in @plates { plate.ready <= plate.picked_up <= plate.spoils }
+}
+
 pub fn course_delay(due: Int?, served: Int?, patience: Size) -> Int {
   claim if due is some(wanted) and served is some(came) and wanted <= came <= wanted + patience {
     result == came - wanted
