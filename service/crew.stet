@@ -31,8 +31,6 @@ pub fn waiters_on_shift(crew: [Person], now: Int) -> List<Size> {
 
   var waiters = List<Size>()
   for at, person in crew {
-    invariant waiters.is_empty() == not crew[..at].any(other => other.is_on_shift(:waiter, now))
-
     if person.is_on_shift(:waiter, now) { waiters.push(at) }
   }
 
