@@ -11,3 +11,36 @@
 4. A dish that was held too long never leaves the kitchen. It's remade.
 5. Two parties never share a table, and a station never holds more dishes than it has places.
 6. Losing guests never makes a rota look better: every booking is in the report, and a course that never came counts as the worst delay.
+
+## Other rules
+**Delays**
+- The first course is due a set time after the booking, so a wait for a table counts as delay. Each other course is due a set pause after the one before was eaten, so no delay is counted twice.
+- A course is served when its last plate arrives.
+- A party leaves when a course is overdue by the house's patience. That course, and each after it, counts as delayed by the patience, and no course counts for more. The table is free at once, and the party's unstarted cooking is canceled.
+- Shifts are ranked by guest delay, and ties by overtime. Cooled and remade plates don't affect the ranking.
+- Nothing is random: guests come on time, and order what the booking says.
+
+**Seating**
+- A party is seated at the smallest free table that it fits, and its wait counts from its booked time. One that has no table yet doesn't hold up the others. Tables aren't joined.
+- A party only gets a larger table than it needs if enough of that size stay free for the parties that are due during its meal.
+
+**Waiters**
+- The waiter who seats a party has its table. Of those who are free, that's the one with the fewest tables. A handed-over table also goes to whoever has the fewest.
+- Only a table's own waiter takes its order and its bill. Anyone on shift may serve or clear it, if their own tables need nothing or if it fits on a tray that they're already carrying.
+- Food comes first, and then whoever has waited longest, allowing for the walk. A waiter with dirty plates may only clear another table before dropping them off.
+- Waiters walk a metre a second, along the aisles. An errand that was begun on shift is finished, as overtime.
+
+**The kitchen**
+- It gets the first course when the order is taken, and each other when the one before is served. It aims for the time that the course is due, and doesn't replan an earlier ticket for a later one.
+- A step's hands-on time has to fit within a cook's shift. Different cooks may do a dish's steps, and a dish may wait between them, which takes no place and doesn't count as being held.
+- A plate is held from when it's ready until it's picked up, and it cools until it's served.
+- A course waits at the pass until all of it is ready. Once one of its plates has been remade, the rest go out as they're ready.
+- If no remaining cook can make one of a ticket's dishes, none of that ticket is made, and the party waits until its patience ends.
+
+**Needs**
+- The extra cook can work every station. Half hours start on the hour or the half hour, and only those that save some delay are listed.
+
+**Input**
+- Shifts with the same name are one person's, and may not overlap. A person may cook in one shift and wait in another.
+- Times are whole seconds that fit in 32 bits. Counts and distances fit in 16.
+- These are refused: a repeated or unknown name, a party that fits no table, an empty dish, course or booking, a station or tray that holds nothing, a step, errand or hold limit of no time, and a patience that's no longer than the grace.
