@@ -44,6 +44,42 @@ func TestAnUnknownNameIsAnError(t *testing.T) {
 	}
 }
 
+func TestNoPlateIsServedAfterStandingTooLong(t *testing.T) {
+	full := sampleFriday()
+	rotas := map[string]friday.Evening{"nobody": full}
+	for i, shift := range full.Shifts {
+		rotas[shift.Person] = full.Without(i)
+	}
+	menu := map[string]friday.Dish{}
+	for _, dish := range full.Menu {
+		menu[dish.Name] = dish
+	}
+
+	for missing, evening := range rotas {
+		report, err := friday.Play(evening)
+		if err != nil {
+			t.Fatal(err)
+		}
+		for _, visit := range report.Visits {
+			for _, plate := range visit.Plates {
+				dish := menu[plate.Dish]
+				if wait := longestWait(dish, plate); wait > dish.HoldLimit {
+					t.Errorf("without %s: a %s stood for %v", missing, dish.Name, wait)
+				}
+			}
+		}
+	}
+}
+
+// longestWait returns the longest that a plate stood, between two steps or at the pass.
+func longestWait(dish friday.Dish, plate friday.Plate) (longest time.Duration) {
+	next := slices.Concat(plate.StepStarts[1:], []time.Duration{plate.PickedUp})
+	for i, step := range dish.Steps {
+		longest = max(longest, next[i]-(plate.StepStarts[i]+step.HandsOn+step.Unattended))
+	}
+	return longest
+}
+
 // enlarged returns the sample with this many times the tables, places, bookings and staff.
 func enlarged(times int) friday.Evening {
 	evening := sampleFriday()
