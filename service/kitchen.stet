@@ -17,6 +17,19 @@ type Cover { cook: Size, start: Int, end: Int }
 
 // One plate, and the plan for making it.
 pub type Plate { pub readonly dish: Dish, pub readonly ready: Int, slots: List<Slot> }
+  claim is_never_left_standing(@dish, @slots)
+  // The wait at the pass begins as the last step ends, so no waiting goes uncounted.
+  claim every at, step in @dish.steps {
+    if at == @slots.size - 1 { @ready == @slots[at].start + step.hands_on + step.unattended }
+  }
+
+// Each step has a slot, which starts once the step before has ended, and within the hold limit.
+spec fn is_never_left_standing(dish: Dish, slots: [Slot]) -> Bool {
+  slots.size == dish.steps.size and every at in 1..slots.size {
+    ended = slots[at - 1].start + dish.steps[at - 1].hands_on + dish.steps[at - 1].unattended
+    ended <= slots[at].start <= ended + dish.hold_limit
+  }
+}
 
 // When and where a step is done. It has no cook if it has no hands-on time.
 type Slot { start: Int, place: Size, cook: Size? }

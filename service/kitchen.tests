@@ -1,3 +1,4 @@
+import random
 import ./bistro { bistro, clock, cook }
 import ./crew { gather }
 import ./evening { Shift }
@@ -105,5 +106,97 @@ test "steps keep their order and fit their stations" (tickets: List<(List<Order>
 
   for moment in grilling {
     expect grilling.count(start => start <= moment < start + 540) <= 2
+  }
+}
+
+// The kitchens below work in a few seconds, so that a model can try every one. No shift goes on
+// past `closing`, and no ticket comes in or is wanted after it.
+const closing = 90
+const station_names: List<Text> = ["grill", "stove", "larder"]
+
+// Shifts are short and hold limits are tight, so a dish often has few timings or none.
+fn random_rig(edit rng: random.Rng) -> Rig {
+  shifts = List.filled_by(1 + rng.below(6), at => {
+    start = rng.below(closing - 30)
+    own: List<Text> = if rng.below(2) == 0 { [] } else { [station_names[rng.below(3)]] }
+    Shift { ..cook("cook {at}", u32(start), u32(start + 1 + rng.below(30))), stations: own }
+  })
+
+  var rig = Rig(shifts)
+  rig.kitchen.menu = Map.of(List.filled_by(4, at => "dish {at}"), name => {
+    steps = List.filled_by(1 + rng.below(4), _ => random_step(edit rng))
+    (name, Dish { name, steps, hold_limit: u32(1 + rng.below(6)) })
+  })
+
+  rig
+}
+
+fn random_step(edit rng: random.Rng) -> Step {
+  hands_on = u32(rng.below(4))
+  unattended = u32(if hands_on == 0 { 1 + rng.below(8) } else { rng.below(8) })
+  Step { station: station_names[rng.below(3)], hands_on, unattended }
+}
+
+fn is_idle(diary: Diary, start: Int, end: Int) -> Bool {
+  diary.tasks.all(task => task.end <= start or end <= task.start)
+}
+
+fn Rig.can_start(self, step: Step, start: Int) -> Bool {
+  done = start + step.hands_on
+  has_cook = step.hands_on == 0 or @crew.any(person => {
+    is_idle(person.diary, start, done) and person.shifts.any(shift => {
+      shift.can_cook_at(step.station) and shift.start <= start and done <= shift.end
+    })
+  })
+
+  places = @kitchen.station_for(step).places
+  has_cook and places.any(place => is_idle(place, start, done + step.unattended))
+}
+
+// The model: every time at which a dish could be ready, around the work that's already planned.
+fn Rig.ready_times(self, dish: Dish, now: Int) -> List<Int> {
+  // This leaves room after all the planned work, for a dish that needs no cook.
+  last_booked = @kitchen.stations.values()
+    .flat_map(station => station.places)
+    .filter_map(place => place.tasks.last()?.end)
+    .max()
+  horizon = max(last_booked else 0, closing) + dish.cooking_time()
+
+  var ends = List<Int>()
+  for at, step in dish.steps {
+    var next = List<Int>()
+    for start in now..=horizon {
+      is_fresh = at == 0 or ends.any(end => end <= start <= end + dish.hold_limit)
+      if is_fresh and @can_start(step, start) { next.push(start + step.hands_on + step.unattended) }
+    }
+
+    ends = next
+  }
+
+  ends
+}
+
+test "a dish is made if any timing keeps it fresh, and is as near on time as any" (seed: u32) {
+  var rng = random.new(seed), rig = random_rig(edit rng)
+  for _ in 0..12 {
+    dish = rig.kitchen.menu.values()[rng.below(4)]
+    now = rng.below(closing / 2)
+    aim = rng.below(closing)
+    possible = rig.ready_times(dish, now)
+    before = copy rig
+
+    plates = rig.kitchen.plan(edit rig.crew, 0, [dish.name], now, aim) else {
+      expect possible.is_empty() and rig == before
+      continue
+    }
+
+    expect plates[0].ready == (possible.filter(time => time <= aim).max() else possible.min())
+    var done = now
+    for at, step in dish.steps {
+      start = plates[0].slots[at].start
+      expect start >= done and before.can_start(step, start)
+      expect at == 0 or start - done <= dish.hold_limit
+      done = start + step.hands_on + step.unattended
+    }
   }
 }

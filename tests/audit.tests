@@ -148,6 +148,7 @@ fn Audit.check_plates(self, id: Size, visit: Visit) {
     for at, step in dish.steps {
       start = plate.step_starts[at]
       expect start >= done
+      expect at == 0 or start - done <= dish.hold_limit
       done = start + step.hands_on + step.unattended
     }
 
