@@ -8,9 +8,10 @@
 1. A table's next course is never served before the last is cleared.
 2. Nobody does two hands-on tasks at once.
 3. A departing waiter's open tables each pass to exactly one colleague.
-4. A dish that was held too long never leaves the kitchen. It's remade.
+4. No dish reaches a table after standing longer than its hold limit, whether between two steps or at the pass. One that's held too long at the pass is remade.
 5. Two parties never share a table, and a station never holds more dishes than it has places.
 6. Losing guests never makes a rota look better: every booking is in the report, and a course that never came counts as the worst delay.
+7. No dish is given up for lack of a cook while it still fits around the work already planned.
 
 ## Other rules
 **Delays**
@@ -32,10 +33,11 @@
 
 **The kitchen**
 - It gets the first course when the order is taken, and each other when the one before is served. It aims for the time that the course is due, and doesn't replan an earlier ticket for a later one.
-- A step's hands-on time has to fit within a cook's shift. Different cooks may do a dish's steps, and a dish may wait between them, which takes no place and doesn't count as being held.
-- A plate is held from when it's ready until it's picked up, and it cools until it's served.
+- A step's hands-on time has to fit within a cook's shift. Different cooks may do a dish's steps, and a dish may wait between them, which takes no place.
+- A wait between steps runs from the end of one's unattended time to the start of the next. Each may be as long as the hold limit, and they aren't added together. Rather than plan a longer one, the kitchen starts the dish later, or finishes it sooner and leaves it at the pass.
+- A plate is held at the pass from the end of its last step until it's picked up, and it cools from the end of that step until it's served.
 - A course waits at the pass until all of it is ready. Once one of its plates has been remade, the rest go out as they're ready.
-- If no remaining cook can make one of a ticket's dishes, none of that ticket is made, and the party waits until its patience ends.
+- If no remaining cook can make one of a ticket's dishes within its hold limit, none of that ticket is made, and the party waits until its patience ends.
 
 **Needs**
 - The extra cook can work every station. Half hours start on the hour or the half hour, and only those that save some delay are listed.

@@ -27,7 +27,7 @@ pub data Station {
 pub data Dish {
   name: Text,
   steps: List<Step>,
-  // How long it may wait at the pass before it has to be remade.
+  // How long it may stand at a time: between two steps, or at the pass before it has to be remade.
   hold_limit: Seconds,
   // How long it stays hot once it's ready, or none if it's served cold.
   stays_hot: Seconds? = none,

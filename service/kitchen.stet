@@ -1,8 +1,8 @@
 // Times the dishes of a ticket so that they finish together.
 //
-// Each step is first booked as early as a cook and a place allow, which shows how soon the whole
-// ticket can be ready. Then each is moved as late as it can go without making the ticket later.
-// Tickets that are already planned are never moved for a new one.
+// Each dish is first booked as early as the cooks, the places and its hold limit allow, which shows
+// how soon the whole ticket can be ready. Then each is moved as late as it can go without making
+// the ticket later. Tickets that are already planned are never moved for a new one.
 
 import ./crew { Person }
 import ./diary { Diary }
@@ -71,7 +71,7 @@ pub fn Plate.spoils(self) -> Int { @ready + @dish.hold_limit }
 pub fn Plate.step_starts(self) -> List<Int> { @slots.map(slot => slot.start) }
 
 // Plans these dishes to start no sooner than `now` and be ready at `aim`, or as soon after it as
-// they all can be. Returns none, and books nothing, if no cook is left to make one of them.
+// they all can be. Returns none, and books nothing, if no timing is left for one of them.
 pub fn Kitchen.plan(
   edit self,
   edit crew: [Person],
@@ -120,34 +120,75 @@ fn Kitchen.book_early(
   take dish: Dish,
   now: Int,
 ) -> Plate? {
-  var slots = List<Slot>(), ready = now
-  for step in dish.steps {
-    edit station = @station_for(step)
-    slot = station.nearest_slot(crew, step, ready, :later) else {
-      @cancel(edit crew, Plate { dish, ready, slots }, now)
-      return none
-    }
-
-    station.reserve(edit crew, booking, step, slot)
-    ready = slot.start + step.length()
-    slots.push(slot)
-  }
-
-  Plate { dish, ready, slots }
+  slots = try @nearest_timing(crew, dish, now, :later)
+  plate = Plate { ready: ready_time(dish, slots), dish, slots }
+  @reserve(edit crew, booking, plate)
+  plate
 }
 
 fn Kitchen.postpone(edit self, edit crew: [Person], booking: Size, edit plate: Plate, finish: Int) {
-  var deadline = finish
-  for at, step in reverse plate.dish.steps {
-    edit station = @station_for(step)
-    station.release(edit crew, plate.slots[at])
-    slot = station.nearest_slot(crew, step, deadline - step.length(), :earlier)
-      else panic("the slot that was just released still fits")
+  @cancel(edit crew, plate, plate.slots[0].start)
+  plate.slots = @nearest_timing(crew, plate.dish, finish - plate.dish.cooking_time(), :earlier)
+    else panic("the slots that were just released still fit")
 
-    station.reserve(edit crew, booking, step, slot)
-    plate.slots[at] = slot
-    deadline = slot.start
-    if at == plate.slots.size - 1 { plate.ready = slot.start + step.length() }
+  plate.ready = ready_time(plate.dish, plate.slots)
+  @reserve(edit crew, booking, plate)
+}
+
+fn ready_time(dish: Dish, slots: [Slot]) -> Int {
+  last = slots.size - 1
+  slots[last].start + dish.steps[last].length()
+}
+
+// Returns a slot for each step, with no wait between them that's over the hold limit. They're as
+// near as they can be, in one direction, to doing the steps back to back from `from`.
+//
+// Steps only move in that direction, and only as far as they have to, so none passes a time at
+// which it could have been done. If one runs out of slots, no timing fits.
+fn Kitchen.nearest_timing(
+  self,
+  crew: [Person],
+  dish: Dish,
+  from: Int,
+  direction: Direction,
+) -> List<Slot>? {
+  claim if result is some(timing) { is_never_left_standing(dish, timing) }
+
+  var slots = List<Slot>(), start = from
+  for step in dish.steps {
+    slots.push(try @station_for(step).nearest_slot(crew, step, start, direction))
+    start += step.length()
+  }
+
+  var at = 1
+  while at < slots.size {
+    // This is negative if the two steps overlap, and positive if they're too far apart.
+    wait = slots[at].start - slots[at - 1].start - dish.steps[at - 1].length()
+    excess = wait - wait.clamp(0, dish.hold_limit)
+    if excess == 0 {
+      at += 1
+      continue
+    }
+
+    // Moving either step would mend the wait, but only one of them would go the right way.
+    (moved, shift) = if (excess > 0) == (direction == :later) {
+      (at - 1, excess)
+    } else {
+      (at, -excess)
+    }
+
+    step = dish.steps[moved]
+    slots[moved] =
+      try @station_for(step).nearest_slot(crew, step, slots[moved].start + shift, direction)
+    at = max(moved, 1)
+  }
+
+  slots
+}
+
+fn Kitchen.reserve(edit self, edit crew: [Person], booking: Size, plate: Plate) {
+  for at, step in plate.dish.steps {
+    @station_for(step).reserve(edit crew, booking, step, plate.slots[at])
   }
 }
 

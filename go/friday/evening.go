@@ -44,7 +44,7 @@ type Station struct {
 type Dish struct {
 	Name      string
 	Steps     []Step
-	HoldLimit time.Duration // How long it may wait at the pass before it has to be remade.
+	HoldLimit time.Duration // How long it may stand at a time: between two steps, or at the pass before it has to be remade.
 	StaysHot  time.Duration // How long it stays hot once it's ready, or 0 if it's served cold.
 }
 
