@@ -76,6 +76,19 @@ test "a ticket that can't be finished books nothing" {
   expect leaving.timing("salad", 0) == "salad 0-2"
 }
 
+test "a dish with only one timing isn't crowded out by another on its ticket" {
+  var rig = Rig([
+    Shift { ..cook("Al", clock(17), clock(19, 16)), stations: ["grill"] },
+    Shift { ..cook("Bo", clock(19, 29)), stations: ["stove"] },
+  ])
+
+  // The steak has to be the last thing that Al starts, and the first that Bo finishes.
+  steak = copy rig.kitchen.menu.get("steak") else panic("it's on the menu")
+  rig.kitchen.menu["steak"] = Dish { ..steak, hold_limit: 300 }
+  rig.kitchen.menu["chop"] = Dish { ..steak, name: "chop", hold_limit: 600 }
+  expect rig.timing(each("chop steak", "steak chop"), 0) == "steak 15-30, chop 14-31"
+}
+
 test "canceling a plate keeps the steps that have begun" {
   var rig = Rig([cook("Al")])
   plates = rig.order("steak", 0) else panic("there's a cook")
