@@ -213,3 +213,36 @@ test "a dish is made if any timing keeps it fresh, and is as near on time as any
     }
   }
 }
+
+// Whether the model finds a timing for the second dish once the first has been booked.
+fn Rig.fits_in_turn(self, first: Dish, second: Dish, now: Int) -> Bool {
+  var rig = copy self
+  rig.kitchen.book_early(edit rig.crew, 0, first, now) is not none
+    and not rig.ready_times(second, now).is_empty()
+}
+
+test "two dishes are made if either fits around the other" (seed: u32) {
+  var rng = random.new(seed), rig = random_rig(edit rng)
+  menu = rig.kitchen.menu.values()
+  for _ in 0..12 {
+    (one, other) = (menu[rng.below(4)], menu[rng.below(4)])
+    now = rng.below(closing / 2)
+    before = copy rig
+    if rig.kitchen.plan(edit rig.crew, 0, [one.name, other.name], now, now) is some(plates) {
+      expect plates.map(plate => plate.dish.name).sorted() == [one.name, other.name].sorted()
+      continue
+    }
+
+    expect rig == before
+
+    // Dishes of one step are only tried with the slower one first.
+    (slow, quick) = if one.cooking_time() >= other.cooking_time() {
+      (one, other)
+    } else {
+      (other, one)
+    }
+
+    expect not rig.fits_in_turn(slow, quick, now)
+    if one.steps.size > 1 or other.steps.size > 1 { expect not rig.fits_in_turn(quick, slow, now) }
+  }
+}
