@@ -1,6 +1,7 @@
 # Notes
 
 ## Open questions
+- **Do the other dishes on a ticket count as "work already planned"?** For now they do, once they're booked, since the search for every way to interleave a ticket grows too fast to run. Dishes are booked slowest first, and if one is left out, the ticket is tried again with that one first. So a ticket that only fits by some other interleaving is "no cook". One whose dishes all have one step isn't tried again, because such evenings have to play exactly as before.
 - **Who takes the tables of the last waiter to leave?** SPEC.md says that they pass to a colleague, and there may be none. For now that waiter stays on until the tables finish or a colleague arrives, seats nobody new, and is reported as working overtime. Cooks always leave on time.
 - **What makes a half hour "most needed"?** For now the evening is played again with one more cook, or one more waiter, for just that half hour, and half hours are ranked by the delay that this saves.
 
@@ -32,7 +33,7 @@
 - Waiters walk a metre a second, along the aisles. An errand that was begun on shift is finished, as overtime.
 
 **The kitchen**
-- It gets the first course when the order is taken, and each other when the one before is served. It aims for the time that the course is due, and doesn't replan an earlier ticket for a later one.
+- It gets the first course when the order is taken, and each other when the one before is served. It aims for the time that the course is due, and doesn't replan an earlier ticket for a later one, even by changing its cook or its place at a station.
 - A step's hands-on time has to fit within a cook's shift. Different cooks may do a dish's steps, and a dish may wait between them, which takes no place.
 - A wait between steps runs from the end of one's unattended time to the start of the next. Each may be as long as the hold limit, and they aren't added together. Rather than plan a longer one, the kitchen starts the dish later, or finishes it sooner and leaves it at the pass.
 - A plate is held at the pass from the end of its last step until it's picked up, and it cools from the end of that step until it's served.

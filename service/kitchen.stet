@@ -85,16 +85,8 @@ pub fn Kitchen.plan(
   var dishes = names.map(name => copy @menu.get(name) else panic("it's on the menu"))
   dishes.sort_by(dish => -dish.cooking_time())
 
-  var plates = List<Plate>(), finish = aim
-  for dish in take dishes {
-    plate = @book_early(edit crew, booking, dish, now) else {
-      for booked in plates { @cancel(edit crew, booked, now) }
-      return none
-    }
-
-    finish = max(finish, plate.ready)
-    plates.push(plate)
-  }
+  var plates = try @book_all_early(edit crew, booking, dishes, now), finish = aim
+  for plate in plates { finish = max(finish, plate.ready) }
 
   // The dishes that keep worst get the last slots. The second round lets a step move into a slot
   // that another left in the first.
@@ -110,6 +102,34 @@ pub fn Kitchen.plan(
 pub fn Kitchen.cancel(edit self, edit crew: [Person], plate: Plate, now: Int) {
   for at, slot in plate.slots {
     if slot.start >= now { @station_for(plate.dish.steps[at]).release(edit crew, slot) }
+  }
+}
+
+// Books all of the dishes or none, each around those before it.
+//
+// Between steps, the hold limit can leave a dish so few timings that another on the ticket takes
+// them. So the ticket is tried again with that dish first, once for each kind of dish.
+fn Kitchen.book_all_early(
+  edit self,
+  edit crew: [Person],
+  booking: Size,
+  take dishes: List<Dish>,
+  now: Int,
+) -> List<Plate>? {
+  var tried_first = Set<Text>()
+  loop {
+    var plates = List<Plate>()
+    for dish in dishes {
+      plates.push(@book_early(edit crew, booking, dish, now) else break)
+    }
+
+    if plates.size == dishes.size { return plates }
+    for plate in plates { @cancel(edit crew, plate, now) }
+
+    left_out = dishes[plates.size].name
+    tried_first.add(dishes[0].name)
+    if tried_first.has(left_out) or dishes.all(dish => dish.steps.size == 1) { return none }
+    dishes.sort_by(dish => dish.name != left_out)
   }
 }
 

@@ -89,6 +89,15 @@ test "a dish with only one timing isn't crowded out by another on its ticket" {
   expect rig.timing(each("chop steak", "steak chop"), 0) == "steak 15-30, chop 14-31"
 }
 
+test "a ticket whose dishes all have one step is only tried with the slowest first" {
+  var rig = Rig([
+    cook("Al", clock(17), clock(19, 2)),
+    Shift { ..cook("Bo", clock(19, 5)), stations: ["stove"] },
+  ])
+
+  expect rig.timing("salad fish", 0) == "no cook"
+}
+
 test "canceling a plate keeps the steps that have begun" {
   var rig = Rig([cook("Al")])
   plates = rig.order("steak", 0) else panic("there's a cook")
