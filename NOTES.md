@@ -2,8 +2,6 @@
 
 ## Open questions
 - **Do the other dishes on a ticket count as "work already planned"?** For now they do, once they're booked, since the search for every way to interleave a ticket grows too fast to run. Dishes are booked slowest first, and if one is left out, the ticket is tried again with that one first. So a ticket that only fits by some other interleaving is "no cook". One whose dishes all have one step isn't tried again, because such evenings have to play exactly as before.
-- **Who takes the tables of the last waiter to leave?** SPEC.md says that they pass to a colleague, and there may be none. For now that waiter stays on until the tables finish or a colleague arrives, seats nobody new, and is reported as working overtime. Cooks always leave on time.
-- **What makes a half hour "most needed"?** For now the evening is played again with one more cook, or one more waiter, for just that half hour, and half hours are ranked by the delay that this saves.
 
 ## Rules that must always hold
 1. A table's next course is never served before the last is cleared.
@@ -28,6 +26,7 @@
 
 **Waiters**
 - The waiter who seats a party has its table. Of those who are free, that's the one with the fewest tables. A handed-over table also goes to whoever has the fewest.
+- A departing waiter with no colleague stays on until their tables finish or a colleague arrives, seats nobody new, and is reported as working overtime. Cooks always leave on time.
 - Only a table's own waiter takes its order and its bill. Anyone on shift may serve or clear it, if their own tables need nothing or if it fits on a tray that they're already carrying.
 - Food comes first, and then whoever has waited longest, allowing for the walk. A waiter with dirty plates may only clear another table before dropping them off.
 - Waiters walk a metre a second, along the aisles. An errand that was begun on shift is finished, as overtime.
@@ -41,6 +40,7 @@
 - If no remaining cook can make one of a ticket's dishes within its hold limit, none of that ticket is made, and the party waits until its patience ends.
 
 **Needs**
+- A need is the delay that one more cook, or one more waiter, saves in just that half hour. It's found by playing the evening again with them, and half hours are ranked by it.
 - The extra cook can work every station. Half hours start on the hour or the half hour, and only those that save some delay are listed.
 
 **Input**
