@@ -12,7 +12,7 @@ pub data Visit {
 }
 
 // The last three are ways of running out of patience: at the door, at the table, or at the table
-// with no cook left who could make the order.
+// with no cook left who could make the order within its hold limits.
 pub type Ending = finished | never_seated | walked_out | no_cook
 
 pub data Seating { time: Int, table: Size, waiter: Size }

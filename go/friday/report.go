@@ -56,7 +56,7 @@ const (
 	Finished    Ending = "finished"
 	NeverSeated Ending = "never seated" // They ran out of patience at the door.
 	WalkedOut   Ending = "walked out"   // They ran out of patience at the table.
-	NoCook      Ending = "no cook"      // The same, with no cook left who could make their order.
+	NoCook      Ending = "no cook"      // The same, with no cook left who could make their order within its hold limits.
 )
 
 // Visit is what became of a booking.
