@@ -1,91 +1,17 @@
 // Plays random evenings, and checks each report against the rules, using only the evening and the
 // report.
 
-import random
+import ./evenings { at_random_pace, random_evening }
 import /friday { one_fewer, play }
 import /service/diary { Task, Work }
-import /service/evening {
-  Booking, Course, Dish, Evening, House, Role, Shift, Spot, Station, Step, Table,
-}
+import /service/evening { Dish, Evening, Shift, Spot, Step }
 import /service/floor { Service, run }
 import /service/validation { validate }
 import /service/visit { Visit }
 
-// Times are drawn on a grid, so that things often happen at the same moment. Rotas are often too
-// thin, and have gaps, split shifts and people who both cook and wait.
-fn random_evening(seed: u32) -> Evening {
-  var rng = random.new(seed)
-  grid = [1, 30, 60][rng.below(3)]
-  stations = List.filled_by(1 + rng.below(3), at => Station {
-    name: "station {at}",
-    places: u16(1 + rng.below(4)),
-  })
-
-  tables = List.filled_by(1 + rng.below(6), at => Table {
-    name: "table {at}",
-    seats: u16(if at == 0 { 6 } else { 1 + rng.below(6) }),
-    spot: Spot { x: i16(rng.below(3) * 15), y: i16(rng.below(3) * 15 - 15) },
-  })
-
-  menu = List.filled_by(1 + rng.below(5), at => Dish {
-    name: "dish {at}",
-    steps: List.filled_by(1 + rng.below(3), _ => random_step(edit rng, stations, grid)),
-    hold_limit: draw(edit rng, 60, 900, grid),
-    stays_hot: if rng.below(3) == 0 { none } else { draw(edit rng, 0, 300, grid) },
-  })
-
-  bookings = List.filled_by(rng.below(14), at => Booking {
-    name: "party {at}",
-    time: draw(edit rng, 0, 7200, 900),
-    guests: u16(1 + rng.below(6)),
-    courses: List.filled_by(1 + rng.below(3), _ => Course {
-      dishes: List.filled_by(1 + rng.below(5), _ => menu[rng.below(menu.size)].name),
-      eating: draw(edit rng, 0, 1200, grid),
-    }),
-  })
-
-  house = House {
-    tray: u16(1 + rng.below(8)),
-    choosing: draw(edit rng, 0, 300, grid),
-    pause: draw(edit rng, 0, 600, grid),
-    patience: draw(edit rng, 360, 3600, grid),
-  }
-
-  shifts = random_shifts(edit rng, stations)
-  Evening { tables, stations, menu, bookings, shifts, house }
-}
-
-fn draw(edit rng: random.Rng, low: Int, high: Int, grid: Int) -> u32 {
-  u32(low + rng.below((high - low) / grid + 1) * grid)
-}
-
-fn random_step(edit rng: random.Rng, stations: [Station], grid: Int) -> Step {
-  hands_on = draw(edit rng, 0, 120, grid)
-  unattended = draw(edit rng, if hands_on == 0 { 60 } else { 0 }, 240, grid)
-  Step { station: stations[rng.below(stations.size)].name, hands_on, unattended }
-}
-
-fn random_shifts(edit rng: random.Rng, stations: [Station]) -> List<Shift> {
-  var shifts = List<Shift>()
-  for person in 0..rng.below(9) {
-    var start = draw(edit rng, 0, 1800, 900)
-    for _ in 0..=rng.below(3) {
-      role = Role.all[rng.below(2)]
-      end = start + draw(edit rng, 900, 9000, 900)
-      is_specialist = role == :cook and rng.below(3) == 0
-      own: List<Text> = if is_specialist { [stations[rng.below(stations.size)].name] } else { [] }
-      shifts.push(Shift { person: "person {person}", role, start, end, stations: own })
-      start = end + draw(edit rng, 0, 900, 900)
-    }
-  }
-
-  shifts
-}
-
 type Audit { evening: Evening, service: Service }
 
-fn Audit.new(seed: u32) -> Audit {
-  evening = random_evening(seed)
+fn Audit.new(take evening: Evening) -> Audit {
   validate(evening)
   Audit { service: run(evening), evening }
 }
@@ -208,6 +134,41 @@ fn Audit.check_hands(self) {
   }
 }
 
+// Each errand takes the walk from where the last one ended, and then the house's time for it.
+fn Audit.check_errand_times(self, tasks: [Task]) {
+  house = @evening.house
+  pass = Spot {}
+  var here = pass
+  for task in tasks {
+    if task.work == :cook { continue }
+    visit = @service.visits[task.booking]
+    table = @evening.tables[visit.seating?.table else panic("the party was seated")].spot
+    (there, length): (Spot, Int) = match task.work {
+      :seat => (table, house.seating)
+      :take_order => (table, house.ordering)
+      :pick_up => (pass, house.picking_up)
+      :serve => (table, house.serving)
+      :clear => (table, @clearing_time(task, table))
+      :bill => (table, house.billing)
+      :drop_off => (pass, house.dropping_off)
+      :cook => panic("cooking isn't an errand")
+    }
+
+    expect task.end - task.start == metres(here, there) + length
+    here = there
+  }
+}
+
+// Each trayful but the last is taken to the pass as part of the clearing.
+fn Audit.clearing_time(self, task: Task, table: Spot) -> Int {
+  house = @evening.house
+  course = @tasks_for(task.booking, :clear).find(task) else panic("it's one of them")
+  trays = @evening.bookings[task.booking].courses[course].dishes.size.ceil_div(house.tray)
+  trays * house.clearing + (trays - 1) * (2 * metres(table, Spot {}) + house.dropping_off)
+}
+
+fn metres(from: Spot, to: Spot) -> Int { (Int(from.x) - to.x).abs() + (Int(from.y) - to.y).abs() }
+
 // Follows a table from waiter to waiter, for as long as one party has it.
 fn Audit.check_table(self, id: Size, visit: Visit) {
   expect (visit.seating is none) == (visit.ending == :never_seated)
@@ -251,14 +212,17 @@ fn Audit.check(self) {
 
   @check_kitchen()
   @check_hands()
+  for sheet in @service.staff { @check_errand_times(sheet.tasks) }
 }
 
-test "any evening keeps the rules" (seed: u32) { Audit(seed).check() }
+test "any evening keeps the rules" (seed: u32) { Audit(random_evening(seed)).check() }
 
-test "a waiter who is about to cook doesn't take on a party" { Audit(6721).check() }
+test "any evening keeps the rules at any pace" (seed: u32) { Audit(at_random_pace(seed)).check() }
+
+test "a waiter who is about to cook doesn't take on a party" { Audit(random_evening(6721)).check() }
 
 test "the random evenings reach every ending, and remakes, handovers and overtime" {
-  audits = List.filled_by(60, seed => Audit(u32(seed)))
+  audits = List.filled_by(60, seed => Audit(random_evening(u32(seed))))
   for audit in audits { audit.check() }
 
   visits = audits.flat_map(audit => audit.service.visits)

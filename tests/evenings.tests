@@ -1,0 +1,100 @@
+// Random evenings that the tests share.
+
+import random
+import /service/evening {
+  Booking, Course, Dish, Evening, House, Role, Shift, Spot, Station, Step, Table,
+}
+
+// Times are drawn on a grid, so that things often happen at the same moment. Rotas are often too
+// thin, and have gaps, split shifts and people who both cook and wait.
+pub fn random_evening(seed: u32) -> Evening {
+  var rng = random.new(seed)
+  grid = [1, 30, 60][rng.below(3)]
+  stations = List.filled_by(1 + rng.below(3), at => Station {
+    name: "station {at}",
+    places: u16(1 + rng.below(4)),
+  })
+
+  tables = List.filled_by(1 + rng.below(6), at => Table {
+    name: "table {at}",
+    seats: u16(if at == 0 { 6 } else { 1 + rng.below(6) }),
+    spot: Spot { x: i16(rng.below(3) * 15), y: i16(rng.below(3) * 15 - 15) },
+  })
+
+  menu = List.filled_by(1 + rng.below(5), at => Dish {
+    name: "dish {at}",
+    steps: List.filled_by(1 + rng.below(3), _ => random_step(edit rng, stations, grid)),
+    hold_limit: draw(edit rng, 60, 900, grid),
+    stays_hot: if rng.below(3) == 0 { none } else { draw(edit rng, 0, 300, grid) },
+  })
+
+  bookings = List.filled_by(rng.below(14), at => Booking {
+    name: "party {at}",
+    time: draw(edit rng, 0, 7200, 900),
+    guests: u16(1 + rng.below(6)),
+    courses: List.filled_by(1 + rng.below(3), _ => Course {
+      dishes: List.filled_by(1 + rng.below(5), _ => menu[rng.below(menu.size)].name),
+      eating: draw(edit rng, 0, 1200, grid),
+    }),
+  })
+
+  house = House {
+    tray: u16(1 + rng.below(8)),
+    choosing: draw(edit rng, 0, 300, grid),
+    pause: draw(edit rng, 0, 600, grid),
+    patience: draw(edit rng, 360, 3600, grid),
+  }
+
+  shifts = random_shifts(edit rng, stations)
+  Evening { tables, stations, menu, bookings, shifts, house }
+}
+
+// The same evening, in a house whose errands each take a time of their own. Some take longer than
+// the gap between two shifts.
+pub fn at_random_pace(seed: u32) -> Evening {
+  evening = random_evening(seed)
+  var rng = random.new(~seed)
+  grid = [1, 30, 60][rng.below(3)]
+  longest = [60, 240, 1200][rng.below(3)]
+  house = House {
+    ..evening.house,
+    seating: draw(edit rng, grid, longest, grid),
+    ordering: draw(edit rng, grid, longest, grid),
+    picking_up: draw(edit rng, grid, 60, grid),
+    serving: draw(edit rng, grid, longest, grid),
+    clearing: draw(edit rng, grid, longest, grid),
+    billing: draw(edit rng, grid, longest, grid),
+    dropping_off: draw(edit rng, grid, longest, grid),
+    first_course: draw(edit rng, 0, 2400, grid),
+    grace: draw(edit rng, 0, 300, grid),
+  }
+
+  Evening { ..evening, house }
+}
+
+fn draw(edit rng: random.Rng, low: Int, high: Int, grid: Int) -> u32 {
+  u32(low + rng.below((high - low) / grid + 1) * grid)
+}
+
+fn random_step(edit rng: random.Rng, stations: [Station], grid: Int) -> Step {
+  hands_on = draw(edit rng, 0, 120, grid)
+  unattended = draw(edit rng, if hands_on == 0 { 60 } else { 0 }, 240, grid)
+  Step { station: stations[rng.below(stations.size)].name, hands_on, unattended }
+}
+
+fn random_shifts(edit rng: random.Rng, stations: [Station]) -> List<Shift> {
+  var shifts = List<Shift>()
+  for person in 0..rng.below(9) {
+    var start = draw(edit rng, 0, 1800, 900)
+    for _ in 0..=rng.below(3) {
+      role = Role.all[rng.below(2)]
+      end = start + draw(edit rng, 900, 9000, 900)
+      is_specialist = role == :cook and rng.below(3) == 0
+      own: List<Text> = if is_specialist { [stations[rng.below(stations.size)].name] } else { [] }
+      shifts.push(Shift { person: "person {person}", role, start, end, stations: own })
+      start = end + draw(edit rng, 0, 900, 900)
+    }
+  }
+
+  shifts
+}
