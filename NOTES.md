@@ -29,6 +29,7 @@
 - A departing waiter with no colleague stays on until their tables finish or a colleague arrives, seats nobody new, and is reported as working overtime. Cooks always leave on time.
 - Only a table's own waiter takes its order and its bill. Anyone on shift may serve or clear it, if their own tables need nothing or if it fits on a tray that they're already carrying.
 - Food comes first, and then whoever has waited longest, allowing for the walk. A waiter with dirty plates may only clear another table before dropping them off.
+- Nobody takes on an errand that their own cooking would interrupt, even for their own table. It waits for a colleague, or for a gap between their dishes. Only dropping off dirty plates may be put off, and holding them outside a shift is overtime.
 - Waiters walk a metre a second, along the aisles. An errand that was begun on shift is finished, as overtime.
 
 **The kitchen**

@@ -55,6 +55,11 @@ pub fn Diary.opening_before(self, from: Int, length: Int) -> Int {
   start
 }
 
+// Returns the first time after `now` at which a task ends.
+pub fn Diary.next_end(self, now: Int) -> Int? {
+  @tasks.get(@tasks.partition_point(task => task.end <= now))?.end
+}
+
 // Puts a task in the first opening from `from` on.
 pub fn Diary.book(edit self, work: Work, booking: Size, from: Int, length: Int) -> ignorable Task {
   require length > 0

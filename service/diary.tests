@@ -18,6 +18,11 @@ test "a canceled task leaves an opening" {
   expect diary.opening_after(10, 10) == 20 and diary.tasks.size == 2
 }
 
+test "the next end is that of the task in hand, or else of the next one" {
+  diary = diary_of([(10, 20), (25, 30)])
+  expect [0, 19, 20, 29, 30].map(now => diary.next_end(now)) == [20, 20, 30, 30, none]
+}
+
 type Time = Int where 0 <= it <= 60
 type Length = Int where 1 <= it <= 12
 

@@ -38,21 +38,29 @@ fn Floor.is_own(self, waiter: Size, call: Call) -> Bool {
 
 // Anyone on shift can carry plates, but only a table's own waiter takes its order and its bill.
 fn Floor.may_answer(self, waiter: Size, call: Call, now: Int) -> Bool {
-  @sections.waiters[call.table] == waiter or match call.errand {
-    :seat | :serve | :clear =>
-      @crew[waiter].is_on_shift(:waiter, now) and @has_time_for(waiter, call, now)
+  is_allowed = @sections.waiters[call.table] == waiter or match call.errand {
+    :seat | :serve | :clear => @crew[waiter].is_on_shift(:waiter, now)
     :take_order | :bill => false
   }
+
+  is_allowed and @has_time_for(waiter, call, now)
 }
 
-// A waiter whose next shift is in the kitchen may have dishes to start, and a table would then have
-// to wait for those too.
+// A waiter who also cooks may have dishes to start. An errand that was put off until after those
+// would keep the table waiting, even once it had passed to a colleague.
 fn Floor.has_time_for(self, waiter: Size, call: Call, now: Int) -> Bool {
   state = @waiters[waiter]
+  spot = @tables[call.table].spot
+  length = match call.errand {
+    :seat => state.spot.walk_to(spot) + @house.seating
+    :take_order => state.spot.walk_to(spot) + @house.ordering
+    :serve => state.spot.walk_to(pass) + @house.picking_up + pass.walk_to(spot) + @house.serving
+    :clear => state.spot.walk_to(spot) + @clearing_time(call.id, spot)
+    :bill => state.spot.walk_to(spot) + @house.billing
+  }
+
   from = max(now, state.free_at)
-  walk = state.spot.walk_to(pass) + pass.walk_to(@tables[call.table].spot)
-  longest = max(Int(max(@house.seating, @house.clearing)), Int(@house.picking_up) + @house.serving)
-  @crew[waiter].diary.opening_after(from, walk + longest) == from
+  @crew[waiter].diary.opening_after(from, length) == from
 }
 
 fn Floor.has_work_left(self, waiter: Size) -> Bool {
@@ -161,15 +169,19 @@ fn Floor.attend(edit self, waiter: Size, call: Call, now: Int) {
   }
 }
 
-// A table with more plates than a tray holds takes extra trips to the pass and back.
 fn Floor.clear(edit self, waiter: Size, id: Size, spot: Spot, now: Int) {
-  plates = @parties[id].plates_to_clear()
-  extra_trips = (plates - 1) / @house.tray
-  trip = 2 * spot.walk_to(pass) + @house.dropping_off + @house.clearing
-  time = @send(waiter, :clear, id, spot, @house.clearing + extra_trips * trip, now)
-  @waiters[waiter].dirty_plates += plates - extra_trips * @house.tray
+  time = @send(waiter, :clear, id, spot, @clearing_time(id, spot), now)
+  @waiters[waiter].dirty_plates += @parties[id].plates_to_clear() - @extra_trips(id) * @house.tray
   @parties[id].clear(time)
 }
+
+fn Floor.clearing_time(self, id: Size, spot: Spot) -> Int {
+  trip = 2 * spot.walk_to(pass) + @house.dropping_off + @house.clearing
+  @house.clearing + @extra_trips(id) * trip
+}
+
+// A table with more plates than a tray holds takes extra trips to the pass and back.
+fn Floor.extra_trips(self, id: Size) -> Int { (@parties[id].plates_to_clear() - 1) / @house.tray }
 
 fn Floor.drop_off(edit self, waiter: Size, now: Int) {
   _ = @send(waiter, :drop_off, @waiters[waiter].last_booking, pass, @house.dropping_off, now)
@@ -187,12 +199,13 @@ fn Floor.run_food(edit self, waiter: Size, calls: [Call], now: Int) -> Bool {
   _ = @send(waiter, :pick_up, first.id, pass, @house.picking_up, now)
 
   // This includes food that comes up while the waiter is on the way.
-  others = @calls(picked_up).filter(call => call.id != first.id and @may_answer(waiter, call, now))
+  others = @calls(picked_up).filter(call => call.id != first.id)
 
   var room = Int(@house.tray)
   for call in [first] + others.sorted_by(call => call.since) {
     plates = @parties[call.id].plates_to_go(picked_up)
-    if plates == 0 or (plates > room and call.id != first.id) { continue }
+    if plates == 0 { continue }
+    if call.id != first.id and (plates > room or not @may_answer(waiter, call, now)) { continue }
 
     served = @send(waiter, :serve, call.id, @tables[call.table].spot, @house.serving, picked_up)
     @parties[call.id].serve(edit @kitchen, edit @crew, room, picked_up, served)

@@ -162,5 +162,12 @@ fn Floor.next_event(self, now: Int) -> Int? {
     for shift in person.shifts { times.extend([Int(shift.start), Int(shift.end)]) }
   }
 
+  // A cook who still has tables sees to them between dishes.
+  for entry in @sections.waiters {
+    if entry is some(waiter) and @crew[waiter].is_on_shift(:cook, now) {
+      if @crew[waiter].diary.next_end(now) is some(end) { times.push(end) }
+    }
+  }
+
   times.filter(time => time > now).min()
 }

@@ -156,3 +156,24 @@ test "a waiter who is about to cook leaves a new party to a colleague" {
   expect service.staff[0].tasks.any(task => task.work == :cook and task.start == change)
   expect service.visits[1].seating?.waiter == 1
 }
+
+// Wu goes from the floor to the kitchen at 19:31, and spends until 19:37 on the second party's
+// salads. The first party wants its bill, which takes three minutes, a little before then.
+fn with_wu_turning_cook(colleagues: [Shift]) -> Service {
+  change = clock(19, 31)
+  bookings = [party(clock(18, 53), 2, ["salad"]), party(clock(19, 10), 2, ["salad salad salad"])]
+  own = [cook("Al", clock(17), clock(19, 13)), waiter("Wu", clock(17), change), cook("Wu", change)]
+  run(bistro(bookings, own + colleagues))
+}
+
+test "a waiter who is about to cook leaves their own table's bill to whoever takes it over" {
+  service = with_wu_turning_cook([waiter("Vi", clock(19, 31))])
+  expect not service.errands(1).contains("bill") and service.errands(2).starts_with("bill:0")
+  expect service.visits[0].left == clock(19, 34) + 10
+}
+
+test "a cook who has nobody to pass their tables to sees to them once the cooking is done" {
+  service = with_wu_turning_cook([])
+  expect service.errands(1).contains("cook:1 cook:1 cook:1 pick_up:1 serve:1 bill:0")
+  expect service.visits.all(visit => visit.ending == :finished)
+}

@@ -125,6 +125,10 @@ fn Audit.check_hands(self) {
       if task.work == :pick_up { tray = 0 }
       if task.work != :serve { continue }
 
+      // Food goes straight from the pass to the tables.
+      previous = sheet.tasks[at - 1]
+      expect previous.work is :pick_up | :serve and previous.end == task.start
+
       // Two waiters may reach a table in the same second, so this is the least that one brought.
       arrivals = @tasks_for(task.booking, :serve).count(other => other.end == task.end)
       plates = @service.visits[task.booking].plates.count(plate => plate.served == task.end)
@@ -169,7 +173,31 @@ fn Audit.clearing_time(self, task: Task, table: Spot) -> Int {
 
 fn metres(from: Spot, to: Spot) -> Int { (Int(from.x) - to.x).abs() + (Int(from.y) - to.y).abs() }
 
+// A stretch of time for which one waiter has a party's table.
+type Stint { waiter: Size, from: Int, until: Int }
+
 // Follows a table from waiter to waiter, for as long as one party has it.
+fn Audit.stints(self, id: Size) -> List<Stint> {
+  visit = @service.visits[id]
+  seating = visit.seating else return []
+  opened = @tasks_for(id, :seat)[0].start
+  var stints = List<Stint>(), waiter = seating.waiter, from = opened
+  for handover in @service.handovers {
+    if handover.table != seating.table or not opened < handover.time < visit.left { continue }
+    expect handover.from == waiter and handover.time > from
+    expect not @is_waiting(waiter, handover.time) and @is_waiting(handover.to, handover.time)
+    stints.push(Stint { waiter, from, until: handover.time })
+    waiter = handover.to
+    from = handover.time
+  }
+
+  stints + [Stint { waiter, from, until: visit.left }]
+}
+
+fn Audit.all_stints(self) -> List<Stint> {
+  List.filled_by(@service.visits.size, id => @stints(id)).flat_map(stints => stints)
+}
+
 fn Audit.check_table(self, id: Size, visit: Visit) {
   expect (visit.seating is none) == (visit.ending == :never_seated)
   seating = visit.seating else return
@@ -181,25 +209,55 @@ fn Audit.check_table(self, id: Size, visit: Visit) {
     expect rival.left <= opened or visit.left <= @tasks_for(other, :seat)[0].start
   }
 
-  var waiter = seating.waiter, since = opened
-  for handover in @service.handovers {
-    if handover.table != seating.table or not opened < handover.time < visit.left { continue }
-    expect handover.from == waiter and handover.time > since
-    expect not @is_waiting(waiter, handover.time) and @is_waiting(handover.to, handover.time)
-    @check_stint(waiter, since, handover.time)
-    waiter = handover.to
-    since = handover.time
-  }
-
-  @check_stint(waiter, since, visit.left)
+  for stint in @stints(id) { @check_stint(id, stint) }
 }
 
-// A waiter only keeps a table outside their shifts while there's nobody to take it.
-fn Audit.check_stint(self, waiter: Size, from: Int, until: Int) {
+fn Audit.check_stint(self, id: Size, stint: Stint) {
+  // A waiter only keeps a table outside their shifts while there's nobody to take it.
   for time in @evening.shifts.flat_map(shift => [Int(shift.start), Int(shift.end)]) {
-    if not from <= time < until or @is_waiting(waiter, time) { continue }
+    if not stint.from <= time < stint.until or @is_waiting(stint.waiter, time) { continue }
     for colleague in 0..@service.staff.size { expect not @is_waiting(colleague, time) }
   }
+
+  // Nobody else seats the party, or takes its order or its bill.
+  for person, sheet in @service.staff {
+    for task in sheet.tasks {
+      if task.booking != id or not stint.from <= task.start < stint.until { continue }
+      if task.work is :seat | :take_order | :bill { expect person == stint.waiter }
+    }
+  }
+}
+
+// Overtime is the time outside a person's shifts in which they have a task, a table or dirty
+// plates.
+fn Audit.check_overtime(self) {
+  stints = @all_stints()
+  for person, sheet in @service.staff {
+    shifts = @evening.shifts.filter(shift => shift.person == sheet.person)
+    paid = shifts.map(shift => (Int(shift.start), Int(shift.end)))
+    var busy = sheet.tasks.map(task => (task.start, task.end))
+    for stint in stints {
+      if stint.waiter == person { busy.push((stint.from, stint.until)) }
+    }
+
+    errands = sheet.tasks.filter(task => task.work != :cook)
+    for at, task in errands {
+      if task.work == :clear { busy.push((task.end, errands[at + 1].start)) }
+    }
+
+    expect sheet.overtime == seconds_in(paid + busy) - seconds_in(paid)
+  }
+}
+
+// How many seconds are in at least one of these spans.
+fn seconds_in(spans: [(Int, Int)]) -> Int {
+  var seconds = 0, counted_until = 0
+  for (start, end) in spans.sorted() {
+    seconds += max(end - max(start, counted_until), 0)
+    counted_until = max(counted_until, end)
+  }
+
+  seconds
 }
 
 fn Audit.check(self) {
@@ -210,8 +268,13 @@ fn Audit.check(self) {
     @check_table(id, visit)
   }
 
+  // No table is handed over but those that were followed above.
+  seated = @service.visits.count(visit => visit.seating is not none)
+  expect @all_stints().size == seated + @service.handovers.size
+
   @check_kitchen()
   @check_hands()
+  @check_overtime()
   for sheet in @service.staff { @check_errand_times(sheet.tasks) }
 }
 
@@ -220,6 +283,14 @@ test "any evening keeps the rules" (seed: u32) { Audit(random_evening(seed)).che
 test "any evening keeps the rules at any pace" (seed: u32) { Audit(at_random_pace(seed)).check() }
 
 test "a waiter who is about to cook doesn't take on a party" { Audit(random_evening(6721)).check() }
+
+test "a waiter who is about to cook doesn't book an errand for a table that will have moved on" {
+  Audit(at_random_pace(5)).check()
+}
+
+test "a waiter whose dirty plates wait for their cooking is working between the two shifts" {
+  Audit(at_random_pace(1424)).check()
+}
 
 test "the random evenings reach every ending, and remakes, handovers and overtime" {
   audits = List.filled_by(60, seed => Audit(random_evening(u32(seed))))
