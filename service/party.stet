@@ -216,6 +216,7 @@ pub fn Party.pass_time(edit self, edit kitchen: Kitchen, edit crew: [Person], no
     @remakes.push(Remake {
       course: @served.size,
       dish: plate.dish.name,
+      step_starts: plate.step_starts(),
       ready: plate.ready,
       binned: now,
     })

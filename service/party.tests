@@ -69,8 +69,15 @@ test "a plate that's held too long is remade, and the rest don't wait for it" {
   expect rig.party.plates_to_go(clock(19, 24) + 1) == 1
 
   rig.wait_until(24)
-  expect rig.party.remakes
-    == [Remake { course: 0, dish: "fish", ready: clock(19, 19), binned: clock(19, 24) }]
+  expect rig.party.remakes == [
+    Remake {
+      course: 0,
+      dish: "fish",
+      step_starts: [clock(19, 15)],
+      ready: clock(19, 19),
+      binned: clock(19, 24),
+    },
+  ]
   rig.serve(25)
   expect rig.party.want() == Want { errand: :serve, since: clock(19, 28) }
   rig.serve(28)

@@ -39,7 +39,7 @@ pub data ServedPlate {
 }
 
 // A plate that was thrown away for being held too long, and ordered again.
-pub data Remake { course: Size, dish: Text, ready: Int, binned: Int }
+pub data Remake { course: Size, dish: Text, step_starts: List<Int>, ready: Int, binned: Int }
 
 // A plate only arrives once the course before it has been cleared.
 pub spec fn Visit.has_courses_in_turn(self) -> Bool {

@@ -67,10 +67,38 @@ fn Audit.check_courses(self, id: Size, visit: Visit) {
   expect @tasks_for(id, :bill).size == if visit.ending == :finished { 1 } else { 0 }
 }
 
+// A plate that was cooked to the end, whether it was then served or binned.
+type Cooked { course: Size, dish: Text, step_starts: List<Int>, ready: Int }
+
+fn cooked_for(visit: Visit) -> List<Cooked> {
+  served = visit.plates.map(plate => Cooked {
+    course: plate.course,
+    dish: plate.dish,
+    step_starts: plate.step_starts,
+    ready: plate.ready,
+  })
+
+  served + visit.remakes.map(plate => Cooked {
+    course: plate.course,
+    dish: plate.dish,
+    step_starts: plate.step_starts,
+    ready: plate.ready,
+  })
+}
+
+// When the kitchen is told of a course.
+fn Audit.ordered(self, id: Size, course: Size) -> Int {
+  if course == 0 { return @tasks_for(id, :take_order)[0].end }
+  @service.visits[id].courses[course - 1].served else panic("the course before came")
+}
+
 fn Audit.check_plates(self, id: Size, visit: Visit) {
-  for plate in visit.plates {
+  cooked = cooked_for(visit)
+  for plate in cooked {
     dish = @dish(plate.dish)
-    var done = @tasks_for(id, :take_order)[0].end
+    expect plate.step_starts.size == dish.steps.size
+
+    var done = @ordered(id, plate.course)
     for at, step in dish.steps {
       start = plate.step_starts[at]
       expect start >= done
@@ -78,7 +106,25 @@ fn Audit.check_plates(self, id: Size, visit: Visit) {
       done = start + step.hands_on + step.unattended
     }
 
-    expect done == plate.ready <= plate.picked_up <= plate.ready + dish.hold_limit
+    expect done == plate.ready
+
+    // A dish is only cooked more often than it was ordered once a plate of it has been binned.
+    wanted = @evening.bookings[id].courses[plate.course].dishes.count(name => name == plate.dish)
+    begun = cooked.count(other => {
+      (other.course, other.dish[..]) == (plate.course, plate.dish[..])
+        and other.step_starts[0] <= plate.step_starts[0]
+    })
+
+    expect begun
+      <= wanted + visit.remakes.count(other => {
+        (other.course, other.dish[..]) == (plate.course, plate.dish[..])
+          and other.binned <= plate.step_starts[0]
+      })
+  }
+
+  for plate in visit.plates {
+    dish = @dish(plate.dish)
+    expect plate.ready <= plate.picked_up <= plate.spoils == plate.ready + dish.hold_limit
     expect plate.has_cooled
       == (dish.stays_hot is some(limit) and plate.served > plate.ready + limit)
   }
@@ -88,11 +134,28 @@ fn Audit.check_plates(self, id: Size, visit: Visit) {
   }
 }
 
-// Matches each step of each served plate with a task of its own, by a cook who works that station.
+// A party's cooking is all for plates that it was served or that were binned, unless it left with
+// more on the way. Nothing is started for it after that.
+fn Audit.check_cooking(self, id: Size, visit: Visit) {
+  var tasks = @tasks_for(id, :cook)
+  for plate in cooked_for(visit) {
+    for at, step in @dish(plate.dish).steps {
+      if step.hands_on == 0 { continue }
+      start = plate.step_starts[at]
+      found = tasks.find_where(task => task.start == start and task.end == start + step.hands_on)
+      _ = tasks.remove(found else panic("a step was done by nobody"))
+    }
+  }
+
+  expect visit.ending != :finished or tasks.is_empty()
+  expect tasks.all(task => task.start < visit.left)
+}
+
+// Matches each step of each plate with a task of its own, by a cook who works that station.
 fn Audit.check_kitchen(self) {
   var steps = List<(Size, Int, Step)>()
   for id, visit in @service.visits {
-    for plate in visit.plates {
+    for plate in cooked_for(visit) {
       for at, step in @dish(plate.dish).steps { steps.push((id, plate.step_starts[at], step)) }
     }
   }
@@ -265,6 +328,7 @@ fn Audit.check(self) {
   for id, visit in @service.visits {
     @check_courses(id, visit)
     @check_plates(id, visit)
+    @check_cooking(id, visit)
     @check_table(id, visit)
   }
 

@@ -159,6 +159,7 @@ func decodePlate(in C.friday_ServedPlate) Plate {
 	}
 }
 
+// decodeRemake leaves out the times of the plate's steps, which are there for the library's own checks.
 func decodeRemake(in C.friday_Remake) Remake {
 	return Remake{Course: int(in.course), Dish: decodeText(in.dish), Ready: duration(in.ready), Binned: duration(in.binned)}
 }
