@@ -34,6 +34,7 @@
 
 **The kitchen**
 - It gets the first course when the order is taken, and each other when the one before is served. It aims for the time that the course is due, and doesn't replan an earlier ticket for a later one, even by changing its cook or its place at a station.
+- A ticket's dishes are moved towards its finish in two rounds, with those that keep worst going first. So in a crowded kitchen, one may be ready a little sooner than it had to be.
 - A step's hands-on time has to fit within a cook's shift. Different cooks may do a dish's steps, and a dish may wait between them, which takes no place.
 - A wait between steps runs from the end of one's unattended time to the start of the next. Each may be as long as the hold limit, and they aren't added together. Rather than plan a longer one, the kitchen starts the dish later, or finishes it sooner and leaves it at the pass.
 - A plate is held at the pass from the end of its last step until it's picked up, and it cools from the end of that step until it's served.

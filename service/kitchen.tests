@@ -255,3 +255,24 @@ test "two dishes are made if either fits around the other" (seed: u32) {
     if one.steps.size > 1 or other.steps.size > 1 { expect not rig.fits_in_turn(quick, slow, now) }
   }
 }
+
+test "in a tight kitchen, the hardiest dish only finishes early if it has to" (seed: u32) {
+  var rng = random.new(seed), rig = random_rig(edit rng)
+  menu = rig.kitchen.menu.values()
+  for _ in 0..8 {
+    names = List.filled_by(2 + rng.below(3), _ => menu[rng.below(4)].name)
+    now = rng.below(closing / 2)
+    aim = rng.below(closing)
+    plates = rig.kitchen.plan(edit rig.crew, 0, names, now, aim) else continue
+    finish = max(aim, plates.map(plate => plate.ready).max() else panic("it has dishes"))
+
+    // It's moved last. The others have had two rounds, and may have missed a slot that it left.
+    hardiest = plates[plates.size - 1]
+    expect plates.all(plate => plate.dish.hold_limit <= hardiest.dish.hold_limit)
+
+    var rest = copy rig
+    rest.kitchen.cancel(edit rest.crew, hardiest, now)
+    possible = rest.ready_times(hardiest.dish, now)
+    expect possible.filter(time => time <= finish).max() == hardiest.ready
+  }
+}

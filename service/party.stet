@@ -57,6 +57,8 @@ data Departure { time: Int, ending: Ending }
 // The plates of the next course that are cooking or waiting at the pass.
 type Ticket {
   plates: List<Plate> = [],
+  // When the last of them is ready. That may be one that a waiter has already set out for.
+  all_ready: Int = 0,
   // Once a plate has been remade, the rest go out as they're ready. Otherwise they would spoil
   // while they waited for it, and the course might never be served.
   is_split: Bool = false,
@@ -85,8 +87,8 @@ pub fn Party.want(self) -> Want? {
 }
 
 fn Ticket.ready(self) -> Int? {
-  times = @plates.map(plate => plate.ready)
-  if @is_split { times.min() } else { times.max() }
+  if @plates.is_empty() { return none }
+  if @is_split { @plates.map(plate => plate.ready).min() } else { @all_ready }
 }
 
 fn Party.left(self) -> Int? {
@@ -123,7 +125,10 @@ fn Party.send_to_kitchen(
   now: Int,
 ) {
   match kitchen.plan(edit crew, @id, dishes, now, @due[@served.size] - @lead) {
-    some(plates) => @ticket.plates.append(plates)
+    some(plates) => {
+      for plate in plates { @ticket.all_ready = max(@ticket.all_ready, plate.ready) }
+      @ticket.plates.append(plates)
+    }
     none => @ticket.lacks_cook = true
   }
 }

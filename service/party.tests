@@ -63,6 +63,13 @@ test "a course isn't served until its last trayful is" {
   expect rig.party.served == [Int(clock(19, 22))]
 }
 
+test "the rest of a course still waits when a waiter has set out for its last plate" {
+  var rig = Rig(["salad fish"], [cook("Al", clock(17), clock(19, 16))])
+  expect rig.party.ticket.plates.map(plate => plate.ready) == [Int(clock(19, 19)), clock(19, 15)]
+  rig.serve(19, room: 1)
+  expect rig.party.plates_to_go(clock(19, 18)) == 0 and rig.party.plates_to_go(clock(19, 19)) == 1
+}
+
 test "a plate that's held too long is remade, and the rest don't wait for it" {
   var rig = Rig(["fish salad"])
   expect rig.party.plates_to_go(clock(19, 24)) == 2

@@ -1,7 +1,7 @@
 // Plays random evenings, and checks each report against the rules, using only the evening and the
 // report.
 
-import ./evenings { at_random_pace, random_evening }
+import ./evenings { at_random_pace, random_evening, with_ample_kitchen }
 import /friday { one_fewer, play }
 import /service/diary { Task, Work }
 import /service/evening { Dish, Evening, Shift, Spot, Step }
@@ -132,6 +132,62 @@ fn Audit.check_plates(self, id: Size, visit: Visit) {
   for remake in visit.remakes {
     expect remake.binned == remake.ready + @dish(remake.dish).hold_limit
   }
+}
+
+// A course waits at the pass until all of it is ready, unless a plate has been remade.
+fn Audit.check_pickups(self, id: Size, visit: Visit) {
+  cooked = cooked_for(visit)
+  for plate in visit.plates {
+    if visit.courses[plate.course].served is none { continue }
+    if visit.remakes.any(
+      other => other.course == plate.course and other.binned <= plate.picked_up
+    ) {
+      continue
+    }
+
+    expect cooked.count(other => other.course == plate.course and other.ready <= plate.picked_up)
+      == @evening.bookings[id].courses[plate.course].dishes.size
+  }
+}
+
+// With nothing in their way, a ticket's dishes are all ready in the same second. That's just in
+// time to be served when they're due, or else as soon as the slowest can be.
+fn Audit.check_finishing_together(self, id: Size, visit: Visit) {
+  house = @evening.house
+  seating = visit.seating else return
+  lead = 2 * metres(@evening.tables[seating.table].spot, Spot {}) + house.picking_up + house.serving
+  for at, course in visit.courses {
+    cooked = cooked_for(visit).filter(plate => plate.course == at)
+    if cooked.is_empty() { continue }
+
+    // Plates that are binned together are ordered again together.
+    var tickets: List<(Int, List<Text>)> = [
+      (@ordered(id, at), @evening.bookings[id].courses[at].dishes),
+    ]
+    remakes = visit.remakes.filter(remake => remake.course == at)
+    for binned, plates in remakes.group_by(remake => remake.binned) {
+      tickets.push((binned, plates.map(plate => plate.dish)))
+    }
+
+    aim = (course.due else panic("it was ordered")) - lead
+    var expected = List<(Text, Int)>()
+    for (sent, dishes) in tickets {
+      slowest = dishes.map(name => seconds_to_cook(@dish(name))).max() else panic("it has a dish")
+      for name in dishes { expected.push((name, max(aim, sent + slowest))) }
+    }
+
+    for plate in cooked {
+      expect plate.step_starts[0] == plate.ready - seconds_to_cook(@dish(plate.dish))
+      expect expected.has((plate.dish, plate.ready))
+      _ = expected.remove(expected.find((plate.dish, plate.ready)) else panic("it's there"))
+    }
+
+    expect course.served is none or expected.is_empty()
+  }
+}
+
+fn seconds_to_cook(dish: Dish) -> Int {
+  dish.steps.sum(step => Int(step.hands_on) + step.unattended)
 }
 
 // A party's cooking is all for plates that it was served or that were binned, unless it left with
@@ -328,6 +384,7 @@ fn Audit.check(self) {
   for id, visit in @service.visits {
     @check_courses(id, visit)
     @check_plates(id, visit)
+    @check_pickups(id, visit)
     @check_cooking(id, visit)
     @check_table(id, visit)
   }
@@ -346,6 +403,11 @@ test "any evening keeps the rules" (seed: u32) { Audit(random_evening(seed)).che
 
 test "any evening keeps the rules at any pace" (seed: u32) { Audit(at_random_pace(seed)).check() }
 
+test "a ticket's dishes finish together in a kitchen that has room" (seed: u32) {
+  audit = Audit(with_ample_kitchen(at_random_pace(seed)))
+  for id, visit in audit.service.visits { audit.check_finishing_together(id, visit) }
+}
+
 test "a waiter who is about to cook doesn't take on a party" { Audit(random_evening(6721)).check() }
 
 test "a waiter who is about to cook doesn't book an errand for a table that will have moved on" {
@@ -354,6 +416,10 @@ test "a waiter who is about to cook doesn't book an errand for a table that will
 
 test "a waiter whose dirty plates wait for their cooking is working between the two shifts" {
   Audit(at_random_pace(1424)).check()
+}
+
+test "a plate doesn't leave the pass ahead of the rest of its course" {
+  Audit(random_evening(22960)).check()
 }
 
 test "the random evenings reach every ending, and remakes, handovers and overtime" {

@@ -72,6 +72,22 @@ pub fn at_random_pace(seed: u32) -> Evening {
   Evening { ..evening, house }
 }
 
+// The same evening, with more cooks and places than all of its tables' steps could fill at once.
+pub fn with_ample_kitchen(evening: Evening) -> Evening {
+  cooks = List.filled_by(100, at => Shift {
+    person: "cook {at}",
+    role: :cook,
+    start: 0,
+    end: u32.max_value(),
+  })
+
+  Evening {
+    ..evening,
+    stations: evening.stations.map(station => Station { ..station, places: 100 }),
+    shifts: evening.shifts.filter(shift => shift.role == :waiter) + cooks,
+  }
+}
+
 fn draw(edit rng: random.Rng, low: Int, high: Int, grid: Int) -> u32 {
   u32(low + rng.below((high - low) / grid + 1) * grid)
 }
