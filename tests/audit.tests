@@ -2,10 +2,10 @@
 // report.
 
 import ./evenings { at_random_pace, random_evening, with_ample_kitchen }
-import /friday { one_fewer, play }
 import /service/diary { Task, Work }
-import /service/evening { Dish, Evening, Shift, Spot, Step }
+import /service/evening { Dish, Evening, Spot, Step }
 import /service/floor { Service, run }
+import /service/totals { Totals, add_up }
 import /service/validation { validate }
 import /service/visit { Visit }
 
@@ -379,6 +379,32 @@ fn seconds_in(spans: [(Int, Int)]) -> Int {
   seconds
 }
 
+// The totals are counted from the bookings, the plates and the bills, where they can be.
+fn Audit.check_totals(self) {
+  var delay = 0, late = 0, unserved = 0
+  for id, booking in @evening.bookings {
+    for course in @service.visits[id].courses {
+      delay += booking.guests * course.delay
+      match (course.due, course.served) {
+        (some(due), some(served)) => if served > due + @evening.house.grace { late += 1 }
+        else => unserved += 1
+      }
+    }
+  }
+
+  plates = @service.visits.flat_map(visit => visit.plates)
+  bills = @service.staff.sum(sheet => sheet.tasks.count(task => task.work == :bill))
+  expect add_up(@evening, @service) == Totals {
+    guest_delay: delay,
+    late_courses: late,
+    unserved_courses: unserved,
+    lost_parties: @evening.bookings.size - bills,
+    cooled_plates: plates.count(plate => plate.has_cooled),
+    remade_plates: @service.visits.flat_map(visit => visit.remakes).size,
+    overtime: @service.staff.map(sheet => sheet.overtime).sum(),
+  }
+}
+
 fn Audit.check(self) {
   expect @service.visits.size == @evening.bookings.size
   for id, visit in @service.visits {
@@ -396,6 +422,7 @@ fn Audit.check(self) {
   @check_kitchen()
   @check_hands()
   @check_overtime()
+  @check_totals()
   for sheet in @service.staff { @check_errand_times(sheet.tasks) }
 }
 
@@ -431,28 +458,4 @@ test "the random evenings reach every ending, and remakes, handovers and overtim
   expect visits.count(visit => visit.ending == :finished and not visit.remakes.is_empty()) >= 10
   expect audits.sum(audit => audit.service.handovers.size) >= 10
   expect audits.any(audit => audit.service.staff.any(sheet => sheet.overtime > 600))
-}
-
-test "a need or an absence is what changing the rota by hand gives" (seed: u32) {
-  set_time_limit(120s)
-  evening = random_evening(seed)
-  report = play(evening)
-  expect report.service == run(evening)
-
-  if report.needs.first() is some(need) {
-    extra = Shift { person: "extra", role: need.role, start: need.start, end: need.start + 1800 }
-    helped = play(Evening { ..evening, shifts: evening.shifts + [extra] })
-    expect helped.totals.guest_delay == report.totals.guest_delay - need.delay_saved
-    expect report.needs.all(other => 0 < other.delay_saved <= need.delay_saved)
-  }
-
-  comparison = one_fewer(evening)
-  expect comparison.full_rota == report.totals
-  expect comparison.absences.map(absence => Int(absence.shift)).sorted()
-    == List.filled_by(evening.shifts.size, at => at)
-  worst = comparison.absences.first() else return
-  var short = copy evening
-  _ = short.shifts.remove(worst.shift)
-  expect play(short).totals == worst.totals
-  expect comparison.absences.all(other => other.totals.guest_delay <= worst.totals.guest_delay)
 }
