@@ -24,7 +24,9 @@ export fn default_house() -> House { House {} }
 
 // Plays the evening as its rota stands. The same evening always gives the same report.
 export fn play(evening: Evening) -> Report fails Problem {
-  claim if succeeds { result.service.keeps_the_rules() }
+  claim if succeeds {
+    result.service.keeps_the_rules() and result.service.accounts_for(evening)
+  }
 
   validate(evening)
   service = run(evening)

@@ -33,7 +33,13 @@ pub spec fn Service.keeps_the_rules(self) -> Bool {
   }
 }
 
+pub spec fn Service.accounts_for(self, evening: Evening) -> Bool {
+  @visits.size == evening.bookings.size
+    and every id, visit in @visits { visit.accounts_for(evening.bookings[id], evening.house) }
+}
+
 type Floor {
+  evening: ProofOnly<Evening>,
   house: House,
   tables: List<Table>,
   kitchen: Kitchen,
@@ -50,6 +56,9 @@ type Floor {
   present: List<Size> = [],
   handovers: List<Handover> = [],
 }
+  claim @parties.size == @evening.bookings.size and every id, party in @parties {
+    party.booking == @evening.bookings[id] and party.house == @evening.house
+  }
 
 type Waiter {
   // When their last errand ends, and where.
@@ -64,7 +73,7 @@ const pass = Spot { x: 0, y: 0 }
 
 // The evening has to have been validated.
 pub fn run(evening: Evening) -> Service {
-  claim result.keeps_the_rules()
+  claim result.keeps_the_rules() and result.accounts_for(evening)
 
   var floor = Floor(evening), now = 0
   loop {
@@ -92,6 +101,7 @@ fn Floor.new(evening: Evening) -> Floor {
   bookings = evening.bookings
   ids: List<Size> = List.filled_by(bookings.size, id => id)
   Floor {
+    evening: proof_only(evening),
     house: evening.house,
     tables: evening.tables,
     kitchen: Kitchen(evening, crew),

@@ -13,7 +13,7 @@ pub type Party {
   pub readonly id: Size,
   pub readonly booking: Booking,
   pub readonly seating: Seating? = none,
-  house: House,
+  pub readonly house: House,
   stage: Stage = :expected,
   // How long before a course is due the kitchen aims to have it ready.
   lead: Int = 0,
@@ -43,6 +43,16 @@ pub type Party {
     :eating(until) => @attended_until <= until
     :awaiting_bill(_) | :gone(_) => true
   }
+  // Only a party that has had all of its courses gets as far as the bill.
+  claim 0 < @due.size == min(@served.size + 1, @booking.courses.size)
+  claim @due[0] == @booking.time + @house.first_course
+  claim match @stage {
+    :expected | :choosing(_) => @served.is_empty()
+    :awaiting_food(_) => @cleared.size == @served.size < @booking.courses.size
+    :eating(_) => @cleared.size + 1 == @served.size <= @booking.courses.size
+    :awaiting_bill(_) => @served.size == @booking.courses.size
+    :gone(departure) => (departure.ending == :finished) == (@served.size >= @booking.courses.size)
+  }
 
 type Stage =
   | expected
@@ -71,6 +81,8 @@ pub type Errand = seat | take_order | serve | clear | bill
 pub data Want { errand: Errand, since: Int }
 
 pub fn Party.new(id: Size, take booking: Booking, house: House) -> Party {
+  require not booking.courses.is_empty()
+
   due = Int(booking.time) + house.first_course
   Party { id, booking, house, due: [due] }
 }
@@ -238,6 +250,8 @@ fn Party.patience_ends(self) -> Int? {
 }
 
 fn Party.give_up(edit self, edit kitchen: Kitchen, edit crew: [Person], now: Int) {
+  proved require @served.size < @booking.courses.size
+
   for plate in @ticket.plates { kitchen.cancel(edit crew, plate, now) }
 
   ending: Ending = if @stage is :expected {
@@ -264,6 +278,7 @@ pub fn Party.visit(self) -> Visit {
   claim result.has_courses_in_turn()
     and result.clears_whole_courses()
     and result.has_only_fresh_plates()
+  claim result.accounts_for(@booking, @house)
 
   :gone(departure) = @stage else panic("a service goes on until every party has left")
   courses = List.filled_by(@booking.courses.size, at => CourseResult {

@@ -1,5 +1,7 @@
 // What became of one booking. Times are seconds since midnight.
 
+import ./evening { Booking, House }
+
 pub data Visit {
   ending: Ending,
   seating: Seating?,
@@ -61,6 +63,26 @@ pub spec fn Visit.clears_whole_courses(self) -> Bool {
 
 pub spec fn Visit.has_only_fresh_plates(self) -> Bool {
   every plate in @plates { plate.ready <= plate.picked_up <= plate.spoils }
+}
+
+// Each course that was booked has a result, and the party is lost just if one of them never came.
+pub spec fn Visit.accounts_for(self, booking: Booking, house: House) -> Bool {
+  @courses.size == booking.courses.size
+    and (@ending == :finished) == (every course in @courses { course.served is not none })
+    and every at, course in @courses {
+      course.is_counted(house.patience)
+        and if at == 0 {
+          course.due is some(due) and due == booking.time + house.first_course
+        }
+    }
+}
+
+// A course that never came has the worst delay that any can have.
+pub spec fn CourseResult.is_counted(self, patience: Int) -> Bool {
+  match @served {
+    some(served) => @due is some(due) and @delay == min(max(served - due, 0), patience)
+    none => @delay == patience
+  }
 }
 
 pub fn course_delay(due: Int?, served: Int?, patience: Size) -> Int {
