@@ -4,7 +4,7 @@ import ./service/evening { Evening, House }
 import ./service/floor { Service, run }
 import ./service/totals { Totals, add_up }
 import ./service/validation { Problem, validate }
-import ./service/what_if { Absence, Need, absences, needs }
+import ./service/what_if { Absence, Need, absences, is_ranking, needs }
 
 pub data Report {
   service: Service,
@@ -24,6 +24,11 @@ export fn default_house() -> House { House {} }
 
 // Plays the evening as its rota stands. The same evening always gives the same report.
 export fn play(evening: Evening) -> Report fails Problem {
+  claim fails == (validate(evening) fails _)
+  claim if succeeds {
+    result.service == run(evening) and result.totals == add_up(evening, result.service)
+  }
+
   claim if succeeds {
     result.service.keeps_the_rules() and result.service.accounts_for(evening)
   }
@@ -35,6 +40,20 @@ export fn play(evening: Evening) -> Report fails Problem {
 
 // Plays the evening once with the full rota, and once without each shift.
 export fn one_fewer(evening: Evening) -> Comparison fails Problem {
+  claim fails == (validate(evening) fails _)
+  claim if succeeds {
+    is_ranking(result.absences, evening.shifts.size, result.full_rota)
+  }
+
+  // The totals are those that `play` gives, for the evening itself and for each shorter rota.
+  claim if succeeds { result.full_rota == add_up(evening, run(evening)) }
+  claim if succeeds {
+    every absence in result.absences {
+      short = Evening { ..evening, shifts: evening.shifts.without(absence.shift) }
+      absence.totals == add_up(short, run(short))
+    }
+  }
+
   validate(evening)
   full_rota = add_up(evening, run(evening))
   Comparison { full_rota, absences: absences(evening, full_rota) }

@@ -16,10 +16,32 @@ pub data Totals {
   overtime: Int = 0,
 }
 
+// The delay of the first `count` bookings.
+pub spec fn guest_delay_of(evening: Evening, service: Service, count: Int) -> Int {
+  range_list(0, count).sum(id => {
+    if evening.bookings.get(id) is some(booking) and service.visits.get(id) is some(visit) {
+      booking.guests * visit.courses.sum(course => course.delay)
+    } else {
+      0
+    }
+  })
+}
+
 pub fn add_up(evening: Evening, service: Service) -> Totals {
+  require service.visits.size == evening.bookings.size
+  claim result.guest_delay == guest_delay_of(evening, service, service.visits.size)
+  claim result.lost_parties == service.visits.count(visit => visit.ending != :finished)
+  claim result.overtime == service.staff.sum(sheet => sheet.overtime)
+
   var totals = Totals { overtime: service.staff.sum(sheet => sheet.overtime) }
   for id, visit in service.visits {
-    for course in visit.courses {
+    invariant totals.guest_delay == guest_delay_of(evening, service, id)
+
+    for at, course in visit.courses {
+      invariant totals.guest_delay
+        == guest_delay_of(evening, service, id)
+          + evening.bookings[id].guests * visit.courses[..at].sum(each => each.delay)
+
       totals.guest_delay += course.delay * evening.bookings[id].guests
       if course.served is none {
         totals.unserved_courses += 1
@@ -34,4 +56,16 @@ pub fn add_up(evening: Evening, service: Service) -> Totals {
   }
 
   totals
+}
+
+// Losing courses can't make a service look better, unless the others come sooner for it.
+pub proof fn losing_courses_saves_nothing(evening: Evening, fed: Service, hungry: Service) {
+  require fed.accounts_for(evening), hungry.accounts_for(evening)
+  require every id, visit in hungry.visits {
+    every at, course in visit.courses {
+      course.served is none or course.delay >= fed.visits[id].courses[at].delay
+    }
+  }
+
+  claim add_up(evening, hungry).guest_delay >= add_up(evening, fed).guest_delay
 }

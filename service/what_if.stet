@@ -57,8 +57,31 @@ fn busy_half_hours(evening: Evening, service: Service) -> List<Seconds> {
   starts.keys().sorted()
 }
 
+// Each shift is listed once, in order of the guest delay without it, and then of the overtime.
+pub spec fn is_ranking(absences: [Absence], shift_count: Int, full_rota: Totals) -> Bool {
+  absences.size == shift_count
+    and (every shift in 0..shift_count {
+      any absence in absences { absence.shift == shift }
+    })
+    and every at, absence in absences {
+      totals = absence.totals
+      absence.added_delay == totals.guest_delay - full_rota.guest_delay
+        and every higher in absences[..at] {
+          higher.totals.guest_delay > totals.guest_delay
+            or (higher.totals.guest_delay == totals.guest_delay
+              and higher.totals.overtime >= totals.overtime)
+        }
+    }
+}
+
 // Returns an absence for each shift, with the most harmful first.
 pub fn absences(evening: Evening, full_rota: Totals) -> List<Absence> {
+  claim is_ranking(result, evening.shifts.size, full_rota)
+  claim every absence in result {
+    absence.shift < evening.shifts.size
+      and absence.totals == totals_with(evening, evening.shifts.without(absence.shift))
+  }
+
   each_shift = List.filled_by(evening.shifts.size, shift => {
     totals = totals_with(evening, evening.shifts[..shift] + evening.shifts[shift + 1..])
     Absence { shift, totals, added_delay: totals.guest_delay - full_rota.guest_delay }
