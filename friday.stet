@@ -29,8 +29,9 @@ export fn play(evening: Evening) -> Report fails Problem {
     result.service == run(evening) and result.totals == add_up(evening, result.service)
   }
 
+  claim if succeeds { evening.menu.all_distinct(dish => dish.name) }
   claim if succeeds {
-    result.service.keeps_the_rules() and result.service.accounts_for(evening)
+    result.service.keeps_the_rules(evening) and result.service.accounts_for(evening)
   }
 
   validate(evening)

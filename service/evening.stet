@@ -85,6 +85,19 @@ pub fn Step.length(self) -> Size { Int(@hands_on) + @unattended }
 
 pub fn Dish.cooking_time(self) -> Int { @steps.sum(step => step.length()) }
 
+// The steps are done in order, and no wait between two is longer than the hold limit. The dish is
+// ready as the last one ends, so no waiting goes uncounted.
+pub spec fn Dish.is_never_left_standing(self, step_starts: [Int], ready: Int) -> Bool {
+  step_starts.size == @steps.size and every at, step in @steps {
+    ended = step_starts[at] + step.hands_on + step.unattended
+    if at == @steps.size - 1 {
+      ready == ended
+    } else {
+      ended <= step_starts[at + 1] <= ended + @hold_limit
+    }
+  }
+}
+
 pub fn Shift.can_cook_at(self, station: Str) -> Bool {
   @role == :cook and (@stations.is_empty() or @stations.any(name => name == station))
 }

@@ -27,9 +27,11 @@ pub data Timesheet {
   overtime: Int,
 }
 
-pub spec fn Service.keeps_the_rules(self) -> Bool {
+pub spec fn Service.keeps_the_rules(self, evening: Evening) -> Bool {
   (every sheet in @staff { one_at_a_time(sheet.tasks) }) and every visit in @visits {
-    visit.has_courses_in_turn() and visit.clears_whole_courses() and visit.has_only_fresh_plates()
+    visit.has_courses_in_turn()
+      and visit.clears_whole_courses()
+      and visit.has_only_fresh_plates(evening.menu)
   }
 }
 
@@ -59,6 +61,7 @@ type Floor {
   claim @parties.size == @evening.bookings.size and every id, party in @parties {
     party.booking == @evening.bookings[id] and party.house == @evening.house
   }
+  claim @kitchen.evening == @evening and every party in @parties { party.evening == @evening }
 
 type Waiter {
   // When their last errand ends, and where.
@@ -73,7 +76,7 @@ const pass = Spot { x: 0, y: 0 }
 
 // The evening has to have been validated.
 pub fn run(evening: Evening) -> Service {
-  claim result.keeps_the_rules() and result.accounts_for(evening)
+  claim result.keeps_the_rules(evening) and result.accounts_for(evening)
 
   var floor = Floor(evening), now = 0
   loop {
@@ -108,7 +111,7 @@ fn Floor.new(evening: Evening) -> Floor {
     sections: Sections(evening.tables.size),
     waiters: List.filled(crew.size, Waiter {}),
     crew,
-    parties: ids.map(id => Party(id, bookings[id], evening.house)),
+    parties: ids.map(id => Party(evening, id)),
     best_fits: bookings.map(booking => best_fit(evening.tables, booking.guests)),
     coming: Deque.of(ids.sorted_by(id => bookings[id].time)),
   }

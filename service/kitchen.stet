@@ -8,7 +8,12 @@ import ./crew { Person }
 import ./diary { Diary }
 import ./evening { Dish, Evening, Step }
 
-pub type Kitchen { menu: Map<Text, Dish>, stations: Map<Text, Station> }
+pub type Kitchen {
+  pub readonly evening: ProofOnly<Evening>,
+  menu: Map<Text, Dish>,
+  stations: Map<Text, Station>,
+}
+  claim every _, dish in @menu { @evening.menu.has(dish) }
 
 type Station { places: List<Diary>, cover: List<Cover> }
 
@@ -38,6 +43,7 @@ type Direction = later | earlier
 
 pub fn Kitchen.new(evening: Evening, crew: [Person]) -> Kitchen {
   Kitchen {
+    evening: proof_only(evening),
     menu: Map.of(evening.menu, dish => (dish.name, dish)),
     stations: Map.of(
       evening.stations,
@@ -68,7 +74,11 @@ fn cover_of(station: Str, crew: [Person]) -> List<Cover> {
 
 pub fn Plate.spoils(self) -> Int { @ready + @dish.hold_limit }
 
-pub fn Plate.step_starts(self) -> List<Int> { @slots.map(slot => slot.start) }
+pub fn Plate.step_starts(self) -> List<Int> {
+  claim @dish.is_never_left_standing(result, @ready)
+
+  @slots.map(slot => slot.start)
+}
 
 // Plans these dishes to start no sooner than `now` and be ready at `aim`, or as soon after it as
 // they all can be. Returns none, and books nothing, if no timing is left for one of them.
@@ -81,6 +91,9 @@ pub fn Kitchen.plan(
   aim: Int,
 ) -> List<Plate>? {
   require names.all(name => @menu.has(name))
+  claim if result is some(plates) {
+    every plate in plates { @evening.menu.has(plate.dish) }
+  }
 
   var dishes = names.map(name => copy @menu.get(name) else panic("it's on the menu"))
   dishes.sort_by(dish => -dish.cooking_time())
@@ -116,8 +129,14 @@ fn Kitchen.book_all_early(
   take dishes: List<Dish>,
   now: Int,
 ) -> List<Plate>? {
+  claim if result is some(plates) {
+    every plate in plates { (old dishes).has(plate.dish) }
+  }
+
   var tried_first = Set<Text>()
   loop {
+    invariant every dish in dishes { (old dishes).has(dish) }
+
     var plates = List<Plate>()
     for dish in dishes {
       plates.push(@book_early(edit crew, booking, dish, now) else break)
@@ -147,6 +166,8 @@ fn Kitchen.book_early(
 }
 
 fn Kitchen.postpone(edit self, edit crew: [Person], booking: Size, edit plate: Plate, finish: Int) {
+  claim plate.dish == old plate.dish
+
   @cancel(edit crew, plate, plate.slots[0].start)
   plate.slots = @nearest_timing(crew, plate.dish, finish - plate.dish.cooking_time(), :earlier)
     else panic("the slots that were just released still fit")

@@ -10,6 +10,12 @@ fn Rig.new(shifts: [Shift]) -> Rig {
   Rig { kitchen: Kitchen(bistro([], shifts), crew), crew }
 }
 
+fn Rig.is_same_as(self, other: Rig) -> Bool {
+  @kitchen.menu == other.kitchen.menu
+    and @kitchen.stations == other.kitchen.stations
+    and @crew == other.crew
+}
+
 // The ticket comes in at 19:00, and is wanted this many minutes later.
 fn Rig.order(edit self, names: Str, minutes: Int) -> List<Plate>? {
   @kitchen.plan(edit @crew, 0, names.words().map(name => "{name}"), clock(19), clock(19, minutes))
@@ -208,7 +214,7 @@ test "a dish is made if any timing keeps it fresh, and is as near on time as any
     before = copy rig
 
     plates = rig.kitchen.plan(edit rig.crew, 0, [dish.name], now, aim) else {
-      expect possible.is_empty() and rig == before
+      expect possible.is_empty() and rig.is_same_as(before)
       continue
     }
 
@@ -242,7 +248,7 @@ test "two dishes are made if either fits around the other" (seed: u32) {
       continue
     }
 
-    expect rig == before
+    expect rig.is_same_as(before)
 
     // Dishes of one step are only tried with the slower one first.
     (slow, quick) = if one.cooking_time() >= other.cooking_time() {

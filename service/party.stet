@@ -4,11 +4,12 @@
 // So the times here may still be in the future.
 
 import ./crew { Person }
-import ./evening { Booking, House }
+import ./evening { Booking, Evening, House }
 import ./kitchen { Kitchen, Plate }
 import ./visit { CourseResult, Ending, Remake, Seating, ServedPlate, Visit, course_delay }
 
 pub type Party {
+  pub readonly evening: ProofOnly<Evening>,
   // The position of its booking.
   pub readonly id: Size,
   pub readonly booking: Booking,
@@ -27,7 +28,9 @@ pub type Party {
   plates: List<ServedPlate> = [],
   remakes: List<Remake> = [],
 }
-  claim every plate in @plates { plate.ready <= plate.picked_up <= plate.spoils }
+  claim every plate in @ticket.plates { @evening.menu.has(plate.dish) }
+  claim every plate in @plates { plate.is_fresh(@evening.menu) }
+  claim every remake in @remakes { remake.had_spoiled(@evening.menu) }
   claim every plate in @plates {
     plate.course <= @cleared.size and plate.served <= @attended_until
   }
@@ -80,11 +83,11 @@ pub type Errand = seat | take_order | serve | clear | bill
 // What a party needs from a waiter next, and from when.
 pub data Want { errand: Errand, since: Int }
 
-pub fn Party.new(id: Size, take booking: Booking, house: House) -> Party {
-  require not booking.courses.is_empty()
-
-  due = Int(booking.time) + house.first_course
-  Party { id, booking, house, due: [due] }
+pub fn Party.new(evening: Evening, id: Size) -> Party {
+  booking = evening.bookings[id]
+  if booking.courses.is_empty() { panic("a booking with no courses is refused") }
+  due = Int(booking.time) + evening.house.first_course
+  Party { evening: proof_only(evening), id, booking, house: evening.house, due: [due] }
 }
 
 pub fn Party.want(self) -> Want? {
@@ -123,6 +126,7 @@ pub fn Party.seat(edit self, seating: Seating, walk: Size) {
 
 pub fn Party.order(edit self, edit kitchen: Kitchen, edit crew: [Person], time: Int) {
   require @stage is :choosing(_)
+  proved require kitchen.evening == @evening
 
   @attended_until = time
   @stage = :awaiting_food(time)
@@ -136,6 +140,8 @@ fn Party.send_to_kitchen(
   dishes: [Text],
   now: Int,
 ) {
+  proved require kitchen.evening == @evening
+
   match kitchen.plan(edit crew, @id, dishes, now, @due[@served.size] - @lead) {
     some(plates) => {
       for plate in plates { @ticket.all_ready = max(@ticket.all_ready, plate.ready) }
@@ -168,6 +174,7 @@ pub fn Party.serve(
   served: Int,
 ) {
   proved require @can_be_served(picked_up) and picked_up <= served
+  proved require kitchen.evening == @evening
 
   course = @cleared.size
   @attended_until = max(@attended_until, served)
@@ -222,6 +229,8 @@ pub fn Party.pay(edit self, time: Int) {
 
 // Does what happens with no waiter: the party gives up, or a plate spoils and is ordered again.
 pub fn Party.pass_time(edit self, edit kitchen: Kitchen, edit crew: [Person], now: Int) {
+  proved require kitchen.evening == @evening
+
   if @patience_ends() is some(time) and time <= now {
     @give_up(edit kitchen, edit crew, now)
     return
@@ -277,7 +286,7 @@ pub fn Party.next_event(self, now: Int) -> Int? {
 pub fn Party.visit(self) -> Visit {
   claim result.has_courses_in_turn()
     and result.clears_whole_courses()
-    and result.has_only_fresh_plates()
+    and result.has_only_fresh_plates(@evening.menu)
   claim result.accounts_for(@booking, @house)
 
   :gone(departure) = @stage else panic("a service goes on until every party has left")

@@ -8,11 +8,8 @@ type Rig { party: Party, kitchen: Kitchen, crew: List<Person> }
 fn Rig.new(courses: [Str], shifts: [Shift] = [cook("Al"), cook("Bo")]) -> Rig {
   crew = gather(shifts)
   house = House { picking_up: 30, serving: 30 }
-  var rig = Rig {
-    party: Party(0, party(clock(19), 2, courses), house),
-    kitchen: Kitchen(bistro([], shifts), crew),
-    crew,
-  }
+  evening = Evening { ..bistro([party(clock(19), 2, courses)], shifts), house }
+  var rig = Rig { party: Party(evening, 0), kitchen: Kitchen(evening, crew), crew }
 
   rig.party.seat(Seating { time: clock(19), table: 0, waiter: 0 }, 0)
   rig.party.order(edit rig.kitchen, edit rig.crew, clock(19, 5))

@@ -14,6 +14,9 @@ Problem is Shown {
 }
 
 pub fn validate(evening: Evening) fails Problem {
+  // A report names dishes, so each name has to stand for one.
+  claim if succeeds { evening.menu.all_distinct(dish => dish.name) }
+
   _ = distinct_names("tables", evening.tables.map(table => table.name))
   stations = distinct_names("stations", evening.stations.map(station => station.name))
   dishes = distinct_names("menu", evening.menu.map(dish => dish.name))

@@ -1,6 +1,6 @@
 // What became of one booking. Times are seconds since midnight.
 
-import ./evening { Booking, House }
+import ./evening { Booking, Dish, House }
 
 pub data Visit {
   ending: Ending,
@@ -61,8 +61,28 @@ pub spec fn Visit.clears_whole_courses(self) -> Bool {
   }
 }
 
-pub spec fn Visit.has_only_fresh_plates(self) -> Bool {
-  every plate in @plates { plate.ready <= plate.picked_up <= plate.spoils }
+pub spec fn Visit.has_only_fresh_plates(self, menu: [Dish]) -> Bool {
+  (every plate in @plates { plate.is_fresh(menu) })
+    and every remake in @remakes { remake.had_spoiled(menu) }
+}
+
+// By the menu's own times, it never stood for too long, either between its steps or at the pass.
+pub spec fn ServedPlate.is_fresh(self, menu: [Dish]) -> Bool {
+  any dish in menu {
+    dish.name == @dish
+      and dish.is_never_left_standing(@step_starts, @ready)
+      and @ready <= @picked_up <= @spoils
+      and @spoils == @ready + dish.hold_limit
+  }
+}
+
+// It wasn't thrown away before it had stood at the pass for its whole hold limit.
+pub spec fn Remake.had_spoiled(self, menu: [Dish]) -> Bool {
+  any dish in menu {
+    dish.name == @dish
+      and dish.is_never_left_standing(@step_starts, @ready)
+      and @binned >= @ready + dish.hold_limit
+  }
 }
 
 // Each course that was booked has a result, and the party is lost just if one of them never came.
