@@ -7,27 +7,26 @@ type Call { id: Size, errand: Errand, since: Int, table: Size }
 
 // Food comes first, since it's cooling. Then it's whoever has waited longest, allowing for the
 // walk.
-fn Floor.start_errands(edit self, now: Int) {
+fn Floor.start_errands(edit self) {
   var free = List<Size>()
   for waiter, state in @waiters {
-    if state.free_at > now { continue }
-    if @crew[waiter].is_on_shift(:waiter, now) or @has_work_left(waiter) { free.push(waiter) }
+    if state.free_at > @now { continue }
+    if @crew[waiter].is_on_shift(:waiter, @now) or @has_work_left(waiter) { free.push(waiter) }
   }
 
   if free.is_empty() { return }
 
   // A new party goes to the free waiter who has the fewest tables.
-  var calls = @calls(now)
+  var calls = @calls(@now)
   if not calls.is_empty() { free.sort_by(waiter => @sections.table_count(waiter)) }
 
   // Everyone sees to their own tables before anyone helps a colleague.
   for is_helping in [false, true] {
     for waiter in free {
-      if @waiters[waiter].free_at > now { continue }
-      open = calls.filter(
-        call => @may_answer(waiter, call, now) and (is_helping or @is_own(waiter, call))
-      )
-      if @start_errand(waiter, open, now) { calls = @calls(now) }
+      if @waiters[waiter].free_at > @now { continue }
+      open =
+        calls.filter(call => @may_answer(waiter, call) and (is_helping or @is_own(waiter, call)))
+      if @start_errand(waiter, open) { calls = @calls(@now) }
     }
   }
 }
@@ -37,18 +36,18 @@ fn Floor.is_own(self, waiter: Size, call: Call) -> Bool {
 }
 
 // Anyone on shift can carry plates, but only a table's own waiter takes its order and its bill.
-fn Floor.may_answer(self, waiter: Size, call: Call, now: Int) -> Bool {
+fn Floor.may_answer(self, waiter: Size, call: Call) -> Bool {
   is_allowed = @sections.waiters[call.table] == waiter or match call.errand {
-    :seat | :serve | :clear => @crew[waiter].is_on_shift(:waiter, now)
+    :seat | :serve | :clear => @crew[waiter].is_on_shift(:waiter, @now)
     :take_order | :bill => false
   }
 
-  is_allowed and @has_time_for(waiter, call, now)
+  is_allowed and @has_time_for(waiter, call)
 }
 
 // A waiter who also cooks may have dishes to start. An errand that was put off until after those
 // would keep the table waiting, even once it had passed to a colleague.
-fn Floor.has_time_for(self, waiter: Size, call: Call, now: Int) -> Bool {
+fn Floor.has_time_for(self, waiter: Size, call: Call) -> Bool {
   state = @waiters[waiter]
   spot = @tables[call.table].spot
   length = match call.errand {
@@ -59,7 +58,7 @@ fn Floor.has_time_for(self, waiter: Size, call: Call, now: Int) -> Bool {
     :bill => state.spot.walk_to(spot) + @house.billing
   }
 
-  from = max(now, state.free_at)
+  from = max(@now, state.free_at)
   @crew[waiter].diary.opening_after(from, length) == from
 }
 
@@ -68,22 +67,22 @@ fn Floor.has_work_left(self, waiter: Size) -> Bool {
 }
 
 // A party at the door only calls if there's a table for it.
-fn Floor.calls(self, now: Int) -> List<Call> {
+fn Floor.calls(self, time: Int) -> List<Call> {
   var calls = List<Call>(), free_tables = @sections.free_tables()
   for id in @present {
     want = @parties[id].want() else continue
-    if want.since > now { continue }
-    table = (@parties[id].seating?.table else @table_for(id, free_tables, now)) else continue
+    if want.since > time { continue }
+    table = (@parties[id].seating?.table else @table_for(id, free_tables, time)) else continue
     calls.push(Call { id, errand: want.errand, since: want.since, table })
   }
 
   calls
 }
 
-fn Floor.table_for(self, id: Size, free_tables: [Size], now: Int) -> Size? {
+fn Floor.table_for(self, id: Size, free_tables: [Size], time: Int) -> Size? {
   booking = @parties[id].booking
   choose_table(@tables, free_tables, booking.guests, seats => {
-    @tables_needed(seats, now + expected_stay(booking, @house))
+    @tables_needed(seats, time + expected_stay(booking, @house))
   })
 }
 
@@ -100,28 +99,28 @@ fn Floor.tables_needed(self, seats: u16, before: Int) -> Int {
 
 // Starts on one of these calls, and may combine it with others. Returns false if there's nothing
 // for the waiter to do.
-fn Floor.start_errand(edit self, waiter: Size, calls: [Call], now: Int) -> Bool {
+fn Floor.start_errand(edit self, waiter: Size, calls: [Call]) -> Bool {
   if @waiters[waiter].dirty_plates > 0 {
     is_food_waiting = calls.any(call => call.errand == :serve)
-    if is_food_waiting or not @clear_another(waiter, now) { @drop_off(waiter, now) }
+    if is_food_waiting or not @clear_another(waiter) { @drop_off(waiter) }
     return true
   }
 
-  if @run_food(waiter, calls, now) { return true }
+  if @run_food(waiter, calls) { return true }
 
   open = calls.filter(call => call.errand != :serve)
   call = open.min_by(call => call.since + @walk(waiter, call.table)) else return false
-  @attend(waiter, call, now)
+  @attend(waiter, call)
   true
 }
 
 // Clears the nearest table whose plates fit on the tray. Returns false if there's none.
-fn Floor.clear_another(edit self, waiter: Size, now: Int) -> Bool {
+fn Floor.clear_another(edit self, waiter: Size) -> Bool {
   room = @house.tray - @waiters[waiter].dirty_plates
-  dirty = @calls(now).filter(call => call.errand == :clear and @may_answer(waiter, call, now))
+  dirty = @calls(@now).filter(call => call.errand == :clear and @may_answer(waiter, call))
   fitting = dirty.filter(call => @parties[call.id].plates_to_clear() <= room)
   call = fitting.min_by(call => @walk(waiter, call.table)) else return false
-  @attend(waiter, call, now)
+  @attend(waiter, call)
   true
 }
 
@@ -137,10 +136,10 @@ fn Floor.send(
   id: Size,
   spot: Spot,
   length: Int,
-  now: Int,
+  earliest: Int,
 ) -> Int {
   edit state = @waiters[waiter]
-  from = max(now, state.free_at)
+  from = max(earliest, state.free_at)
   task = @crew[waiter].diary.book(work, id, from, state.spot.walk_to(spot) + length)
   state.free_at = task.end
   state.spot = spot
@@ -148,29 +147,29 @@ fn Floor.send(
   task.end
 }
 
-fn Floor.attend(edit self, waiter: Size, call: Call, now: Int) {
+fn Floor.attend(edit self, waiter: Size, call: Call) {
   spot = @tables[call.table].spot
   match call.errand {
     :seat => {
-      time = @send(waiter, :seat, call.id, spot, @house.seating, now)
+      time = @send(waiter, :seat, call.id, spot, @house.seating, @now)
       @sections.open(call.table, waiter)
       @parties[call.id].seat(Seating { time, table: call.table, waiter }, spot.walk_to(pass))
     }
     :take_order => {
-      time = @send(waiter, :take_order, call.id, spot, @house.ordering, now)
+      time = @send(waiter, :take_order, call.id, spot, @house.ordering, @now)
       @parties[call.id].order(edit @kitchen, edit @crew, time)
     }
-    :clear => @clear(waiter, call.id, spot, now)
+    :clear => @clear(waiter, call.id, spot)
     :bill => {
-      time = @send(waiter, :bill, call.id, spot, @house.billing, now)
+      time = @send(waiter, :bill, call.id, spot, @house.billing, @now)
       @parties[call.id].pay(time)
     }
     :serve => panic("food is fetched from the pass")
   }
 }
 
-fn Floor.clear(edit self, waiter: Size, id: Size, spot: Spot, now: Int) {
-  time = @send(waiter, :clear, id, spot, @clearing_time(id, spot), now)
+fn Floor.clear(edit self, waiter: Size, id: Size, spot: Spot) {
+  time = @send(waiter, :clear, id, spot, @clearing_time(id, spot), @now)
   @waiters[waiter].dirty_plates += @parties[id].plates_to_clear() - @extra_trips(id) * @house.tray
   @parties[id].clear(time)
 }
@@ -183,20 +182,20 @@ fn Floor.clearing_time(self, id: Size, spot: Spot) -> Int {
 // A table with more plates than a tray holds takes extra trips to the pass and back.
 fn Floor.extra_trips(self, id: Size) -> Int { (@parties[id].plates_to_clear() - 1) / @house.tray }
 
-fn Floor.drop_off(edit self, waiter: Size, now: Int) {
-  _ = @send(waiter, :drop_off, @waiters[waiter].last_booking, pass, @house.dropping_off, now)
+fn Floor.drop_off(edit self, waiter: Size) {
+  _ = @send(waiter, :drop_off, @waiters[waiter].last_booking, pass, @house.dropping_off, @now)
   @waiters[waiter].dirty_plates = 0
 }
 
 // Fetches the food that has waited longest, and fills the tray with other tables' if all that's
 // ready for them fits. Returns false if there's none that would still be good when the waiter got
 // to the pass.
-fn Floor.run_food(edit self, waiter: Size, calls: [Call], now: Int) -> Bool {
+fn Floor.run_food(edit self, waiter: Size, calls: [Call]) -> Bool {
   length = @waiters[waiter].spot.walk_to(pass) + @house.picking_up
-  picked_up = @crew[waiter].diary.opening_after(now, length) + length
+  picked_up = @crew[waiter].diary.opening_after(@now, length) + length
   hungry = calls.filter(call => @parties[call.id].plates_to_go(picked_up) > 0)
   first = hungry.min_by(call => call.since) else return false
-  _ = @send(waiter, :pick_up, first.id, pass, @house.picking_up, now)
+  _ = @send(waiter, :pick_up, first.id, pass, @house.picking_up, @now)
 
   // This includes food that comes up while the waiter is on the way.
   others = @calls(picked_up).filter(call => call.id != first.id)
@@ -205,7 +204,7 @@ fn Floor.run_food(edit self, waiter: Size, calls: [Call], now: Int) -> Bool {
   for call in [first] + others.sorted_by(call => call.since) {
     plates = @parties[call.id].plates_to_go(picked_up)
     if plates == 0 { continue }
-    if call.id != first.id and (plates > room or not @may_answer(waiter, call, now)) { continue }
+    if call.id != first.id and (plates > room or not @may_answer(waiter, call)) { continue }
 
     served = @send(waiter, :serve, call.id, @tables[call.table].spot, @house.serving, picked_up)
     @parties[call.id].serve(edit @kitchen, edit @crew, room, picked_up, served)

@@ -42,6 +42,7 @@ pub spec fn Service.accounts_for(self, evening: Evening) -> Bool {
 
 type Floor {
   evening: ProofOnly<Evening>,
+  now: Int = 0,
   house: House,
   tables: List<Table>,
   kitchen: Kitchen,
@@ -78,14 +79,12 @@ const pass = Spot { x: 0, y: 0 }
 pub fn run(evening: Evening) -> Service {
   claim result.keeps_the_rules(evening) and result.accounts_for(evening)
 
-  var floor = Floor(evening), now = 0
+  var floor = Floor(evening)
   loop {
-    floor.update_parties(now)
-    floor.hand_over_tables(now)
-    floor.start_errands(now)
-    next = floor.next_event(now) else break
-    floor.count_overtime(now, next)
-    now = next
+    floor.update_parties()
+    floor.hand_over_tables()
+    floor.start_errands()
+    floor.advance(floor.next_event() else break)
   }
 
   Service {
@@ -117,58 +116,61 @@ fn Floor.new(evening: Evening) -> Floor {
   }
 }
 
-fn Floor.update_parties(edit self, now: Int) {
-  while @coming.first() is some(id) and @parties[id].booking.time <= now {
+fn Floor.update_parties(edit self) {
+  while @coming.first() is some(id) and @parties[id].booking.time <= @now {
     @present.push(id)
     @coming.pop_front()
   }
 
   for id in @present {
     edit party = @parties[id]
-    party.pass_time(edit @kitchen, edit @crew, now)
-    if party.has_left(now) and party.seating is some(seating) { @sections.close(seating.table) }
+    party.pass_time(edit @kitchen, edit @crew, @now)
+    if party.has_left(@now) and party.seating is some(seating) { @sections.close(seating.table) }
   }
 
-  @present.retain(id => not @parties[id].has_left(now))
+  @present.retain(id => not @parties[id].has_left(@now))
 }
 
 // A waiter who has no colleague to pass their tables to keeps them, and stays on.
-fn Floor.hand_over_tables(edit self, now: Int) {
+fn Floor.hand_over_tables(edit self) {
   // While any waiter is on shift, every open table is left with one who is.
-  claim if @crew.any(person => person.is_on_shift(:waiter, now)) {
+  claim if @crew.any(person => person.is_on_shift(:waiter, @now)) {
     every waiter, person in @crew {
-      if @sections.waiters.has(waiter) { person.is_on_shift(:waiter, now) }
+      if @sections.waiters.has(waiter) { person.is_on_shift(:waiter, @now) }
     }
   }
 
   loop {
-    leaving = @waiter_off_shift(now) else return
-    colleagues = waiters_on_shift(@crew, now)
+    leaving = @waiter_off_shift() else return
+    colleagues = waiters_on_shift(@crew, @now)
     if colleagues.is_empty() { return }
-    @handovers.append(@sections.hand_over(leaving, colleagues, now))
+    @handovers.append(@sections.hand_over(leaving, colleagues, @now))
   }
 }
 
 // Returns a waiter who has an open table, though they aren't on shift.
-fn Floor.waiter_off_shift(self, now: Int) -> Size? {
+fn Floor.waiter_off_shift(self) -> Size? {
   for entry in @sections.waiters {
-    if entry is some(waiter) and not @crew[waiter].is_on_shift(:waiter, now) { return waiter }
+    if entry is some(waiter) and not @crew[waiter].is_on_shift(:waiter, @now) { return waiter }
   }
 
   none
 }
 
-fn Floor.count_overtime(edit self, now: Int, next: Int) {
+// Moves on to the next event, and counts the overtime until then.
+fn Floor.advance(edit self, next: Int) {
   for waiter, person in @crew {
-    if person.is_on_shift(:waiter, now) or person.is_on_shift(:cook, now) { continue }
-    if @waiters[waiter].free_at > now or @has_work_left(waiter) {
-      @waiters[waiter].overtime += next - now
+    if person.is_on_shift(:waiter, @now) or person.is_on_shift(:cook, @now) { continue }
+    if @waiters[waiter].free_at > @now or @has_work_left(waiter) {
+      @waiters[waiter].overtime += next - @now
     }
   }
+
+  @now = next
 }
 
-fn Floor.next_event(self, now: Int) -> Int? {
-  var times = @present.filter_map(id => @parties[id].next_event(now))
+fn Floor.next_event(self) -> Int? {
+  var times = @present.filter_map(id => @parties[id].next_event(@now))
   if @coming.first() is some(id) { times.push(@parties[id].booking.time) }
   for waiter in @waiters { times.push(waiter.free_at) }
   for person in @crew {
@@ -177,10 +179,10 @@ fn Floor.next_event(self, now: Int) -> Int? {
 
   // A cook who still has tables sees to them between dishes.
   for entry in @sections.waiters {
-    if entry is some(waiter) and @crew[waiter].is_on_shift(:cook, now) {
-      if @crew[waiter].diary.next_end(now) is some(end) { times.push(end) }
+    if entry is some(waiter) and @crew[waiter].is_on_shift(:cook, @now) {
+      if @crew[waiter].diary.next_end(@now) is some(end) { times.push(end) }
     }
   }
 
-  times.filter(time => time > now).min()
+  times.filter(time => time > @now).min()
 }
