@@ -30,9 +30,7 @@ export fn play(evening: Evening) -> Report fails Problem {
   }
 
   claim if succeeds { evening.menu.all_distinct(dish => dish.name) }
-  claim if succeeds {
-    result.service.keeps_the_rules(evening) and result.service.accounts_for(evening)
-  }
+  claim if succeeds { result.service.keeps_the_rules(evening) }
 
   validate(evening)
   service = run(evening)

@@ -152,7 +152,7 @@ fn Floor.attend(edit self, waiter: Size, call: Call) {
   match call.errand {
     :seat => {
       time = @send(waiter, :seat, call.id, spot, @house.seating, @now)
-      @sections.open(call.table, waiter)
+      @sections.open(call.table, call.id, waiter)
       @parties[call.id].seat(Seating { time, table: call.table, waiter }, spot.walk_to(pass))
     }
     :take_order => {

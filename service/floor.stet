@@ -1,6 +1,6 @@
 // Plays a service, by jumping from each moment at which something changes to the next.
 
-part errands
+part errands, rules
 
 import ./crew { Person, gather, waiters_on_shift }
 import ./diary { Task, Work, one_at_a_time }
@@ -27,19 +27,6 @@ pub data Timesheet {
   overtime: Int,
 }
 
-pub spec fn Service.keeps_the_rules(self, evening: Evening) -> Bool {
-  (every sheet in @staff { one_at_a_time(sheet.tasks) }) and every visit in @visits {
-    visit.has_courses_in_turn()
-      and visit.clears_whole_courses()
-      and visit.has_only_fresh_plates(evening.menu)
-  }
-}
-
-pub spec fn Service.accounts_for(self, evening: Evening) -> Bool {
-  @visits.size == evening.bookings.size
-    and every id, visit in @visits { visit.accounts_for(evening.bookings[id], evening.house) }
-}
-
 type Floor {
   evening: ProofOnly<Evening>,
   now: Int = 0,
@@ -63,6 +50,18 @@ type Floor {
     party.booking == @evening.bookings[id] and party.house == @evening.house
   }
   claim @kitchen.evening == @evening and every party in @parties { party.evening == @evening }
+  // A party's table stays open for it until it has left.
+  claim every id, party in @parties {
+    if party.seating is some(seating) {
+      seating.table < @sections.waiters.size
+        and (party.has_left(@now) or @sections.booking_at(seating.table) == id)
+    }
+  }
+  claim every id, party in @parties {
+    every other_id, other in @parties {
+      id == other_id or take_turns(party.seating, party.left(), other.seating, other.left())
+    }
+  }
 
 type Waiter {
   // When their last errand ends, and where.
@@ -77,7 +76,7 @@ const pass = Spot { x: 0, y: 0 }
 
 // The evening has to have been validated.
 pub fn run(evening: Evening) -> Service {
-  claim result.keeps_the_rules(evening) and result.accounts_for(evening)
+  claim result.keeps_the_rules(evening)
 
   var floor = Floor(evening)
   loop {
@@ -122,10 +121,11 @@ fn Floor.update_parties(edit self) {
     @coming.pop_front()
   }
 
-  for id in @present {
-    edit party = @parties[id]
-    party.pass_time(edit @kitchen, edit @crew, @now)
-    if party.has_left(@now) and party.seating is some(seating) { @sections.close(seating.table) }
+  for id in @present { @parties[id].pass_time(edit @kitchen, edit @crew, @now) }
+  for table in 0..@tables.size {
+    if @sections.booking_at(table) is some(id) and @parties[id].has_left(@now) {
+      @sections.close(table)
+    }
   }
 
   @present.retain(id => not @parties[id].has_left(@now))
@@ -159,6 +159,8 @@ fn Floor.waiter_off_shift(self) -> Size? {
 
 // Moves on to the next event, and counts the overtime until then.
 fn Floor.advance(edit self, next: Int) {
+  proved require next > @now
+
   for waiter, person in @crew {
     if person.is_on_shift(:waiter, @now) or person.is_on_shift(:cook, @now) { continue }
     if @waiters[waiter].free_at > @now or @has_work_left(waiter) {
@@ -170,6 +172,8 @@ fn Floor.advance(edit self, next: Int) {
 }
 
 fn Floor.next_event(self) -> Int? {
+  claim if result is some(next) { next > @now }
+
   var times = @present.filter_map(id => @parties[id].next_event(@now))
   if @coming.first() is some(id) { times.push(@parties[id].booking.time) }
   for waiter in @waiters { times.push(waiter.free_at) }

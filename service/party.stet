@@ -46,6 +46,7 @@ pub type Party {
     :eating(until) => @attended_until <= until
     :awaiting_bill(_) | :gone(_) => true
   }
+  claim if @stage is :expected { @seating is none }
   // Only a party that has had all of its courses gets as far as the bill.
   claim 0 < @due.size == min(@served.size + 1, @booking.courses.size)
   claim @due[0] == @booking.time + @house.first_course
@@ -106,7 +107,7 @@ fn Ticket.ready(self) -> Int? {
   if @is_split { @plates.map(plate => plate.ready).min() } else { @all_ready }
 }
 
-fn Party.left(self) -> Int? {
+pub fn Party.left(self) -> Int? {
   if @stage is :gone(departure) { departure.time } else { none }
 }
 

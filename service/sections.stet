@@ -3,17 +3,31 @@
 // One table passing from a departing waiter to a colleague.
 pub data Handover { time: Int, table: Size, from: Size, to: Size }
 
-// A table has room for one waiter, so it can't be shared. A free table has none.
-pub type Sections { pub readonly waiters: List<Size?> }
+// A table has room for one waiter and one party, so neither can be shared.
+pub type Sections {
+  // A free table has none.
+  pub readonly waiters: List<Size?>,
+  // The booking that each open table is for.
+  pub readonly bookings: List<Size>,
+}
+  claim @bookings.size == @waiters.size
 
 pub fn Sections.new(table_count: Size) -> Sections {
-  Sections { waiters: List.filled_by(table_count, _ => none) }
+  Sections {
+    waiters: List.filled_by(table_count, _ => none),
+    bookings: List.filled(table_count, 0),
+  }
 }
 
-pub fn Sections.open(edit self, table: Size, waiter: Size) {
+pub fn Sections.open(edit self, table: Size, booking: Size, waiter: Size) {
   require @waiters[table] is none
 
   @waiters[table] = waiter
+  @bookings[table] = booking
+}
+
+pub fn Sections.booking_at(self, table: Size) -> Size? {
+  if @waiters[table] is none { none } else { @bookings[table] }
 }
 
 pub fn Sections.close(edit self, table: Size) { @waiters[table] = none }

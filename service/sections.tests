@@ -1,6 +1,6 @@
 test "a departing waiter's tables are shared out, to the least busy first" {
   var sections = Sections(6)
-  for table, waiter in [0, 0, 1, 0, 1] { sections.open(table, waiter) }
+  for table, waiter in [0, 0, 1, 0, 1] { sections.open(table, 10 + table, waiter) }
 
   handovers = sections.hand_over(0, [1, 2], 500)
   expect handovers.map(handover => (handover.table, handover.to)) == [(0, 2), (1, 2), (3, 1)]
@@ -10,7 +10,7 @@ test "a departing waiter's tables are shared out, to the least busy first" {
 
 test "a table that has closed isn't handed over" {
   var sections = Sections(1)
-  sections.open(0, 0)
+  sections.open(0, 0, 0)
   sections.close(0)
   expect sections.hand_over(0, [1], 500).is_empty() and sections.waiters[0] is none
 }
