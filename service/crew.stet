@@ -7,8 +7,28 @@ import ./evening { Role, Shift }
 // one shift can't overlap a task in the next.
 pub data Person { name: Text, shifts: List<Shift>, diary: Diary }
 
+// Everyone on the rota is in the crew once, with all of their own shifts and no others.
+pub spec fn is_crew_for(crew: [Person], shifts: [Shift]) -> Bool {
+  crew.all_distinct(person => person.name)
+    and (every shift in shifts {
+      any person in crew { person.name == shift.person and person.shifts.has(shift) }
+    })
+    and every person in crew {
+      every shift in person.shifts { shift.person == person.name and shifts.has(shift) }
+    }
+}
+
+// Only their diaries differ.
+pub spec fn are_same_people(crew: [Person], others: [Person]) -> Bool {
+  crew.size == others.size and every at, person in crew {
+    person.name == others[at].name and person.shifts == others[at].shifts
+  }
+}
+
 // Returns everyone who has a shift, in the order of their first ones in the list.
 pub fn gather(shifts: [Shift]) -> List<Person> {
+  claim is_crew_for(result, shifts)
+
   var crew = Map<Text, Person>()
   for shift in shifts {
     newcomer = Person { name: shift.person, shifts: [], diary: Diary() }

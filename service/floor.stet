@@ -2,7 +2,7 @@
 
 part errands, rules
 
-import ./crew { Person, gather, waiters_on_shift }
+import ./crew { Person, are_same_people, gather, is_crew_for, waiters_on_shift }
 import ./diary { Task, Work, one_at_a_time }
 import ./evening { Evening, House, Spot, Table }
 import ./kitchen { Kitchen }
@@ -29,6 +29,8 @@ pub data Timesheet {
 
 type Floor {
   evening: ProofOnly<Evening>,
+  // The crew as they were before any work was planned.
+  rota: ProofOnly<List<Person>>,
   now: Int = 0,
   house: House,
   tables: List<Table>,
@@ -50,11 +52,11 @@ type Floor {
     party.booking == @evening.bookings[id] and party.house == @evening.house
   }
   claim @kitchen.evening == @evening and every party in @parties { party.evening == @evening }
+  claim is_crew_for(@rota, @evening.shifts) and are_same_people(@crew, @rota)
   // A party's table stays open for it until it has left.
   claim every id, party in @parties {
     if party.seating is some(seating) {
-      seating.table < @sections.waiters.size
-        and (party.has_left(@now) or @sections.booking_at(seating.table) == id)
+      party.has_left(@now) or @sections.is_open_for(seating.table, id)
     }
   }
   claim every id, party in @parties {
@@ -103,6 +105,7 @@ fn Floor.new(evening: Evening) -> Floor {
   ids: List<Size> = List.filled_by(bookings.size, id => id)
   Floor {
     evening: proof_only(evening),
+    rota: proof_only(crew),
     house: evening.house,
     tables: evening.tables,
     kitchen: Kitchen(evening, crew),

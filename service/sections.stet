@@ -26,6 +26,10 @@ pub fn Sections.open(edit self, table: Size, booking: Size, waiter: Size) {
   @bookings[table] = booking
 }
 
+pub spec fn Sections.is_open_for(self, table: Size, booking: Int) -> Bool {
+  table < @waiters.size and @waiters[table] is not none and @bookings[table] == booking
+}
+
 pub fn Sections.booking_at(self, table: Size) -> Size? {
   if @waiters[table] is none { none } else { @bookings[table] }
 }
