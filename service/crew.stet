@@ -56,3 +56,32 @@ pub fn waiters_on_shift(crew: [Person], now: Int) -> List<Size> {
 
   waiters
 }
+
+// No shift starts or ends after `from` and before `until`.
+pub spec fn is_steady(crew: [Person], from: Int, until: Int) -> Bool {
+  every person in crew {
+    every shift in person.shifts {
+      not from < shift.start < until and not from < shift.end < until
+    }
+  }
+}
+
+// Returns the first time after `now` at which a shift starts or ends.
+pub fn next_shift_change(crew: [Person], now: Int) -> Int? {
+  claim if result is some(next) { next > now and is_steady(crew, now, next) }
+  claim if result is none {
+    every person in crew {
+      every shift in person.shifts { shift.start <= now and shift.end <= now }
+    }
+  }
+
+  var next: Int? = none
+  for person in crew {
+    for shift in person.shifts {
+      if shift.start > now { next = min(next else shift.start, shift.start) }
+      if shift.end > now { next = min(next else shift.end, shift.end) }
+    }
+  }
+
+  next
+}

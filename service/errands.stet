@@ -8,6 +8,8 @@ type Call { id: Size, errand: Errand, since: Int, table: Size }
 // Food comes first, since it's cooling. Then it's whoever has waited longest, allowing for the
 // walk.
 fn Floor.start_errands(edit self) {
+  claim if (old self).is_staffed() { @is_staffed() }
+
   var free = List<Size>()
   for waiter, state in @waiters {
     if state.free_at > @now { continue }
@@ -100,6 +102,9 @@ fn Floor.tables_needed(self, seats: u16, before: Int) -> Int {
 // Starts on one of these calls, and may combine it with others. Returns false if there's nothing
 // for the waiter to do.
 fn Floor.start_errand(edit self, waiter: Size, calls: [Call]) -> Bool {
+  proved require every call in calls { @is_fit_to_seat(waiter, call) }
+  claim if (old self).is_staffed() { @is_staffed() }
+
   if @waiters[waiter].dirty_plates > 0 {
     is_food_waiting = calls.any(call => call.errand == :serve)
     if is_food_waiting or not @clear_another(waiter) { @drop_off(waiter) }
@@ -148,6 +153,9 @@ fn Floor.send(
 }
 
 fn Floor.attend(edit self, waiter: Size, call: Call) {
+  proved require @is_fit_to_seat(waiter, call)
+  claim if (old self).is_staffed() { @is_staffed() }
+
   spot = @tables[call.table].spot
   match call.errand {
     :seat => {

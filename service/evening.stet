@@ -102,6 +102,10 @@ pub fn Shift.can_cook_at(self, station: Str) -> Bool {
   @role == :cook and (@stations.is_empty() or @stations.any(name => name == station))
 }
 
+pub spec fn Shift.is_waiting_at(self, time: Int) -> Bool {
+  @role == :waiter and @start <= time < @end
+}
+
 // Waiters keep to the aisles, and walk a metre in a second.
 pub fn Spot.walk_to(self, other: Spot) -> Size {
   (Int(@x) - other.x).abs() + (Int(@y) - other.y).abs()

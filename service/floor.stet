@@ -1,14 +1,16 @@
 // Plays a service, by jumping from each moment at which something changes to the next.
 
-part errands, rules
+part errands, invariants, rules
 
-import ./crew { Person, are_same_people, gather, is_crew_for, waiters_on_shift }
+import ./crew {
+  Person, are_same_people, gather, is_crew_for, is_steady, next_shift_change, waiters_on_shift,
+}
 import ./diary { Task, Work, one_at_a_time }
 import ./evening { Evening, House, Spot, Table }
 import ./kitchen { Kitchen }
 import ./party { Errand, Party }
 import ./seating { best_fit, choose_table, expected_stay }
-import ./sections { Handover, Sections }
+import ./sections { Handover, Sections, waiter_at }
 import ./visit { Seating, Visit }
 
 // Everything that happened in a service.
@@ -64,6 +66,10 @@ type Floor {
       id == other_id or take_turns(party.seating, party.left(), other.seating, other.left())
     }
   }
+  claim follows_handovers(@sections, @parties, @handovers, @now)
+  claim are_right(@handovers, @parties, @rota, @now)
+  claim @handovers.all_distinct(handover => (handover.booking, handover.time))
+  claim were_looked_after(@parties, @handovers, @rota, @now)
 
 type Waiter {
   // When their last errand ends, and where.
@@ -119,36 +125,49 @@ fn Floor.new(evening: Evening) -> Floor {
 }
 
 fn Floor.update_parties(edit self) {
+  proved require every handover in @handovers { handover.time < @now }
+  claim @has_closed_tables()
+
   while @coming.first() is some(id) and @parties[id].booking.time <= @now {
     @present.push(id)
     @coming.pop_front()
   }
 
   for id in @present { @parties[id].pass_time(edit @kitchen, edit @crew, @now) }
-  for table in 0..@tables.size {
+  @close_tables()
+  @present.retain(id => not @parties[id].has_left(@now))
+}
+
+fn Floor.close_tables(edit self) {
+  claim @has_closed_tables()
+
+  for table in 0..@sections.waiters.size {
     if @sections.booking_at(table) is some(id) and @parties[id].has_left(@now) {
       @sections.close(table)
     }
   }
-
-  @present.retain(id => not @parties[id].has_left(@now))
 }
 
 // A waiter who has no colleague to pass their tables to keeps them, and stays on.
 fn Floor.hand_over_tables(edit self) {
-  // While any waiter is on shift, every open table is left with one who is.
-  claim if @crew.any(person => person.is_on_shift(:waiter, @now)) {
-    every waiter, person in @crew {
-      if @sections.waiters.has(waiter) { person.is_on_shift(:waiter, @now) }
-    }
-  }
+  proved require @has_closed_tables()
+  claim @is_staffed()
 
   loop {
     leaving = @waiter_off_shift() else return
     colleagues = waiters_on_shift(@crew, @now)
     if colleagues.is_empty() { return }
-    @handovers.append(@sections.hand_over(leaving, colleagues, @now))
+    @hand_over(leaving, colleagues)
   }
+}
+
+fn Floor.hand_over(edit self, leaving: Size, colleagues: [Size]) {
+  proved require @has_closed_tables() and not is_waiting(@rota, leaving, @now)
+  proved require not colleagues.is_empty()
+    and every colleague in colleagues { is_waiting(@rota, colleague, @now) }
+  claim @has_closed_tables()
+
+  @handovers.append(@sections.hand_over(leaving, colleagues, @now))
 }
 
 // Returns a waiter who has an open table, though they aren't on shift.
@@ -162,7 +181,7 @@ fn Floor.waiter_off_shift(self) -> Size? {
 
 // Moves on to the next event, and counts the overtime until then.
 fn Floor.advance(edit self, next: Int) {
-  proved require next > @now
+  proved require next > @now and is_steady(@rota, @now, next) and @is_staffed()
 
   for waiter, person in @crew {
     if person.is_on_shift(:waiter, @now) or person.is_on_shift(:cook, @now) { continue }
@@ -175,14 +194,15 @@ fn Floor.advance(edit self, next: Int) {
 }
 
 fn Floor.next_event(self) -> Int? {
-  claim if result is some(next) { next > @now }
+  claim if result is some(next) { next > @now and is_steady(@rota, @now, next) }
+  claim if result is none {
+    every shift in @evening.shifts { shift.end <= @now }
+  }
 
   var times = @present.filter_map(id => @parties[id].next_event(@now))
   if @coming.first() is some(id) { times.push(@parties[id].booking.time) }
   for waiter in @waiters { times.push(waiter.free_at) }
-  for person in @crew {
-    for shift in person.shifts { times.extend([Int(shift.start), Int(shift.end)]) }
-  }
+  if next_shift_change(@crew, @now) is some(time) { times.push(time) }
 
   // A cook who still has tables sees to them between dishes.
   for entry in @sections.waiters {

@@ -135,7 +135,8 @@ test "a waiter who stays on hands over as soon as a colleague arrives" {
     [party(clock(19), 2, ["salad"])],
     [waiter("Wu", clock(17), clock(19, 10)), waiter("Vi", clock(19, 25))],
   )
-  expect service.handovers == [Handover { time: clock(19, 25), table: 0, from: 0, to: 1 }]
+  expect service.handovers
+    == [Handover { time: clock(19, 25), table: 0, booking: 0, from: 0, to: 1 }]
   expect service.staff[0].overtime == 15 * 60
 }
 

@@ -231,6 +231,8 @@ pub fn Party.pay(edit self, time: Int) {
 // Does what happens with no waiter: the party gives up, or a plate spoils and is ordered again.
 pub fn Party.pass_time(edit self, edit kitchen: Kitchen, edit crew: [Person], now: Int) {
   proved require kitchen.evening == @evening
+  claim @left() == (old self).left()
+    or ((old self).left() is none and @left() is some(time) and time >= now)
 
   if @patience_ends() is some(time) and time <= now {
     @give_up(edit kitchen, edit crew, now)

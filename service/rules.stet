@@ -5,6 +5,8 @@ part of floor
 pub spec fn Service.keeps_the_rules(self, evening: Evening) -> Bool {
   @accounts_for(evening)
     and @has_one_party_to_a_table()
+    and @hands_over_rightly(evening)
+    and @never_leaves_a_table_behind(evening)
     and @has_one_task_at_a_time(evening)
     and every visit in @visits {
       visit.has_courses_in_turn()
@@ -42,4 +44,42 @@ spec fn take_turns(one: Seating?, one_left: Int?, other: Seating?, other_left: I
   if one is some(a) and other is some(b) and a.table == b.table {
     (one_left is some(left) and left <= b.time) or (other_left is some(left) and left <= a.time)
   }
+}
+
+// A handover takes an open table from the waiter who had it, who is off shift, and gives it to one
+// who is on. No table is given to two at once.
+pub spec fn Service.hands_over_rightly(self, evening: Evening) -> Bool {
+  @handovers.all_distinct(handover => (handover.booking, handover.time))
+    and every handover in @handovers {
+      @visits.get(handover.booking) is some(visit)
+        and visit.seating is some(seating)
+        and passes_on(handover, @handovers, seating, visit.left)
+        and not @is_waiting(evening, handover.from, handover.time)
+        and @is_waiting(evening, handover.to, handover.time)
+    }
+}
+
+spec fn passes_on(handover: Handover, all: [Handover], seating: Seating, left: Int?) -> Bool {
+  handover.table == seating.table
+    and (if left is some(time) { handover.time < time })
+    and handover.from == waiter_at(all, handover.booking, seating.waiter, handover.time - 1)
+    and handover.to == waiter_at(all, handover.booking, seating.waiter, handover.time)
+}
+
+// At each second that a party is seated, its table's waiter is on shift, unless no waiter is.
+pub spec fn Service.never_leaves_a_table_behind(self, evening: Evening) -> Bool {
+  every id, visit in @visits {
+    if visit.seating is some(seating) {
+      every time in seating.time..visit.left {
+        if any shift in evening.shifts { shift.is_waiting_at(time) } {
+          @is_waiting(evening, waiter_at(@handovers, id, seating.waiter, time), time)
+        }
+      }
+    }
+  }
+}
+
+spec fn Service.is_waiting(self, evening: Evening, person: Size, time: Int) -> Bool {
+  @staff.get(person) is some(sheet)
+    and any shift in evening.shifts { shift.person == sheet.person and shift.is_waiting_at(time) }
 }

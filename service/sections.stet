@@ -1,7 +1,13 @@
 // Which waiter looks after each open table.
 
 // One table passing from a departing waiter to a colleague.
-pub data Handover { time: Int, table: Size, from: Size, to: Size }
+pub data Handover { time: Int, table: Size, booking: Size, from: Size, to: Size }
+
+// Who has a party's table at a time, if `first` is the waiter who seated it.
+pub spec fn waiter_at(handovers: [Handover], booking: Int, first: Size, time: Int) -> Size {
+  handovers.last_where(handover => handover.booking == booking and handover.time <= time)?.to
+    else first
+}
 
 // A table has room for one waiter and one party, so neither can be shared.
 pub type Sections {
@@ -61,11 +67,14 @@ pub fn Sections.hand_over(edit self, from: Size, colleagues: [Size], time: Int) 
     }
   }
 
+  claim result.all_distinct(handover => handover.table)
+
   // What's reported is what happened.
   claim every handover in result {
     handover.from == from
       and handover.time == time
       and colleagues.has(handover.to)
+      and handover.booking == @bookings[handover.table]
       and (old @waiters)[handover.table] == from
       and @waiters[handover.table] == handover.to
   }
@@ -80,7 +89,7 @@ pub fn Sections.hand_over(edit self, from: Size, colleagues: [Size], time: Int) 
     if @waiters[table] != from { continue }
     to = colleagues.min_by(colleague => @table_count(colleague)) else panic("there's a colleague")
     @waiters[table] = to
-    handovers.push(Handover { time, table, from, to })
+    handovers.push(Handover { time, table, booking: @bookings[table], from, to })
   }
 
   handovers

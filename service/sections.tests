@@ -4,7 +4,7 @@ test "a departing waiter's tables are shared out, to the least busy first" {
 
   handovers = sections.hand_over(0, [1, 2], 500)
   expect handovers.map(handover => (handover.table, handover.to)) == [(0, 2), (1, 2), (3, 1)]
-  expect handovers[0] == Handover { time: 500, table: 0, from: 0, to: 2 }
+  expect handovers[0] == Handover { time: 500, table: 0, booking: 10, from: 0, to: 2 }
   expect sections.waiters == [2, 2, 1, 1, 1, none]
 }
 

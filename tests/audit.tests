@@ -303,7 +303,7 @@ fn Audit.stints(self, id: Size) -> List<Stint> {
   var stints = List<Stint>(), waiter = seating.waiter, from = opened
   for handover in @service.handovers {
     if handover.table != seating.table or not opened < handover.time < visit.left { continue }
-    expect handover.from == waiter and handover.time > from
+    expect handover.booking == id and handover.from == waiter and handover.time > from
     expect not @is_waiting(waiter, handover.time) and @is_waiting(handover.to, handover.time)
     stints.push(Stint { waiter, from, until: handover.time })
     waiter = handover.to

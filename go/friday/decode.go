@@ -176,6 +176,7 @@ func decodeTask(in C.friday_Task) Task {
 	return Task{Start: duration(in.start), End: duration(in.end), Work: works[in.work], Booking: int(in.booking)}
 }
 
+// decodeHandover leaves out the booking, which is there for the library's own checks.
 func decodeHandover(in C.friday_Handover) Handover {
 	return Handover{Time: duration(in.time), Table: int(in.table), From: int(in.from), To: int(in.to)}
 }
