@@ -26,6 +26,10 @@ pub spec fn Diary.is_free(self, start: Int, end: Int) -> Bool {
   every task in @tasks { task.end <= start or end <= task.start }
 }
 
+pub spec fn Diary.is_busy(self, time: Int) -> Bool {
+  any task in @tasks { task.start <= time < task.end }
+}
+
 // Returns the earliest time, no sooner than `from`, at which a task of this length could start.
 pub fn Diary.opening_after(self, from: Int, length: Int) -> Int {
   require length > 0
@@ -65,6 +69,10 @@ pub fn Diary.book(edit self, work: Work, booking: Size, from: Int, length: Int) 
   require length > 0
   claim result.start >= from and result.end == result.start + length
   claim @tasks.has(result) and @tasks.size == old @tasks.size + 1
+  claim (old self).is_free(result.start, result.end)
+  claim every time: Int {
+    @is_busy(time) == ((old self).is_busy(time) or result.start <= time < result.end)
+  }
 
   start = @opening_after(from, length)
   task = Task { start, end: start + length, work, booking }
@@ -72,9 +80,16 @@ pub fn Diary.book(edit self, work: Work, booking: Size, from: Int, length: Int) 
   task
 }
 
-// Removes the task that starts at this time.
-pub fn Diary.cancel(edit self, start: Int) {
+// Removes the task that has these times.
+pub fn Diary.cancel(edit self, start: Int, length: Int) {
+  claim every time: Int {
+    @is_busy(time) == ((old self).is_busy(time) and not start <= time < start + length)
+  }
+
   at = @tasks.partition_point(task => task.start < start)
-  if at == @tasks.size or @tasks[at].start != start { panic("only a booked task is canceled") }
+  if at == @tasks.size or @tasks[at].start != start or @tasks[at].end != start + length {
+    panic("only a booked task is canceled")
+  }
+
   _ = @tasks.remove(at)
 }

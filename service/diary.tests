@@ -14,7 +14,7 @@ test "a task goes in the first opening that's long enough" {
 
 test "a canceled task leaves an opening" {
   var diary = diary_of([(10, 20), (20, 30), (30, 40)])
-  diary.cancel(20)
+  diary.cancel(20, 10)
   expect diary.opening_after(10, 10) == 20 and diary.tasks.size == 2
 }
 

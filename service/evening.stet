@@ -98,6 +98,32 @@ pub spec fn Dish.is_never_left_standing(self, step_starts: [Int], ready: Int) ->
   }
 }
 
+// How many of a station's places one plate of this dish fills at a time.
+pub spec fn Dish.load(self, step_starts: [Int], station: Text, time: Int) -> Int {
+  @load_before(@steps.size, step_starts, station, time)
+}
+
+// The same, counting only its first steps.
+pub spec fn Dish.load_before(
+  self,
+  count: Int,
+  step_starts: [Int],
+  station: Text,
+  time: Int,
+) -> Int {
+  range_list(0, count).sum(at => {
+    if @steps.get(at) is some(step) and step_starts.get(at) is some(start) {
+      step.load(start, station, time)
+    } else {
+      0
+    }
+  })
+}
+
+pub spec fn Step.load(self, start: Int, station: Text, time: Int) -> Int {
+  if @station == station and start <= time < start + @hands_on + @unattended { 1 } else { 0 }
+}
+
 pub fn Shift.can_cook_at(self, station: Str) -> Bool {
   @role == :cook and (@stations.is_empty() or @stations.any(name => name == station))
 }

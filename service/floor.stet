@@ -11,7 +11,7 @@ import ./kitchen { Kitchen }
 import ./party { Errand, Party }
 import ./seating { best_fit, choose_table, expected_stay }
 import ./sections { Handover, Sections, waiter_at }
-import ./visit { Seating, Visit }
+import ./visit { Seating, Visit, load_of }
 
 // Everything that happened in a service.
 pub data Service {
@@ -66,6 +66,12 @@ type Floor {
       id == other_id or take_turns(party.seating, party.left(), other.seating, other.left())
     }
   }
+  // Each plate has its own places in the kitchen.
+  claim every station: Text {
+    every time: Int {
+      @parties.sum(party => party.load(station, time)) <= @kitchen.load(station, time)
+    }
+  }
   claim follows_handovers(@sections, @parties, @handovers, @now)
   claim are_right(@handovers, @parties, @rota, @now)
   claim @handovers.all_distinct(handover => (handover.booking, handover.time))
@@ -94,15 +100,41 @@ pub fn run(evening: Evening) -> Service {
     floor.advance(floor.next_event() else break)
   }
 
-  Service {
-    visits: floor.parties.map(party => party.visit()),
-    staff: List.filled_by(floor.crew.size, at => Timesheet {
-      person: floor.crew[at].name,
-      tasks: floor.crew[at].diary.tasks,
-      overtime: floor.waiters[at].overtime,
+  floor.service()
+}
+
+fn Floor.service(self) -> Service {
+  proved require every shift in @evening.shifts { shift.end <= @now }
+  claim result.keeps_the_rules(@evening)
+
+  service = Service {
+    visits: @parties.map(party => party.visit()),
+    staff: List.filled_by(@crew.size, at => Timesheet {
+      person: @crew[at].name,
+      tasks: @crew[at].diary.tasks,
+      overtime: @waiters[at].overtime,
     }),
-    handovers: floor.handovers,
+    handovers: @handovers,
   }
+
+  prove every station in @evening.stations {
+    every time: Int {
+      service.visits.sum(
+        visit => load_of(visit.plates, visit.remakes, @evening.menu, station.name, time)
+      ) <= @parties.sum(party => party.load(station.name, time))
+    }
+  }
+
+  prove service.never_overfills_a_station(@evening)
+  prove every person in 0..@crew.size {
+    every time: Int {
+      service.is_waiting(@evening, person, time) == is_waiting(@rota, person, time)
+    }
+  }
+
+  prove service.hands_over_rightly(@evening)
+  prove service.never_leaves_a_table_behind(@evening)
+  service
 }
 
 fn Floor.new(evening: Evening) -> Floor {

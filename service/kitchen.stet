@@ -14,6 +14,10 @@ pub type Kitchen {
   stations: Map<Text, Station>,
 }
   claim every _, dish in @menu { @evening.menu.has(dish) }
+  claim @evening.menu.all_distinct(dish => dish.name)
+  claim every station in @evening.stations {
+    @stations.get(station.name) is some(own) and own.places.size == station.places
+  }
 
 type Station { places: List<Diary>, cover: List<Cover> }
 
@@ -42,19 +46,43 @@ type Slot { start: Int, place: Size, cook: Size? }
 type Direction = later | earlier
 
 pub fn Kitchen.new(evening: Evening, crew: [Person]) -> Kitchen {
-  Kitchen {
-    evening: proof_only(evening),
-    menu: Map.of(evening.menu, dish => (dish.name, dish)),
-    stations: Map.of(
-      evening.stations,
-      station => (
-        station.name,
-        Station {
-          places: List.filled(station.places, Diary()),
-          cover: cover_of(station.name, crew),
-        },
-      ),
-    ),
+  menu = Map.of(evening.menu, dish => (dish.name, dish))
+  if menu.size != evening.menu.size { panic("a repeated dish is refused") }
+
+  var stations = Map<Text, Station>()
+  for station in evening.stations {
+    if stations.has(station.name) { panic("a repeated station is refused") }
+    places = List.filled(station.places, Diary())
+    stations[station.name] = Station { places, cover: cover_of(station.name, crew) }
+  }
+
+  Kitchen { evening: proof_only(evening), menu, stations }
+}
+
+// How many of a station's places are booked at a time.
+pub spec fn Kitchen.load(self, station: Text, time: Int) -> Int {
+  if @stations.get(station) is some(own) { own.load(time) } else { 0 }
+}
+
+spec fn Station.load(self, time: Int) -> Int { @places.count(place => place.is_busy(time)) }
+
+pub spec fn Plate.load(self, station: Text, time: Int) -> Int {
+  @load_before(@dish.steps.size, station, time)
+}
+
+spec fn Plate.load_before(self, step: Int, station: Text, time: Int) -> Int {
+  @dish.load_before(step, @slots.map(slot => slot.start), station, time)
+}
+
+// Since it was `was`, it has booked places for the plates in `made`, and has freed at most those of
+// the plates in `dropped`.
+pub spec fn Kitchen.has_swapped(self, was: Kitchen, dropped: [Plate], made: [Plate]) -> Bool {
+  every station: Text {
+    every time: Int {
+      @load(station, time) - was.load(station, time)
+        >= made.sum(plate => plate.load(station, time))
+          - dropped.sum(plate => plate.load(station, time))
+    }
   }
 }
 
@@ -76,6 +104,9 @@ pub fn Plate.spoils(self) -> Int { @ready + @dish.hold_limit }
 
 pub fn Plate.step_starts(self) -> List<Int> {
   claim @dish.is_never_left_standing(result, @ready)
+  claim every station: Text {
+    every time: Int { @dish.load(result, station, time) == @load(station, time) }
+  }
 
   @slots.map(slot => slot.start)
 }
@@ -95,6 +126,8 @@ pub fn Kitchen.plan(
     every plate in plates { @evening.menu.has(plate.dish) }
   }
 
+  claim @has_swapped(old self, [], result else [])
+
   var dishes = names.map(name => copy @menu.get(name) else panic("it's on the menu"))
   dishes.sort_by(dish => -dish.cooking_time())
 
@@ -113,8 +146,27 @@ pub fn Kitchen.plan(
 
 // Frees the cooks and places for each of a plate's steps that hasn't begun before `now`.
 pub fn Kitchen.cancel(edit self, edit crew: [Person], plate: Plate, now: Int) {
+  claim @has_swapped(old self, [plate], [])
+
   for at, slot in plate.slots {
-    if slot.start >= now { @station_for(plate.dish.steps[at]).release(edit crew, slot) }
+    invariant every station: Text {
+      every time: Int {
+        @load(station, time)
+          >= (old self).load(station, time) - plate.load_before(at, station, time)
+      }
+    }
+
+    if slot.start >= now { @release(edit crew, plate.dish.steps[at], slot) }
+  }
+}
+
+pub fn Kitchen.cancel_all(edit self, edit crew: [Person], plates: [Plate], now: Int) {
+  claim @has_swapped(old self, plates, [])
+
+  for at, plate in plates {
+    invariant @has_swapped(old self, plates[..at], [])
+
+    @cancel(edit crew, plate, now)
   }
 }
 
@@ -133,17 +185,22 @@ fn Kitchen.book_all_early(
     every plate in plates { (old dishes).has(plate.dish) }
   }
 
+  claim @has_swapped(old self, [], result else [])
+
   var tried_first = Set<Text>()
   loop {
     invariant every dish in dishes { (old dishes).has(dish) }
+    invariant @has_swapped(old self, [], [])
 
     var plates = List<Plate>()
     for dish in dishes {
+      invariant @has_swapped(old self, [], plates)
+
       plates.push(@book_early(edit crew, booking, dish, now) else break)
     }
 
     if plates.size == dishes.size { return plates }
-    for plate in plates { @cancel(edit crew, plate, now) }
+    @cancel_all(edit crew, plates, now)
 
     left_out = dishes[plates.size].name
     tried_first.add(dishes[0].name)
@@ -159,6 +216,8 @@ fn Kitchen.book_early(
   take dish: Dish,
   now: Int,
 ) -> Plate? {
+  claim @has_swapped(old self, [], if result is some(plate) { [plate] } else { [] })
+
   slots = try @nearest_timing(crew, dish, now, :later)
   plate = Plate { ready: ready_time(dish, slots), dish, slots }
   @reserve(edit crew, booking, plate)
@@ -167,6 +226,7 @@ fn Kitchen.book_early(
 
 fn Kitchen.postpone(edit self, edit crew: [Person], booking: Size, edit plate: Plate, finish: Int) {
   claim plate.dish == old plate.dish
+  claim @has_swapped(old self, [old plate], [plate])
 
   @cancel(edit crew, plate, plate.slots[0].start)
   plate.slots = @nearest_timing(crew, plate.dish, finish - plate.dish.cooking_time(), :earlier)
@@ -228,9 +288,48 @@ fn Kitchen.nearest_timing(
 }
 
 fn Kitchen.reserve(edit self, edit crew: [Person], booking: Size, plate: Plate) {
+  claim @has_swapped(old self, [], [plate])
+
   for at, step in plate.dish.steps {
-    @station_for(step).reserve(edit crew, booking, step, plate.slots[at])
+    invariant every station: Text {
+      every time: Int {
+        @load(station, time)
+          >= (old self).load(station, time) + plate.load_before(at, station, time)
+      }
+    }
+
+    @reserve_step(edit crew, booking, step, plate.slots[at])
   }
+}
+
+fn Kitchen.reserve_step(edit self, edit crew: [Person], booking: Size, step: Step, slot: Slot) {
+  claim every station: Text {
+    every time: Int {
+      @load(station, time) >= (old self).load(station, time) + step.load(slot.start, station, time)
+    }
+  }
+
+  book_exactly(edit @station_for(step).places[slot.place], booking, slot.start, step.length())
+  if slot.cook is some(cook) {
+    book_exactly(edit crew[cook].diary, booking, slot.start, step.hands_on)
+  }
+}
+
+// A diary would move the task on to its next opening, and the plate's plan would then be wrong.
+fn book_exactly(edit diary: Diary, booking: Size, start: Int, length: Int) {
+  task = diary.book(:cook, booking, start, length)
+  if task.start != start { panic("a slot is free when it's reserved") }
+}
+
+fn Kitchen.release(edit self, edit crew: [Person], step: Step, slot: Slot) {
+  claim every station: Text {
+    every time: Int {
+      @load(station, time) >= (old self).load(station, time) - step.load(slot.start, station, time)
+    }
+  }
+
+  @station_for(step).places[slot.place].cancel(slot.start, step.length())
+  if slot.cook is some(cook) { crew[cook].diary.cancel(slot.start, step.hands_on) }
 }
 
 fn Kitchen.station_for(self, step: Step) -> edit Station {
@@ -293,16 +392,4 @@ fn Direction.opening(self, diary: Diary, from: Int, length: Int) -> Int {
     :later => diary.opening_after(from, length)
     :earlier => diary.opening_before(from, length)
   }
-}
-
-fn Station.reserve(edit self, edit crew: [Person], booking: Size, step: Step, slot: Slot) {
-  @places[slot.place].book(:cook, booking, slot.start, step.length())
-  if slot.cook is some(cook) {
-    crew[cook].diary.book(:cook, booking, slot.start, step.hands_on)
-  }
-}
-
-fn Station.release(edit self, edit crew: [Person], slot: Slot) {
-  @places[slot.place].cancel(slot.start)
-  if slot.cook is some(cook) { crew[cook].diary.cancel(slot.start) }
 }

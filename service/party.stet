@@ -6,7 +6,7 @@
 import ./crew { Person }
 import ./evening { Booking, Evening, House }
 import ./kitchen { Kitchen, Plate }
-import ./visit { CourseResult, Ending, Remake, Seating, ServedPlate, Visit, course_delay }
+import ./visit { CourseResult, Ending, Remake, Seating, ServedPlate, Visit, course_delay, load_of }
 
 pub type Party {
   pub readonly evening: ProofOnly<Evening>,
@@ -91,6 +91,28 @@ pub fn Party.new(evening: Evening, id: Size) -> Party {
   Party { evening: proof_only(evening), id, booking, house: evening.house, due: [due] }
 }
 
+// How many of a station's places this party's plates fill at a time.
+pub spec fn Party.load(self, station: Text, time: Int) -> Int {
+  load_of(@plates, @remakes, @evening.menu, station, time)
+    + @ticket.plates.sum(plate => plate.load(station, time))
+}
+
+// Any places that a change gives to the party's plates were booked for them, and it frees no
+// others.
+spec fn keeps_to_its_places(
+  was: Party,
+  kitchen_was: Kitchen,
+  party: Party,
+  kitchen: Kitchen,
+) -> Bool {
+  every station: Text {
+    every time: Int {
+      party.load(station, time) - was.load(station, time)
+        <= kitchen.load(station, time) - kitchen_was.load(station, time)
+    }
+  }
+}
+
 pub fn Party.want(self) -> Want? {
   match @stage {
     :expected => Want { errand: :seat, since: @booking.time }
@@ -128,6 +150,7 @@ pub fn Party.seat(edit self, seating: Seating, walk: Size) {
 pub fn Party.order(edit self, edit kitchen: Kitchen, edit crew: [Person], time: Int) {
   require @stage is :choosing(_)
   proved require kitchen.evening == @evening
+  claim keeps_to_its_places(old self, old kitchen, self, kitchen)
 
   @attended_until = time
   @stage = :awaiting_food(time)
@@ -142,6 +165,7 @@ fn Party.send_to_kitchen(
   now: Int,
 ) {
   proved require kitchen.evening == @evening
+  claim keeps_to_its_places(old self, old kitchen, self, kitchen)
 
   match kitchen.plan(edit crew, @id, dishes, now, @due[@served.size] - @lead) {
     some(plates) => {
@@ -176,6 +200,7 @@ pub fn Party.serve(
 ) {
   proved require @can_be_served(picked_up) and picked_up <= served
   proved require kitchen.evening == @evening
+  claim keeps_to_its_places(old self, old kitchen, self, kitchen)
 
   course = @cleared.size
   @attended_until = max(@attended_until, served)
@@ -231,6 +256,7 @@ pub fn Party.pay(edit self, time: Int) {
 // Does what happens with no waiter: the party gives up, or a plate spoils and is ordered again.
 pub fn Party.pass_time(edit self, edit kitchen: Kitchen, edit crew: [Person], now: Int) {
   proved require kitchen.evening == @evening
+  claim keeps_to_its_places(old self, old kitchen, self, kitchen)
   claim @left() == (old self).left()
     or ((old self).left() is none and @left() is some(time) and time >= now)
 
@@ -241,19 +267,37 @@ pub fn Party.pass_time(edit self, edit kitchen: Kitchen, edit crew: [Person], no
 
   spoiled = @ticket.plates.filter(plate => plate.spoils() <= now)
   if spoiled.is_empty() { return }
-  for plate in spoiled {
-    @remakes.push(Remake {
-      course: @served.size,
-      dish: plate.dish.name,
-      step_starts: plate.step_starts(),
-      ready: plate.ready,
-      binned: now,
-    })
-  }
-
   @ticket.plates.retain(plate => plate.spoils() > now)
   @ticket.is_split = true
+  prove every station: Text {
+    every time: Int {
+      @load(station, time) + spoiled.sum(plate => plate.load(station, time))
+        == (old self).load(station, time)
+    }
+  }
+
+  for at, plate in spoiled {
+    invariant every station: Text {
+      every time: Int {
+        @load(station, time) + spoiled[at..].sum(each => each.load(station, time))
+          == (old self).load(station, time)
+      }
+    }
+
+    @remakes.push(binned_plate(plate, @served.size, now))
+  }
+
   @send_to_kitchen(edit kitchen, edit crew, spoiled.map(plate => plate.dish.name), now)
+}
+
+fn binned_plate(plate: Plate, course: Size, binned: Int) -> Remake {
+  Remake {
+    course,
+    dish: plate.dish.name,
+    step_starts: plate.step_starts(),
+    ready: plate.ready,
+    binned,
+  }
 }
 
 fn Party.patience_ends(self) -> Int? {
@@ -263,8 +307,9 @@ fn Party.patience_ends(self) -> Int? {
 
 fn Party.give_up(edit self, edit kitchen: Kitchen, edit crew: [Person], now: Int) {
   proved require @served.size < @booking.courses.size
+  claim keeps_to_its_places(old self, old kitchen, self, kitchen)
 
-  for plate in @ticket.plates { kitchen.cancel(edit crew, plate, now) }
+  kitchen.cancel_all(edit crew, @ticket.plates, now)
 
   ending: Ending = if @stage is :expected {
     :never_seated
@@ -291,6 +336,11 @@ pub fn Party.visit(self) -> Visit {
     and result.clears_whole_courses()
     and result.has_only_fresh_plates(@evening.menu)
   claim result.accounts_for(@booking, @house)
+  claim every station: Text {
+    every time: Int {
+      load_of(result.plates, result.remakes, @evening.menu, station, time) <= @load(station, time)
+    }
+  }
 
   :gone(departure) = @stage else panic("a service goes on until every party has left")
   courses = List.filled_by(@booking.courses.size, at => CourseResult {

@@ -5,6 +5,7 @@ part of floor
 pub spec fn Service.keeps_the_rules(self, evening: Evening) -> Bool {
   @accounts_for(evening)
     and @has_one_party_to_a_table()
+    and @never_overfills_a_station(evening)
     and @hands_over_rightly(evening)
     and @never_leaves_a_table_behind(evening)
     and @has_one_task_at_a_time(evening)
@@ -43,6 +44,16 @@ pub spec fn Service.has_one_party_to_a_table(self) -> Bool {
 spec fn take_turns(one: Seating?, one_left: Int?, other: Seating?, other_left: Int?) -> Bool {
   if one is some(a) and other is some(b) and a.table == b.table {
     (one_left is some(left) and left <= b.time) or (other_left is some(left) and left <= a.time)
+  }
+}
+
+// At no time are more steps under way at a station than it has places.
+pub spec fn Service.never_overfills_a_station(self, evening: Evening) -> Bool {
+  every station in evening.stations {
+    every time: Int {
+      @visits.sum(visit => load_of(visit.plates, visit.remakes, evening.menu, station.name, time))
+        <= station.places
+    }
   }
 }
 

@@ -85,6 +85,32 @@ pub spec fn Remake.had_spoiled(self, menu: [Dish]) -> Bool {
   }
 }
 
+// How many of a station's places are filled at a time by the plates that were served or binned.
+pub spec fn load_of(
+  plates: [ServedPlate],
+  remakes: [Remake],
+  menu: [Dish],
+  station: Text,
+  time: Int,
+) -> Int {
+  plates.sum(plate => load_by_name(menu, plate.dish, plate.step_starts, station, time))
+    + remakes.sum(plate => load_by_name(menu, plate.dish, plate.step_starts, station, time))
+}
+
+pub spec fn load_by_name(
+  menu: [Dish],
+  name: Text,
+  step_starts: [Int],
+  station: Text,
+  time: Int,
+) -> Int {
+  if menu.first_where(dish => dish.name == name) is some(dish) {
+    dish.load(step_starts, station, time)
+  } else {
+    0
+  }
+}
+
 // Each course that was booked has a result, and the party is lost just if one of them never came.
 pub spec fn Visit.accounts_for(self, booking: Booking, house: House) -> Bool {
   @courses.size == booking.courses.size
