@@ -1,5 +1,6 @@
 import ./bistro { bistro, clock, cook, party, waiter }
 import ./evening { Booking, Shift, Station }
+import ./validation { validate }
 
 // Plays the bistro with these waiters, and with more cooks than it needs.
 fn with_waiters(bookings: [Booking], waiters: [Shift] = [waiter("Wu")]) -> Service {
@@ -158,13 +159,15 @@ test "a waiter who is about to cook leaves a new party to a colleague" {
   expect service.visits[1].seating?.waiter == 1
 }
 
-// Wu goes from the floor to the kitchen at 19:31, and spends until 19:37 on the second party's
-// salads. The first party wants its bill, which takes three minutes, a little before then.
-fn with_wu_turning_cook(colleagues: [Shift]) -> Service {
+// Wu goes from the floor to the kitchen at 19:31, and starts at once on the second party's
+// dishes. The first party wants its bill, which takes three minutes, a little before then.
+fn with_wu_turning_cook(colleagues: [Shift], dishes: Str = "salad salad salad") -> Service {
   change = clock(19, 31)
-  bookings = [party(clock(18, 53), 2, ["salad"]), party(clock(19, 10), 2, ["salad salad salad"])]
+  bookings = [party(clock(18, 53), 2, ["salad"]), party(clock(19, 10), 2, [dishes])]
   own = [cook("Al", clock(17), clock(19, 13)), waiter("Wu", clock(17), change), cook("Wu", change)]
-  run(bistro(bookings, own + colleagues))
+  evening = bistro(bookings, own + colleagues)
+  validate(evening)
+  run(evening)
 }
 
 test "a waiter who is about to cook leaves their own table's bill to whoever takes it over" {
@@ -177,4 +180,9 @@ test "a cook who has nobody to pass their tables to sees to them once the cookin
   service = with_wu_turning_cook([])
   expect service.errands(1).contains("cook:1 cook:1 cook:1 pick_up:1 serve:1 bill:0")
   expect service.visits.all(visit => visit.ending == :finished)
+}
+
+test "a cook who still has tables sees to them while a dish cooks by itself" {
+  service = with_wu_turning_cook([], "fish")
+  expect service.staff[1].tasks.first_where(task => task.work == :bill)?.start == clock(19, 32)
 }

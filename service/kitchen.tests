@@ -46,6 +46,11 @@ test "a lone cook works on one dish while another cooks, and finishes the hardie
   expect rig.timing("salad steak fish", 20) == "fish 16-20, steak 10-20, salad 17-19"
 }
 
+test "a step moves into a slot that another dish has left" {
+  var rig = Rig([cook("Al")])
+  expect rig.timing("steak steak steak", 30) == "steak 20-30, steak 11-27, steak 19-29"
+}
+
 test "a full station holds up the next ticket, however many cooks there are" {
   var rig = Rig([cook("Al"), cook("Bo"), cook("Cy")])
   expect rig.timing("steak steak", 0) == "steak 0-10, steak 0-10"
@@ -107,7 +112,7 @@ test "a ticket whose dishes all have one step is only tried with the slowest fir
 test "canceling a plate keeps the steps that have begun" {
   var rig = Rig([cook("Al")])
   plates = rig.order("steak", 0) else panic("there's a cook")
-  rig.kitchen.cancel(edit rig.crew, plates[0], clock(19, 5))
+  rig.kitchen.cancel(edit rig.crew, plates[0], each(clock(19) + 1, clock(19, 5), clock(19, 9)))
   expect rig.crew[0].diary.tasks.map(task => task.start) == [Int(clock(19))]
 }
 

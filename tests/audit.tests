@@ -285,9 +285,13 @@ fn Audit.check_errand_times(self, tasks: [Task]) {
 // Each trayful but the last is taken to the pass as part of the clearing.
 fn Audit.clearing_time(self, task: Task, table: Spot) -> Int {
   house = @evening.house
-  course = @tasks_for(task.booking, :clear).find(task) else panic("it's one of them")
-  trays = @evening.bookings[task.booking].courses[course].dishes.size.ceil_div(house.tray)
+  trays = @plates_cleared(task).ceil_div(house.tray)
   trays * house.clearing + (trays - 1) * (2 * metres(table, Spot {}) + house.dropping_off)
+}
+
+fn Audit.plates_cleared(self, task: Task) -> Int {
+  course = @tasks_for(task.booking, :clear).find(task) else panic("it's one of them")
+  @evening.bookings[task.booking].courses[course].dishes.size
 }
 
 fn metres(from: Spot, to: Spot) -> Int { (Int(from.x) - to.x).abs() + (Int(from.y) - to.y).abs() }
@@ -344,6 +348,29 @@ fn Audit.check_stint(self, id: Size, stint: Stint) {
       if task.booking != id or not stint.from <= task.start < stint.until { continue }
       if task.work is :seat | :take_order | :bill { expect person == stint.waiter }
     }
+  }
+}
+
+// Plates are only carried by a table's own waiter or one who's on shift, and dirty ones have to fit
+// on the tray too.
+fn Audit.check_carrying(self, person: Size, tasks: [Task]) {
+  tray = @evening.house.tray
+  var set_out = 0, dirty = 0
+  for task in tasks {
+    if task.work is :pick_up | :clear { set_out = task.start }
+    if task.work is :pick_up | :serve | :clear {
+      expect @is_waiting(person, set_out) or @stints(task.booking).any(stint => {
+        stint.waiter == person and stint.from <= set_out < stint.until
+      })
+    }
+
+    if task.work == :clear {
+      plates = @plates_cleared(task)
+      dirty += if dirty == 0 { (plates - 1) % tray + 1 } else { plates }
+    }
+
+    if task.work == :drop_off { dirty = 0 }
+    expect dirty <= tray and (dirty == 0 or task.work is :clear | :cook)
   }
 }
 
@@ -423,12 +450,25 @@ fn Audit.check(self) {
   @check_hands()
   @check_overtime()
   @check_totals()
-  for sheet in @service.staff { @check_errand_times(sheet.tasks) }
+  for person, sheet in @service.staff {
+    @check_errand_times(sheet.tasks)
+    @check_carrying(person, sheet.tasks)
+  }
 }
 
 test "any evening keeps the rules" (seed: u32) { Audit(random_evening(seed)).check() }
 
 test "any evening keeps the rules at any pace" (seed: u32) { Audit(at_random_pace(seed)).check() }
+
+// The audit's finds have been as rare as one evening in thousands, which the tests above would
+// miss.
+test "five thousand evenings keep the rules" {
+  set_time_limit(120s)
+  for seed in 0..2500 {
+    Audit(random_evening(u32(seed))).check()
+    Audit(at_random_pace(u32(seed))).check()
+  }
+}
 
 test "a ticket's dishes finish together in a kitchen that has room" (seed: u32) {
   audit = Audit(with_ample_kitchen(at_random_pace(seed)))

@@ -3,9 +3,10 @@
 import ./evenings { at_random_pace, random_evening }
 import /friday { one_fewer, play }
 import /service/bistro { bistro, clock, cook, party, waiter }
-import /service/evening { Evening, Shift, Table }
+import /service/evening { Evening, Role, Shift, Table }
 import /service/floor { run }
 import /service/totals { add_up }
+import /service/what_if { Need }
 
 test "a need or an absence is what changing the rota by hand gives" (seed: u32) {
   set_time_limit(120s)
@@ -29,6 +30,31 @@ test "a need or an absence is what changing the rota by hand gives" (seed: u32) 
   _ = short.shifts.remove(worst.shift)
   expect play(short).totals == worst.totals
   expect comparison.absences.all(other => other.totals.guest_delay <= worst.totals.guest_delay)
+}
+
+test "every half hour with guests in which one more person saves delay is a need" (seed: u32) {
+  set_time_limit(120s)
+  evening = at_random_pace(seed)
+  report = play(evening)
+  closing = report.service.visits.map(visit => visit.left).max() else 0
+  var expected = List<Need>()
+  for start in 0..closing by 1800 {
+    has_guests = any id, booking in evening.bookings {
+      booking.time < start + 1800 and start < report.service.visits[id].left
+    }
+
+    if not has_guests { continue }
+    for role in Role.all {
+      extra = Shift { person: "extra", role, start: u32(start), end: u32(start + 1800) }
+      helped = Evening { ..evening, shifts: evening.shifts + [extra] }
+      delay_saved = report.totals.guest_delay - add_up(helped, run(helped)).guest_delay
+      if delay_saved > 0 {
+        expected.push(Need { role, start: extra.start, delay_saved })
+      }
+    }
+  }
+
+  expect report.needs == expected.sorted_by(need => -need.delay_saved)
 }
 
 // The evening as it stands, without each shift in turn, and with nobody at all.

@@ -104,6 +104,25 @@ func TestPlayReportsTheWholeEvening(t *testing.T) {
 	same(t, work, []friday.Work{"seat", "take order", "pick up", "serve", "cook", "cook"})
 }
 
+// Several of the default times are equal, which would hide two fields that were swapped.
+func TestEachErrandTakesItsOwnTime(t *testing.T) {
+	const s = time.Second
+	evening := supper()
+	evening.Tables[0].X, evening.Tables[0].Y = 0, 0
+	house := &evening.House
+	house.Seating, house.Ordering, house.PickingUp, house.Serving = 41*s, 52*s, 7*s, 13*s
+	house.Clearing, house.DroppingOff, house.Billing, house.Choosing = 24*s, 9*s, 85*s, 200*s
+
+	report := must(friday.Play(evening))
+	tasks := slices.Concat(report.Staff[0].Tasks, report.Staff[1].Tasks)
+	var lengths []time.Duration
+	for _, task := range tasks {
+		lengths = append(lengths, task.End-task.Start)
+	}
+	same(t, lengths, []time.Duration{41 * s, 52 * s, 7 * s, 13 * s, 24 * s, 9 * s, 85 * s})
+	same(t, tasks[1].Start-tasks[0].End, house.Choosing)
+}
+
 func TestPlayWithoutAShift(t *testing.T) {
 	evening := supper()
 	noCook := must(friday.Play(evening.Without(2)))
