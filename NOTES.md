@@ -10,7 +10,7 @@
 3. A departing waiter's open tables each pass to exactly one colleague.
 4. No dish reaches a table after standing longer than its hold limit, whether between two steps or at the pass. One that's held too long at the pass is remade.
 5. Two parties never share a table, and a station never holds more dishes than it has places.
-6. Losing guests never makes a rota look better: every booking is in the report, and a course that never came counts as the worst delay.
+6. Losing guests never makes a rota look better: every booking is in the report, and a course that never came counts as the worst delay. (See the first open question.)
 7. No dish is given up for lack of a cook while it still fits around the work already planned.
 
 ## Other rules

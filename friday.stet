@@ -29,6 +29,7 @@ export fn play(evening: Evening) -> Report fails Problem {
     result.service == run(evening) and result.totals == add_up(evening, result.service)
   }
 
+  // A report names its dishes, and each name stands for just one.
   claim if succeeds { evening.menu.all_distinct(dish => dish.name) }
   claim if succeeds { result.service.keeps_the_rules(evening) }
 

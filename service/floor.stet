@@ -50,6 +50,7 @@ type Floor {
   present: List<Size> = [],
   handovers: List<Handover> = [],
 }
+  // It's playing the evening that it was given.
   claim @parties.size == @evening.bookings.size and every id, party in @parties {
     party.booking == @evening.bookings[id] and party.house == @evening.house
   }
@@ -72,6 +73,7 @@ type Floor {
       @parties.sum(party => party.load(station, time)) <= @kitchen.load(station, time)
     }
   }
+  // The handovers so far are right, and none has been missed.
   claim follows_handovers(@sections, @parties, @handovers, @now)
   claim are_right(@handovers, @parties, @rota, @now)
   claim @handovers.all_distinct(handover => (handover.booking, handover.time))

@@ -193,8 +193,6 @@ fn Kitchen.book_all_early(
 
     var plates = List<Plate>()
     for dish in dishes {
-      invariant @has_swapped(old self, [], plates)
-
       plates.push(@book_early(edit crew, booking, dish, now) else break)
     }
 
