@@ -1,7 +1,7 @@
 // Plays random evenings, and checks each report against the rules, using only the evening and the
 // report.
 
-import ./evenings { at_random_pace, random_evening, with_ample_kitchen }
+import ./evenings { at_random_pace, brief_evening, random_evening, with_ample_kitchen }
 import /service/diary { Task, Work }
 import /service/evening { Dish, Evening, Spot, Step }
 import /service/floor { Service, run }
@@ -65,6 +65,20 @@ fn Audit.check_courses(self, id: Size, visit: Visit) {
   }
 
   expect @tasks_for(id, :bill).size == if visit.ending == :finished { 1 } else { 0 }
+}
+
+// When a party that didn't finish ran out of patience.
+fn Audit.gave_up(self, visit: Visit) -> Int? {
+  missed = try visit.courses.first_where(course => course.served is none)
+  (missed.due else panic("the course before came")) + @evening.house.patience
+}
+
+// A party leaves once it has paid, or else when its patience ends and no waiter is on the way.
+fn Audit.check_leaving(self, id: Size, visit: Visit) {
+  at_table: List<Work> = [:seat, :take_order, :serve, :clear, :bill]
+  ends = at_table.flat_map(work => @tasks_for(id, work)).map(task => task.end)
+  expect visit.left == max(ends.max() else 0, @gave_up(visit) else 0)
+  expect visit.seating?.time == @tasks_for(id, :seat).first()?.end
 }
 
 // A plate that was cooked to the end, whether it was then served or binned.
@@ -440,6 +454,7 @@ fn Audit.check(self) {
     @check_pickups(id, visit)
     @check_cooking(id, visit)
     @check_table(id, visit)
+    @check_leaving(id, visit)
   }
 
   // No table is handed over but those that were followed above.
@@ -459,6 +474,10 @@ fn Audit.check(self) {
 test "any evening keeps the rules" (seed: u32) { Audit(random_evening(seed)).check() }
 
 test "any evening keeps the rules at any pace" (seed: u32) { Audit(at_random_pace(seed)).check() }
+
+test "any evening keeps the rules when everything takes seconds" (seed: u32) {
+  Audit(brief_evening(seed)).check()
+}
 
 // The audit's finds have been as rare as one evening in thousands, which the tests above would
 // miss.

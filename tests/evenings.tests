@@ -114,3 +114,63 @@ fn random_shifts(edit rng: random.Rng, stations: [Station]) -> List<Shift> {
 
   shifts
 }
+
+// An evening that's over in a few minutes, with errands and steps of a few seconds. Ties are
+// everywhere, parties often walk out, and a model can try every second.
+pub fn brief_evening(seed: u32) -> Evening {
+  var rng = random.new(seed)
+  stations = List.filled_by(1 + rng.below(2), at => Station {
+    name: "station {at}",
+    places: u16(1 + rng.below(3)),
+  })
+
+  tables = List.filled_by(1 + rng.below(5), at => Table {
+    name: "table {at}",
+    seats: u16(if at == 0 { 3 } else { rng.below(4) }),
+    spot: Spot { x: i16(rng.below(3)), y: i16(rng.below(3) - 1) },
+  })
+
+  menu = List.filled_by(1 + rng.below(3), at => Dish {
+    name: "dish {at}",
+    steps: List.filled_by(1 + rng.below(3), _ => brief_step(edit rng, stations)),
+    hold_limit: draw(edit rng, 1, 14, 1),
+    stays_hot: draw(edit rng, 0, 4, 1),
+  })
+
+  bookings = List.filled_by(rng.below(9), at => Booking {
+    name: "party {at}",
+    time: draw(edit rng, 0, 60, 1),
+    guests: u16(1 + rng.below(3)),
+    courses: List.filled_by(1 + rng.below(3), _ => Course {
+      dishes: List.filled_by(1 + rng.below(3), _ => menu[rng.below(menu.size)].name),
+      eating: draw(edit rng, 0, 5, 1),
+    }),
+  })
+
+  house = House {
+    seating: draw(edit rng, 1, 3, 1),
+    ordering: draw(edit rng, 1, 3, 1),
+    picking_up: draw(edit rng, 1, 3, 1),
+    serving: draw(edit rng, 1, 3, 1),
+    clearing: draw(edit rng, 1, 3, 1),
+    billing: draw(edit rng, 1, 3, 1),
+    dropping_off: draw(edit rng, 1, 3, 1),
+    tray: u16(1 + rng.below(4)),
+    choosing: draw(edit rng, 0, 2, 1),
+    first_course: draw(edit rng, 0, 20, 1),
+    pause: draw(edit rng, 0, 5, 1),
+    grace: 0,
+    patience: draw(edit rng, 1, 60, 1),
+  }
+
+  shifts = random_shifts(edit rng, stations)
+    .map(shift => Shift { ..shift, start: shift.start / 225, end: shift.end / 225 })
+
+  Evening { tables, stations, menu, bookings, shifts, house }
+}
+
+fn brief_step(edit rng: random.Rng, stations: [Station]) -> Step {
+  hands_on = draw(edit rng, 0, 8, 1)
+  unattended = draw(edit rng, if hands_on == 0 { 1 } else { 0 }, 4, 1)
+  Step { station: stations[rng.below(stations.size)].name, hands_on, unattended }
+}
