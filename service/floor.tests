@@ -186,3 +186,11 @@ test "a cook who still has tables sees to them while a dish cooks by itself" {
   service = with_wu_turning_cook([], "fish")
   expect service.staff[1].tasks.first_where(task => task.work == :bill)?.start == clock(19, 32)
 }
+
+test "an order that had no cook is made once a party that walks out leaves the cook free" {
+  // All of Al's time goes to the first party's salads, but they give up a minute before he starts.
+  bookings = [party(clock(19), 2, ["salad ".repeat(4)]), party(clock(19, 30), 2, ["salad"])]
+  service = run(bistro(bookings, [waiter("Wu"), cook("Al", clock(20, 6), clock(20, 14))]))
+  expect service.visits.map(visit => visit.ending) == [:walked_out, :finished]
+  expect service.visits[1].plates.map(plate => plate.step_starts) == [[Int(clock(20, 6))]]
+}
