@@ -1,7 +1,9 @@
 // Plays random evenings, and checks each report against the rules, using only the evening and the
 // report.
 
-import ./evenings { at_random_pace, brief_evening, random_evening, with_ample_kitchen }
+import ./evenings {
+  at_random_pace, brief_evening, random_evening, with_ample_kitchen, with_ample_places,
+}
 import /service/diary { Task, Work }
 import /service/evening { Dish, Evening, Spot, Step }
 import /service/floor { Service, run }
@@ -250,6 +252,63 @@ fn Audit.check_kitchen(self) {
   }
 }
 
+// A party that lacked just one plate only has "no cook" if the timesheets show no time to make it.
+// This doesn't look at places, so the stations need plenty.
+fn Audit.check_lack_of_cook(self, id: Size, visit: Visit) {
+  if visit.ending != :no_cook { return }
+  course = visit.courses.count(each => each.served is not none)
+  var missing = copy @evening.bookings[id].courses[course].dishes
+  for plate in visit.plates {
+    if plate.course != course { continue }
+    _ = missing.remove(missing.find(plate.dish) else panic("it was ordered"))
+  }
+
+  [name] = missing else return
+  remakes = visit.remakes.filter(remake => remake.course == course)
+  wanted = remakes.map(remake => remake.binned).max() else @ordered(id, course)
+  gave_up = @gave_up(visit) else panic("it didn't finish")
+
+  // A walk-out frees time that nobody could have counted on, so a timing may not span one.
+  walk_outs = @service.visits.filter_map(other => @gave_up(other))
+  var from = wanted
+  for until in walk_outs.filter(time => wanted < time <= gave_up).sorted() {
+    expect not @could_be_made(@dish(name), from, until)
+    from = until
+  }
+}
+
+// Tries every second for each step.
+fn Audit.could_be_made(self, dish: Dish, from: Int, until: Int) -> Bool {
+  var ends = List<Int>()
+  for at, step in dish.steps {
+    var next = List<Int>()
+    for start in from..=until - step.hands_on {
+      is_fresh = at == 0 or ends.any(end => end <= start <= end + dish.hold_limit)
+      if is_fresh and @has_idle_cook(step, start) {
+        next.push(start + step.hands_on + step.unattended)
+      }
+    }
+
+    ends = next
+  }
+
+  not ends.is_empty()
+}
+
+fn Audit.has_idle_cook(self, step: Step, start: Int) -> Bool {
+  end = start + step.hands_on
+  step.hands_on == 0 or @evening.shifts.any(shift => {
+    shift.role == :cook
+      and shift.start <= start
+      and end <= shift.end
+      and (shift.stations.is_empty() or shift.stations.has(step.station))
+      and @service.staff.any(sheet => {
+        sheet.person == shift.person
+          and sheet.tasks.all(task => task.end <= start or end <= task.start)
+      })
+  })
+}
+
 fn Audit.check_hands(self) {
   for sheet in @service.staff {
     var tray = 0
@@ -492,6 +551,15 @@ test "five thousand evenings keep the rules" {
 test "a ticket's dishes finish together in a kitchen that has room" (seed: u32) {
   audit = Audit(with_ample_kitchen(at_random_pace(seed)))
   for id, visit in audit.service.visits { audit.check_finishing_together(id, visit) }
+}
+
+// Few evenings have a walk-out that frees a cook in time, so this tries many.
+test "no party is lost for lack of a cook while one is idle for long enough" {
+  set_time_limit(120s)
+  for seed in 0..20_000 {
+    audit = Audit(with_ample_places(brief_evening(u32(seed))))
+    for id, visit in audit.service.visits { audit.check_lack_of_cook(id, visit) }
+  }
 }
 
 test "a waiter who is about to cook doesn't take on a party" { Audit(random_evening(6721)).check() }

@@ -82,9 +82,15 @@ pub fn with_ample_kitchen(evening: Evening) -> Evening {
   })
 
   Evening {
+    ..with_ample_places(evening),
+    shifts: evening.shifts.filter(shift => shift.role == :waiter) + cooks,
+  }
+}
+
+pub fn with_ample_places(evening: Evening) -> Evening {
+  Evening {
     ..evening,
     stations: evening.stations.map(station => Station { ..station, places: 100 }),
-    shifts: evening.shifts.filter(shift => shift.role == :waiter) + cooks,
   }
 }
 
