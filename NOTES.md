@@ -40,7 +40,7 @@
 - A wait between steps runs from the end of one's unattended time to the start of the next. Each may be as long as the hold limit, and they aren't added together. Rather than plan a longer one, the kitchen starts the dish later, or finishes it sooner and leaves it at the pass.
 - A plate is held at the pass from the end of its last step until it's picked up, and it cools from the end of that step until it's served.
 - A course waits at the pass until all of it is ready. Once one of its plates has been remade, the rest go out as they're ready.
-- If no remaining cook can make one of a ticket's dishes within its hold limit, none of that ticket is made, and the party waits until its patience ends.
+- If no remaining cook can make one of a ticket's dishes within its hold limit, none of that ticket is made, and the party waits until its patience ends. The ticket is tried again whenever another party gives up, since that may free a cook. Tickets that were already planned don't move up into that time.
 
 **Needs**
 - A need is the delay that one more cook, or one more waiter, saves in just that half hour. It's found by playing the evening again with them, and half hours are ranked by it.

@@ -167,7 +167,13 @@ fn Floor.update_parties(edit self) {
     @coming.pop_front()
   }
 
+  // A party that gives up has its cooking canceled, and nothing else ever frees a cook.
+  may_free_a_cook = @present.any(id => @parties[id].is_giving_up(@now))
   for id in @present { @parties[id].pass_time(edit @kitchen, edit @crew, @now) }
+  if may_free_a_cook {
+    for id in @present { @parties[id].ask_again(edit @kitchen, edit @crew, @now) }
+  }
+
   @close_tables()
   @present.retain(id => not @parties[id].has_left(@now))
 }

@@ -76,7 +76,9 @@ type Ticket {
   // Once a plate has been remade, the rest go out as they're ready. Otherwise they would spoil
   // while they waited for it, and the course might never be served.
   is_split: Bool = false,
-  lacks_cook: Bool = false,
+  // The dishes that the kitchen had no cook for, and when it was last asked.
+  refused: List<Text> = [],
+  asked: Int = 0,
 }
 
 pub type Errand = seat | take_order | serve | clear | bill
@@ -123,6 +125,8 @@ pub fn Party.want(self) -> Want? {
     :gone(_) => none
   }
 }
+
+fn Ticket.lacks_cook(self) -> Bool { not @refused.is_empty() }
 
 fn Ticket.ready(self) -> Int? {
   if @plates.is_empty() { return none }
@@ -172,8 +176,23 @@ fn Party.send_to_kitchen(
       for plate in plates { @ticket.all_ready = max(@ticket.all_ready, plate.ready) }
       @ticket.plates.append(plates)
     }
-    none => @ticket.lacks_cook = true
+    none => {
+      @ticket.refused.extend(dishes)
+      @ticket.asked = now
+    }
   }
+}
+
+// Sends the kitchen any dishes that it had no cook for, now that it may have.
+pub fn Party.ask_again(edit self, edit kitchen: Kitchen, edit crew: [Person], now: Int) {
+  proved require kitchen.evening == @evening
+  claim keeps_to_its_places(old self, old kitchen, self, kitchen)
+
+  if not @ticket.lacks_cook() { return }
+  dishes = replace(edit @ticket.refused, [])
+
+  // A waiter may still be taking the order, or bringing the course before.
+  @send_to_kitchen(edit kitchen, edit crew, dishes, max(now, @ticket.asked))
 }
 
 // Returns how many plates a waiter could take from the pass for this party at this time.
@@ -209,7 +228,7 @@ pub fn Party.serve(
     @plates.push(served_plate(@ticket.plates.remove(at), course, picked_up, served))
   }
 
-  if not @ticket.plates.is_empty() or @ticket.lacks_cook { return }
+  if not @ticket.plates.is_empty() or @ticket.lacks_cook() { return }
 
   // Another waiter may still be on the way with the rest of the course.
   complete = @attended_until
@@ -260,7 +279,7 @@ pub fn Party.pass_time(edit self, edit kitchen: Kitchen, edit crew: [Person], no
   claim @left() == (old self).left()
     or ((old self).left() is none and @left() is some(time) and time >= now)
 
-  if @patience_ends() is some(time) and time <= now {
+  if @is_giving_up(now) {
     @give_up(edit kitchen, edit crew, now)
     return
   }
@@ -305,6 +324,8 @@ fn Party.patience_ends(self) -> Int? {
   (try @due.get(@served.size)) + @house.patience
 }
 
+pub fn Party.is_giving_up(self, now: Int) -> Bool { @patience_ends() is some(time) and time <= now }
+
 fn Party.give_up(edit self, edit kitchen: Kitchen, edit crew: [Person], now: Int) {
   proved require @served.size < @booking.courses.size
   claim keeps_to_its_places(old self, old kitchen, self, kitchen)
@@ -313,7 +334,7 @@ fn Party.give_up(edit self, edit kitchen: Kitchen, edit crew: [Person], now: Int
 
   ending: Ending = if @stage is :expected {
     :never_seated
-  } else if @ticket.lacks_cook {
+  } else if @ticket.lacks_cook() {
     :no_cook
   } else {
     :walked_out
