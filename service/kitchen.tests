@@ -100,13 +100,13 @@ test "a dish with only one timing isn't crowded out by another on its ticket" {
   expect rig.timing(each("chop steak", "steak chop"), 0) == "steak 15-30, chop 14-31"
 }
 
-test "a ticket whose dishes all have one step is only tried with the slowest first" {
+test "a dish of one step doesn't take the only cook who could make another on its ticket" {
   var rig = Rig([
     cook("Al", clock(17), clock(19, 2)),
     Shift { ..cook("Bo", clock(19, 5)), stations: ["stove"] },
   ])
 
-  expect rig.timing("salad fish", 0) == "no cook"
+  expect rig.timing(each("salad fish", "fish salad"), 0) == "fish 5-9, salad 0-2"
 }
 
 test "canceling a plate keeps the steps that have begun" {
