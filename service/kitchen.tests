@@ -148,7 +148,7 @@ const closing = 90
 const station_names: List<Text> = ["grill", "stove", "larder"]
 
 // Shifts are short and hold limits are tight, so a dish often has few timings or none.
-fn random_rig(edit rng: random.Rng) -> Rig {
+fn random_rig(edit rng: random.Rng, most_steps: Int = 4) -> Rig {
   shifts = List.filled_by(1 + rng.below(6), at => {
     start = rng.below(closing - 30)
     own: List<Text> = if rng.below(2) == 0 { [] } else { [station_names[rng.below(3)]] }
@@ -157,7 +157,7 @@ fn random_rig(edit rng: random.Rng) -> Rig {
 
   var rig = Rig(shifts)
   rig.kitchen.menu = Map.of(List.filled_by(4, at => "dish {at}"), name => {
-    steps = List.filled_by(1 + rng.below(4), _ => random_step(edit rng))
+    steps = List.filled_by(1 + rng.below(most_steps), _ => random_step(edit rng))
     (name, Dish { name, steps, hold_limit: u32(1 + rng.below(6)) })
   })
 
@@ -241,8 +241,18 @@ fn Rig.fits_in_turn(self, first: Dish, second: Dish, now: Int) -> Bool {
     and not rig.ready_times(second, now).is_empty()
 }
 
-test "two dishes are made if either fits around the other" (seed: u32) {
-  var rng = random.new(seed), rig = random_rig(edit rng)
+test "two dishes are made if either fits around the other" (seed: u32) { check_pairs(seed, 4) }
+
+// Few tickets depend on which dish goes first, so this tries many kitchens.
+test "two dishes are made if either fits around the other, however few steps they have" {
+  set_time_limit(120s)
+  for seed in 0..1000 {
+    for most_steps in 1..=3 { check_pairs(u32(seed), most_steps) }
+  }
+}
+
+fn check_pairs(seed: u32, most_steps: Int) {
+  var rng = random.new(seed), rig = random_rig(edit rng, most_steps)
   menu = rig.kitchen.menu.values()
   for _ in 0..12 {
     (one, other) = (menu[rng.below(4)], menu[rng.below(4)])
@@ -254,16 +264,7 @@ test "two dishes are made if either fits around the other" (seed: u32) {
     }
 
     expect rig.is_same_as(before)
-
-    // Dishes of one step are only tried with the slower one first.
-    (slow, quick) = if one.cooking_time() >= other.cooking_time() {
-      (one, other)
-    } else {
-      (other, one)
-    }
-
-    expect not rig.fits_in_turn(slow, quick, now)
-    if one.steps.size > 1 or other.steps.size > 1 { expect not rig.fits_in_turn(quick, slow, now) }
+    expect not rig.fits_in_turn(one, other, now) and not rig.fits_in_turn(other, one, now)
   }
 }
 
