@@ -2,7 +2,7 @@
 
 ## Open questions
 - **Should a rota that loses more guests always rank as worse?** Read literally, rule 6's first words don't hold today. A lost party counts for the worst delay itself, but it also frees its table and the staff, and others can gain more than it lost. In tests/rotas.tests, a missing waiter loses a couple, a party of 8 then gets their table on time, and that shift ranks as the least missed. On random evenings, 192 of the 4,877 missing shifts that lost more parties had less guest delay than the full rota. Ranking by lost guests first would settle it, but then one lost guest would outweigh any amount of lateness. For now shifts are still ranked by delay, and the lost parties are shown beside it.
-- **Do the other dishes on a ticket count as "work already planned"?** For now they do, once they're booked, since the search for every way to interleave a ticket grows too fast to run. Dishes are booked slowest first, and if one is left out, the ticket is tried again with that one first. So a ticket that only fits by some other interleaving is "no cook". One whose dishes all have one step isn't tried again, because such evenings have to play exactly as before.
+- **Do the other dishes on a ticket count as "work already planned"?** For now they do, once they're booked, since the search for every way to interleave a ticket grows too fast to run. Dishes are booked slowest first, and if one is left out, the ticket is tried again with that one first. So a ticket that only fits by some other interleaving is "no cook".
 
 ## Rules that must always hold
 1. A table's next course is never served before the last is cleared.

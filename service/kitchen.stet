@@ -172,8 +172,8 @@ pub fn Kitchen.cancel_all(edit self, edit crew: [Person], plates: [Plate], now: 
 
 // Books all of the dishes or none, each around those before it.
 //
-// Between steps, the hold limit can leave a dish so few timings that another on the ticket takes
-// them. So the ticket is tried again with that dish first, once for each kind of dish.
+// The cooks' shifts and the hold limit can leave a dish so few timings that another on the ticket
+// takes them. So the ticket is tried again with that dish first, once for each kind of dish.
 fn Kitchen.book_all_early(
   edit self,
   edit crew: [Person],
@@ -201,7 +201,7 @@ fn Kitchen.book_all_early(
 
     left_out = dishes[plates.size].name
     tried_first.add(dishes[0].name)
-    if tried_first.has(left_out) or dishes.all(dish => dish.steps.size == 1) { return none }
+    if tried_first.has(left_out) { return none }
     dishes.sort_by(dish => dish.name != left_out)
   }
 }
