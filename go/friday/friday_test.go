@@ -148,6 +148,57 @@ func TestPlayReportsRemakes(t *testing.T) {
 	same(t, visit.Remakes[0], friday.Remake{Dish: "sole meunière", Ready: at(19, 17, 55), Binned: at(19, 18, 5)})
 }
 
+// In supper, most positions are 0 and most counts are 0 or 1, which would hide a field that was
+// dropped or swapped. Here the couple are the second booking, at the third table, with two courses,
+// and the cook is listed first.
+func TestPositionsAndCountsReachGo(t *testing.T) {
+	evening := supper()
+	evening.Tables = append([]friday.Table{{Name: "long", Seats: 8}, {Name: "round", Seats: 8}}, evening.Tables...)
+	evening.Shifts = slices.Concat(evening.Shifts[2:], evening.Shifts[:2])
+	couple := evening.Bookings[0]
+	couple.Courses = slices.Repeat(couple.Courses, 2)
+	tooLate := friday.Booking{Time: friday.At(23, 30), Guests: 2, Courses: couple.Courses}
+	evening.Bookings = []friday.Booking{tooLate, couple}
+
+	// Both plates of the second course spoil while the first is being cleared.
+	evening.House.Clearing = 13 * time.Minute
+	report := must(friday.Play(evening))
+	visit := report.Visits[1]
+	same(t, visit.Seating, &friday.Seating{Time: at(19, 1, 10), Table: 2, Waiter: 1})
+	same(t, report.Handovers, []friday.Handover{{Time: at(19, 30, 0), Table: 2, From: 1, To: 2}})
+	same(t, []int{visit.Plates[1].Course, visit.Plates[2].Course, visit.Remakes[0].Course}, []int{0, 1, 1})
+	same(t, report.Staff[1].Tasks[0].Booking, 1)
+	totals := report.Totals
+	same(t, []int{totals.UnservedCourses, totals.LostParties, totals.RemadePlates}, []int{2, 1, len(visit.Remakes)})
+}
+
+func TestATimesheetHasItsOvertime(t *testing.T) {
+	report := must(friday.Play(supper().Without(1)))
+	same(t, report.Staff[0].Overtime, report.Visits[0].Left-friday.At(19, 30))
+}
+
+func TestEachSettingReachesTheLibrary(t *testing.T) {
+	play := func(change func(*friday.Evening)) friday.Report {
+		evening := supper()
+		change(&evening)
+		return must(friday.Play(evening))
+	}
+
+	cold := play(func(e *friday.Evening) { e.Menu[0].StaysHot = 0 })
+	same(t, cold.Totals.CooledPlates, 0)
+
+	elsewhere := play(func(e *friday.Evening) {
+		e.Stations = append(e.Stations, friday.Station{Name: "grill", Places: 1})
+		e.Shifts[2].Stations = []string{"grill"}
+	})
+	same(t, elsewhere.Visits[0].Ending, friday.NoCook)
+
+	// The second plate takes a trip of its own, which is late only in a house with little grace.
+	oneByOne := play(func(e *friday.Evening) { e.House.Tray, e.House.Grace = 1, time.Minute })
+	same(t, oneByOne.Visits[0].Courses[0].Delay, 65*time.Second)
+	same(t, oneByOne.Totals.LateCourses, 1)
+}
+
 func TestProblemsSayWhereAndWhy(t *testing.T) {
 	for want, spoil := range map[string]func(*friday.Evening){
 		`bookings[0]: orders the unknown dish "sole meunière"`: func(e *friday.Evening) { e.Menu = nil },
