@@ -38,6 +38,23 @@ func TestTheGreatestNeedIsForTheRoleThatIsMissing(t *testing.T) {
 	}
 }
 
+func TestAPersonIsLeftOffWithAllOfTheirShifts(t *testing.T) {
+	evening := sampleFriday()
+	lunch := friday.Shift{Person: "Ben", Role: friday.Waiter, Start: friday.At(11, 0), End: friday.At(15, 0)}
+	evening.Shifts = slices.Insert(evening.Shifts, 0, lunch)
+
+	var out strings.Builder
+	if err := run(&out, evening, []string{"Ben"}); err != nil {
+		t.Fatal(err)
+	}
+	if got := strings.TrimSpace(out.String()); got != strings.Join(output(t, "Ben"), "\n") {
+		t.Error(got)
+	}
+	if evening.Shifts[0].Person != "Ben" {
+		t.Error("the caller's rota was changed")
+	}
+}
+
 func TestAnUnknownNameIsAnError(t *testing.T) {
 	if err := run(&strings.Builder{}, sampleFriday(), []string{"Zed"}); err == nil {
 		t.Error("Zed was accepted")
