@@ -26,11 +26,12 @@ func run(out io.Writer, evening friday.Evening, args []string) error {
 	case 0:
 		return rankShifts(out, evening)
 	case 1:
-		shift := slices.IndexFunc(evening.Shifts, func(s friday.Shift) bool { return s.Person == args[0] })
-		if shift < 0 {
+		others := slices.DeleteFunc(slices.Clone(evening.Shifts), func(s friday.Shift) bool { return s.Person == args[0] })
+		if len(others) == len(evening.Shifts) {
 			return fmt.Errorf("%s isn't on the rota", args[0])
 		}
-		return showEvening(out, evening.Without(shift))
+		evening.Shifts = others
+		return showEvening(out, evening)
 	default:
 		return errors.New("give one name, or none")
 	}
