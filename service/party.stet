@@ -47,6 +47,16 @@ pub type Party {
     :awaiting_bill(_) | :gone(_) => true
   }
   claim if @stage is :expected { @seating is none }
+  // Its plates come after it's seated, and before it leaves.
+  claim every plate in @plates { @seating is some(seating) and seating.time <= plate.served }
+  claim match @stage {
+    :expected => true
+    :choosing(time) | :awaiting_food(time) | :eating(time) => {
+      @seating is some(seating) and seating.time <= time
+    }
+    :awaiting_bill(since) => @attended_until <= since
+    :gone(departure) => @attended_until <= departure.time
+  }
   // Only a party that has had all of its courses gets as far as the bill.
   claim 0 < @due.size == min(@served.size + 1, @booking.courses.size)
   claim @due[0] == @booking.time + @house.first_course
@@ -152,7 +162,7 @@ pub fn Party.seat(edit self, seating: Seating, walk: Size) {
 }
 
 pub fn Party.order(edit self, edit kitchen: Kitchen, edit crew: [Person], time: Int) {
-  require @stage is :choosing(_)
+  require @stage is :choosing(until) and until <= time
   proved require kitchen.evening == @evening
   claim keeps_to_its_places(old self, old kitchen, self, kitchen)
 
@@ -267,7 +277,7 @@ pub fn Party.clear(edit self, time: Int) {
 }
 
 pub fn Party.pay(edit self, time: Int) {
-  require @stage is :awaiting_bill(_)
+  require @stage is :awaiting_bill(since) and since <= time
 
   @stage = :gone(Departure { time, ending: :finished })
 }
@@ -355,6 +365,7 @@ pub fn Party.next_event(self, now: Int) -> Int? {
 pub fn Party.visit(self) -> Visit {
   claim result.has_courses_in_turn()
     and result.clears_whole_courses()
+    and result.is_served_during_its_stay()
     and result.has_only_fresh_plates(@evening.menu)
   claim result.accounts_for(@booking, @house)
   claim every station: Text {

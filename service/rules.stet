@@ -12,6 +12,7 @@ pub spec fn Service.keeps_the_rules(self, evening: Evening) -> Bool {
     and every visit in @visits {
       visit.has_courses_in_turn()
         and visit.clears_whole_courses()
+        and visit.is_served_during_its_stay()
         and visit.has_only_fresh_plates(evening.menu)
     }
 }

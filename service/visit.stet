@@ -61,6 +61,14 @@ pub spec fn Visit.clears_whole_courses(self) -> Bool {
   }
 }
 
+// The rules about tables and handovers go by when a party was seated and when it left, so its
+// whole meal has to lie between the two.
+pub spec fn Visit.is_served_during_its_stay(self) -> Bool {
+  every plate in @plates {
+    @seating is some(seating) and seating.time <= plate.served <= @left
+  }
+}
+
 pub spec fn Visit.has_only_fresh_plates(self, menu: [Dish]) -> Bool {
   (every plate in @plates { plate.is_fresh(menu) })
     and every remake in @remakes { remake.had_spoiled(menu) }
