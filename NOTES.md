@@ -1,8 +1,14 @@
 # Notes
 
 ## Open questions
-- **Should a rota that loses more guests always rank as worse?** Read literally, rule 6's first words don't hold today. A lost party counts for the worst delay itself, but it also frees its table and the staff, and others can gain more than it lost. In tests/rotas.tests, a missing waiter loses a couple, a party of 8 then gets their table on time, and that shift ranks as the least missed. On random evenings, 192 of the 4,877 missing shifts that lost more parties had less guest delay than the full rota. Ranking by lost guests first would settle it, but then one lost guest would outweigh any amount of lateness. For now shifts are still ranked by delay, and the lost parties are shown beside it.
-- **Do the other dishes on a ticket count as "work already planned"?** For now they do, once they're booked, since the search for every way to interleave a ticket grows too fast to run. Dishes are booked slowest first, and if one is left out, the ticket is tried again with that one first. So a ticket that only fits by some other interleaving is "no cook".
+The "500 thin Fridays" below are the sample with its bookings moved by up to 15 minutes, its cooks leaving up to 2 hours sooner, and one or two shifts dropped.
+
+- **Should shifts be ranked by an average of several plays?** Today each rota is played once, and ties between people or parties go by their order in the lists. One early tie can change the whole evening. With the sample's shifts listed in 200 random orders, Friday without Priya came to anything from 200 to 724 guest-minutes, and Ben was the most missed in 154. With the bookings shuffled too, he was in only 53. Sorting the lists would only hide this. An average over 20 orders would be steadier, but take 20 times as long, and its totals would no longer be those that `Play` gives.
+- **Should a rota that loses more guests always rank as worse?** Read literally, rule 6's first words don't hold today. A lost party counts for the worst delay itself, but it also frees its table and the staff, and others can gain more than it lost. In tests/rotas.tests, a missing waiter loses a couple, a party of 8 then gets their table on time, and that shift ranks as the least missed. Of 500 thin Fridays, 215 ranked some shift below another whose absence lost fewer parties, and 11 had one that lost more parties than the full rota and yet had less delay. Ranking by lost guests first would settle it, but then one lost guest would outweigh any amount of lateness. For now shifts are still ranked by delay, and the lost parties are shown beside it.
+- **Do the other dishes on a ticket count as "work already planned"?** For now they do, once they're booked, since the search for every way to interleave a ticket grows too fast to run. Dishes are booked slowest first, and if one is left out, the ticket is tried again with that one first. So a ticket that only fits by some other interleaving is "no cook". Trying 60 random orders as well changed 3 of 500 thin Fridays.
+- **Does rule 7 outrank "an evening whose dishes all have one step plays exactly as before"?** The ticket about steaks asked for both. For now rule 7 wins, so such an evening changes where an order that was refused would have fitted.
+- **Does rule 1 reach from one party to the next?** For now "a table" is one party. Nobody clears up after a party that walks out, so the next can be served where plates were never cleared, as in 4 of 500 thin Fridays. The alternative is to keep the table out of use until a waiter has cleared it.
+- **Which plates go first when a course is too large for the tray?** For now they go in the kitchen's order, which tends to put the freshest first. So with eight fish that keep for 4 minutes and a tray of six, the two oldest are left to spoil, and the course is 5 minutes late. Taking those that spoil soonest would avoid that, but would change evenings that have no fault under SPEC.md.
 
 ## Rules that must always hold
 1. A table's next course is never served before the last is cleared.
@@ -19,7 +25,7 @@
 - A course is served when its last plate arrives.
 - A party leaves when a course is overdue by the house's patience. That course, and each after it, counts as delayed by the patience, and no course counts for more. The table is free at once, and the party's unstarted cooking is canceled.
 - Shifts are ranked by guest delay, and ties by overtime. Cooled and remade plates don't affect the ranking.
-- Nothing is random: guests come on time, and order what the booking says.
+- Nothing is random: guests come on time, and order what the booking says. Ties between people, tables or parties go by their order in the evening's lists.
 
 **Seating**
 - A party is seated at the smallest free table that it fits, and its wait counts from its booked time. One that has no table yet doesn't hold up the others. Tables aren't joined.
@@ -45,8 +51,10 @@
 **Needs**
 - A need is the delay that one more cook, or one more waiter, saves in just that half hour. It's found by playing the evening again with them, and half hours are ranked by it.
 - The extra cook can work every station. Half hours start on the hour or the half hour, and only those that save some delay are listed.
+- The extra waiter stays on like any other if there's nobody to take their tables, and all that they save counts for their half hour.
+- A shortage that no one person could ease in half an hour gives no need, such as having no cook for a dish whose hands-on steps are further apart than that.
 
 **Input**
 - Shifts with the same name are one person's, and may not overlap. A person may cook in one shift and wait in another.
 - Times are whole seconds that fit in 32 bits. Counts and distances fit in 16.
-- These are refused: a repeated or unknown name, a party that fits no table, an empty dish, course or booking, a station or tray that holds nothing, a step, errand or hold limit of no time, and a patience that's no longer than the grace.
+- These are refused: a repeated name of a table, station or dish, an unknown station or dish, a party that fits no table, an empty dish, course or booking, a station or tray that holds nothing, a step, errand or hold limit of no time, and a patience that's no longer than the grace.

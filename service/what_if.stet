@@ -11,7 +11,8 @@ pub data Need {
   role: Role,
   // This is on the hour or the half hour.
   start: Seconds,
-  // How much less the guest delay is with that person there for just this half hour.
+  // How much less the guest delay is with that person there for just this half hour. A waiter with
+  // nobody to pass their tables to stays on after it, and that counts too.
   delay_saved: Int,
 }
 

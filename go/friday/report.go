@@ -46,6 +46,7 @@ type Need struct {
 	Start time.Duration // This is on the hour or the half hour.
 
 	// SavedGuestMinutes is how much less delay there is with that person in for just this half hour.
+	// A waiter with nobody to pass their tables to stays on after it, and that counts too.
 	SavedGuestMinutes float64
 }
 
