@@ -6,6 +6,10 @@ pub const minute = 60
 
 pub fn clock(hours: Int, minutes: Int = 0) -> Seconds { u32(hours * 3600 + minutes * minute) }
 
+pub fn time_of_day(time: Int) -> Text {
+  "{time / 3600}:{(time / 60 % 60).zero_pad(2)}:{(time % 60).zero_pad(2)}"
+}
+
 pub fn cook(person: Str, start: Seconds = clock(17), end: Seconds = clock(24)) -> Shift {
   Shift { person, role: :cook, start, end }
 }

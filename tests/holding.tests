@@ -1,7 +1,7 @@
 // Plays one table of steaks, to show that the hold limit covers the wait between a dish's steps.
 
 import /friday { play }
-import /service/bistro { clock, cook, waiter }
+import /service/bistro { clock, cook, time_of_day, waiter }
 import /service/evening { Booking, Course, Dish, Evening, Shift, Spot, Station, Step, Table }
 import /service/visit { Visit }
 
@@ -38,7 +38,7 @@ fn grill_and_counter(counter_opens: u32) -> List<Shift> {
 fn timing(visit: Visit) -> Text {
   expect visit.plates.size == 1 and visit.remakes.is_empty()
   (visit.plates[0].step_starts + [visit.plates[0].served])
-    .map(time => "{time / 3600}:{(time / 60 % 60).zero_pad(2)}:{(time % 60).zero_pad(2)}")
+    .map(time_of_day)
     .join(" ")
 }
 
