@@ -37,7 +37,7 @@ fn Audit.is_waiting(self, person: Size, time: Int) -> Bool {
 
 fn Audit.check_courses(self, id: Size, visit: Visit) {
   booking = @evening.bookings[id]
-  clearings = @tasks_for(id, :clear)
+  clearings = @meal_clearings(id)
   expect visit.courses.size == booking.courses.size
 
   var due: Int? = Int(booking.time) + @evening.house.first_course
@@ -75,10 +75,18 @@ fn Audit.gave_up(self, visit: Visit) -> Int? {
   (missed.due else panic("the course before came")) + @evening.house.patience
 }
 
+// The clearings that were begun before the party gave up, if it did.
+fn Audit.meal_clearings(self, id: Size) -> List<Task> {
+  clearings = @tasks_for(id, :clear)
+  gave_up = @gave_up(@service.visits[id]) else return clearings
+  clearings.filter(task => task.start < gave_up)
+}
+
 // A party leaves once it has paid, or else when its patience ends and no waiter is on the way.
 fn Audit.check_leaving(self, id: Size, visit: Visit) {
-  at_table: List<Work> = [:seat, :take_order, :serve, :clear, :bill]
-  ends = at_table.flat_map(work => @tasks_for(id, work)).map(task => task.end)
+  at_table: List<Work> = [:seat, :take_order, :serve, :bill]
+  errands = at_table.flat_map(work => @tasks_for(id, work)) + @meal_clearings(id)
+  ends = errands.map(task => task.end)
   expect visit.left == max(ends.max() else 0, @gave_up(visit) else 0)
   expect visit.seating?.time == @tasks_for(id, :seat).first()?.end
 }
@@ -364,7 +372,7 @@ fn Audit.clearing_time(self, task: Task, table: Spot) -> Int {
 
 fn Audit.plates_cleared(self, task: Task) -> Int {
   course = @tasks_for(task.booking, :clear).find(task) else panic("it's one of them")
-  @evening.bookings[task.booking].courses[course].dishes.size
+  @service.visits[task.booking].plates.count(plate => plate.course == course)
 }
 
 fn metres(from: Spot, to: Spot) -> Int { (Int(from.x) - to.x).abs() + (Int(from.y) - to.y).abs() }
@@ -406,6 +414,63 @@ fn Audit.check_table(self, id: Size, visit: Visit) {
   }
 
   for stint in @stints(id) { @check_stint(id, stint) }
+}
+
+// Every plate that reaches a table is cleared before anyone starts to seat another party there.
+fn Audit.check_bare_table(self, id: Size, visit: Visit) {
+  table = visit.seating?.table else return
+  clearings = @tasks_for(id, :clear)
+  for other, next in @service.visits {
+    if next.seating?.table != table or next.left <= visit.left { continue }
+    opened = @tasks_for(other, :seat)[0].start
+    for plate in visit.plates {
+      expect clearings.get(plate.course) is some(task) and plate.served <= task.start
+      expect clearings[plate.course].end <= opened
+    }
+  }
+}
+
+// What a party leaves is cleared once, by the free waiter on shift who has the fewest tables, and
+// no waiter is idle while it waits.
+fn Audit.check_leftovers(self, id: Size, visit: Visit) {
+  cleared = @meal_clearings(id).size
+  clearings = @tasks_for(id, :clear)
+  if visit.plates.all(plate => plate.course < cleared) {
+    expect clearings.size == cleared
+    return
+  }
+
+  expect clearings.size <= cleared + 1
+  clearing = clearings.get(cleared)
+  for person, sheet in @service.staff {
+    moments = [visit.left]
+      + sheet.tasks.map(task => task.end)
+      + @evening.shifts.map(shift => Int(shift.start))
+
+    for time in moments {
+      is_uncleared = visit.left <= time and not (clearing is some(task) and task.start <= time)
+      expect not (is_uncleared and @is_idle_waiter(person, time))
+    }
+
+    task = clearing else continue
+    if not sheet.tasks.has(task) { continue }
+    expect task.start >= visit.left and @is_waiting(person, task.start)
+
+    stints = @all_stints().filter(stint => stint.from <= task.start < stint.until)
+    for colleague in 0..@service.staff.size {
+      if not @is_idle_waiter(colleague, task.start) { continue }
+      expect (stints.count(stint => stint.waiter == person), person)
+        < (stints.count(stint => stint.waiter == colleague), colleague)
+    }
+  }
+}
+
+// This leaves out anyone who also cooks, since they may be keeping clear for a dish.
+fn Audit.is_idle_waiter(self, person: Size, time: Int) -> Bool {
+  sheet = @service.staff[person]
+  @is_waiting(person, time)
+    and sheet.tasks.all(task => not task.start <= time < task.end)
+    and @evening.shifts.all(shift => shift.person != sheet.person or shift.role == :waiter)
 }
 
 fn Audit.check_stint(self, id: Size, stint: Stint) {
@@ -513,6 +578,8 @@ fn Audit.check(self) {
     @check_pickups(id, visit)
     @check_cooking(id, visit)
     @check_table(id, visit)
+    @check_bare_table(id, visit)
+    @check_leftovers(id, visit)
     @check_leaving(id, visit)
   }
 
