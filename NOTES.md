@@ -7,11 +7,10 @@ The "500 thin Fridays" below are the sample with its bookings moved by up to 15 
 - **Should a rota that loses more guests always rank as worse?** Read literally, rule 6's first words don't hold today. A lost party counts for the worst delay itself, but it also frees its table and the staff, and others can gain more than it lost. In tests/rotas.tests, a missing waiter loses a couple, a party of 8 then gets their table on time, and that shift ranks as the least missed. Of 500 thin Fridays, 215 ranked some shift below another whose absence lost fewer parties, and 11 had one that lost more parties than the full rota and yet had less delay. Ranking by lost guests first would settle it, but then one lost guest would outweigh any amount of lateness. For now shifts are still ranked by delay, and the lost parties are shown beside it.
 - **Do the other dishes on a ticket count as "work already planned"?** For now they do, once they're booked, since the search for every way to interleave a ticket grows too fast to run. Dishes are booked slowest first, and if one is left out, the ticket is tried again with that one first. So a ticket that only fits by some other interleaving is "no cook". Trying 60 random orders as well changed 3 of 500 thin Fridays.
 - **Does rule 7 outrank "an evening whose dishes all have one step plays exactly as before"?** The ticket about steaks asked for both. For now rule 7 wins, so such an evening changes where an order that was refused would have fitted.
-- **Does rule 1 reach from one party to the next?** For now "a table" is one party. Nobody clears up after a party that walks out, so the next can be served where plates were never cleared, as in 4 of 500 thin Fridays. The alternative is to keep the table out of use until a waiter has cleared it.
 - **Which plates go first when a course is too large for the tray?** For now they go in the kitchen's order, which tends to put the freshest first. So with eight fish that keep for 4 minutes and a tray of six, the two oldest are left to spoil, and the course is 5 minutes late. Taking those that spoil soonest would avoid that, but would change evenings that have no fault under SPEC.md.
 
 ## Rules that must always hold
-1. A table's next course is never served before the last is cleared.
+1. A table's next course is never served before the last is cleared, even when the last was another party's.
 2. Nobody does two hands-on tasks at once.
 3. A departing waiter's open tables each pass to exactly one colleague.
 4. No dish reaches a table after standing longer than its hold limit, whether between two steps or at the pass. One that's held too long at the pass is remade.
@@ -23,13 +22,19 @@ The "500 thin Fridays" below are the sample with its bookings moved by up to 15 
 **Delays**
 - The first course is due a set time after the booking, so a wait for a table counts as delay. Each other course is due a set pause after the one before was eaten, so no delay is counted twice.
 - A course is served when its last plate arrives.
-- A party leaves when a course is overdue by the house's patience. That course, and each after it, counts as delayed by the patience, and no course counts for more. The table is free at once, and the party's unstarted cooking is canceled.
+- A party leaves when a course is overdue by the house's patience. That course, and each after it, counts as delayed by the patience, and no course counts for more. The party's unstarted cooking is canceled.
 - Shifts are ranked by guest delay, and ties by overtime. Cooled and remade plates don't affect the ranking.
 - Nothing is random: guests come on time, and order what the booking says. Ties between people, tables or parties go by their order in the evening's lists.
 
 **Seating**
 - A party is seated at the smallest free table that it fits, and its wait counts from its booked time. One that has no table yet doesn't hold up the others. Tables aren't joined.
 - A party only gets a larger table than it needs if enough of that size stay free for the parties that are due during its meal.
+- A table with no plates on it is free as soon as its party leaves. If there are any, even part of a course, nobody starts to seat another party there until a waiter has finished clearing them.
+
+**Clearing up after a party that left**
+- It's an ordinary clearing of the plates that are really there, with the usual time, tray limit and dropping off. It's in the timesheet under the booking that left, whose visit still shows that course as not cleared.
+- It waits its turn from the moment that the party left, even if nobody needs the table. Like seating, it's every waiter's own job, and goes to the free one with the fewest tables.
+- Meanwhile the table is nobody's. It isn't handed over, and no waiter stays on to start clearing it. With nobody on shift, it waits for the next waiter, or is never cleared.
 
 **Waiters**
 - The waiter who seats a party has its table. Of those who are free, that's the one with the fewest tables. A handed-over table also goes to whoever has the fewest.

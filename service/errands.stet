@@ -2,7 +2,7 @@
 
 part of floor
 
-// A party that's waiting for a waiter.
+// A party that's waiting for a waiter, or that has left plates for one to clear.
 type Call { id: Size, errand: Errand, since: Int, table: Size }
 
 // Food comes first, since it's cooling. Then it's whoever has waited longest, allowing for the
@@ -18,7 +18,7 @@ fn Floor.start_errands(edit self) {
 
   if free.is_empty() { return }
 
-  // A new party goes to the free waiter who has the fewest tables.
+  // A job at a table that's nobody's goes to the free waiter who has the fewest tables.
   var calls = @calls(@now)
   if not calls.is_empty() { free.sort_by(waiter => @sections.table_count(waiter)) }
 
@@ -33,8 +33,10 @@ fn Floor.start_errands(edit self) {
   }
 }
 
+// Seating a party, and clearing up after one, are at tables that are nobody's, and so are every
+// waiter's own job.
 fn Floor.is_own(self, waiter: Size, call: Call) -> Bool {
-  call.errand == :seat or @sections.waiters[call.table] == waiter
+  @sections.waiters[call.table] is none or @sections.waiters[call.table] == waiter
 }
 
 // Anyone on shift can carry plates, but only a table's own waiter takes its order and its bill.

@@ -44,8 +44,8 @@ type Floor {
   parties: List<Party>,
   // The size of table that suits each party best.
   best_fits: List<u16>,
-  // The parties that are still to come, and those that are at the door or a table. Both are in the
-  // order of their booked times.
+  // The parties that are still to come, and those that are at the door or a table, or whose plates
+  // still are. Both are in the order of their booked times.
   coming: Deque<Size>,
   present: List<Size> = [],
   handovers: List<Handover> = [],
@@ -175,16 +175,17 @@ fn Floor.update_parties(edit self) {
   }
 
   @close_tables()
-  @present.retain(id => not @parties[id].has_left(@now))
+  @present.retain(id => not @parties[id].has_vacated(@now))
 }
 
 fn Floor.close_tables(edit self) {
   claim @has_closed_tables()
 
   for table in 0..@sections.waiters.size {
-    if @sections.booking_at(table) is some(id) and @parties[id].has_left(@now) {
-      @sections.close(table)
-    }
+    id = @sections.booking_at(table) else continue
+    if not @parties[id].has_left(@now) { continue }
+    @sections.close(table)
+    if @parties[id].has_vacated(@now) { @sections.free(table) }
   }
 }
 

@@ -24,6 +24,8 @@ pub type Party {
   due: List<Int>,
   served: List<Int> = [],
   cleared: List<Int> = [],
+  // When the plates that it left on the table were cleared, if it left any.
+  leftovers_cleared: Int? = none,
   ticket: Ticket = Ticket {},
   plates: List<ServedPlate> = [],
   remakes: List<Remake> = [],
@@ -132,9 +134,12 @@ pub fn Party.want(self) -> Want? {
     :awaiting_food(since) => Want { errand: :serve, since: max(since, try @ticket.ready()) }
     :eating(until) => Want { errand: :clear, since: until }
     :awaiting_bill(since) => Want { errand: :bill, since }
+    :gone(departure) if @has_leftovers() => Want { errand: :clear, since: departure.time }
     :gone(_) => none
   }
 }
+
+fn Party.has_leftovers(self) -> Bool { @leftovers_cleared is none and @plates_to_clear() > 0 }
 
 fn Ticket.lacks_cook(self) -> Bool { not @refused.is_empty() }
 
@@ -148,6 +153,13 @@ pub fn Party.left(self) -> Int? {
 }
 
 pub fn Party.has_left(self, now: Int) -> Bool { @left() is some(time) and time <= now }
+
+// When it has left and its table is bare. This is none while nobody has set out to clear it.
+pub fn Party.vacated(self) -> Int? {
+  if @plates_to_clear() > 0 { @leftovers_cleared } else { @left() }
+}
+
+pub fn Party.has_vacated(self, now: Int) -> Bool { @vacated() is some(time) and time <= now }
 
 // `walk` is how far their table is from the pass.
 pub fn Party.seat(edit self, seating: Seating, walk: Size) {
@@ -265,10 +277,16 @@ fn served_plate(plate: Plate, course: Size, picked_up: Int, served: Int) -> Serv
   }
 }
 
-pub fn Party.plates_to_clear(self) -> Size { @booking.courses[@cleared.size].dishes.size }
+// A party that has walked out may have had only part of the course.
+pub fn Party.plates_to_clear(self) -> Size { @plates.count(plate => plate.course == @cleared.size) }
 
 pub fn Party.clear(edit self, time: Int) {
-  require @stage is :eating(until) and until <= time
+  require @want() is some(want) and want.errand == :clear and want.since <= time
+
+  if @stage is :gone(_) {
+    @leftovers_cleared = time
+    return
+  }
 
   @cleared.push(time)
   @attended_until = time

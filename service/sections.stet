@@ -11,24 +11,29 @@ pub spec fn waiter_at(handovers: [Handover], booking: Int, first: Size, time: In
 
 // A table has room for one waiter and one party, so neither can be shared.
 pub type Sections {
-  // A free table has none.
+  // Only an open table has one.
   pub readonly waiters: List<Size?>,
-  // The booking that each open table is for.
+  // A table is taken while it's open, and then until any plates that were left on it are cleared.
+  pub readonly is_taken: List<Bool>,
+  // The booking that each table is taken by.
   pub readonly bookings: List<Size>,
 }
-  claim @bookings.size == @waiters.size
+  claim @bookings.size == @waiters.size == @is_taken.size
+  claim every table, waiter in @waiters { waiter is none or @is_taken[table] }
 
 pub fn Sections.new(table_count: Size) -> Sections {
   Sections {
     waiters: List.filled_by(table_count, _ => none),
+    is_taken: List.filled(table_count, false),
     bookings: List.filled(table_count, 0),
   }
 }
 
 pub fn Sections.open(edit self, table: Size, booking: Size, waiter: Size) {
-  require @waiters[table] is none
+  require not @is_taken[table]
 
   @waiters[table] = waiter
+  @is_taken[table] = true
   @bookings[table] = booking
 }
 
@@ -37,15 +42,22 @@ pub spec fn Sections.is_open_for(self, table: Size, booking: Int) -> Bool {
 }
 
 pub fn Sections.booking_at(self, table: Size) -> Size? {
-  if @waiters[table] is none { none } else { @bookings[table] }
+  if @is_taken[table] { @bookings[table] } else { none }
 }
 
+// A table that has closed is nobody's, but it can't be opened again until it's freed.
 pub fn Sections.close(edit self, table: Size) { @waiters[table] = none }
+
+pub fn Sections.free(edit self, table: Size) {
+  require @waiters[table] is none
+
+  @is_taken[table] = false
+}
 
 pub fn Sections.free_tables(self) -> List<Size> {
   var tables = List<Size>()
-  for table, waiter in @waiters {
-    if waiter is none { tables.push(table) }
+  for table, is_taken in @is_taken {
+    if not is_taken { tables.push(table) }
   }
 
   tables

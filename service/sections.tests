@@ -14,3 +14,12 @@ test "a table that has closed isn't handed over" {
   sections.close(0)
   expect sections.hand_over(0, [1], 500).is_empty() and sections.waiters[0] is none
 }
+
+test "a table that has closed stays taken until it's freed" {
+  var sections = Sections(2)
+  sections.open(0, 7, 0)
+  sections.close(0)
+  expect sections.free_tables() == [1] and sections.booking_at(0) == 7
+  sections.free(0)
+  expect sections.free_tables() == [0, 1] and sections.booking_at(0) is none
+}

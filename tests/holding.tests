@@ -37,9 +37,7 @@ fn grill_and_counter(counter_opens: u32) -> List<Shift> {
 // Gives the time at which each step of the only steak starts, and then when it's served.
 fn timing(visit: Visit) -> Text {
   expect visit.plates.size == 1 and visit.remakes.is_empty()
-  (visit.plates[0].step_starts + [visit.plates[0].served])
-    .map(time_of_day)
-    .join(" ")
+  (visit.plates[0].step_starts + [visit.plates[0].served]).map(time_of_day).join(" ")
 }
 
 test "steaks that can't all be grilled at once don't stand until the last is done" {
