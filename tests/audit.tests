@@ -5,11 +5,11 @@ import ./evenings {
   at_random_pace, brief_evening, random_evening, with_ample_kitchen, with_ample_places,
 }
 import /service/diary { Task, Work }
-import /service/evening { Dish, Evening, Spot, Step }
+import /service/evening { Dish, Evening, House, Spot, Step }
 import /service/floor { Service, run }
 import /service/totals { Totals, add_up }
 import /service/validation { validate }
-import /service/visit { Visit }
+import /service/visit { ServedPlate, Visit }
 
 type Audit { evening: Evening, service: Service }
 
@@ -172,6 +172,37 @@ fn Audit.check_pickups(self, id: Size, visit: Visit) {
     expect cooked.count(other => other.course == plate.course and other.ready <= plate.picked_up)
       == @evening.bookings[id].courses[plate.course].dishes.size
   }
+}
+
+// A waiter only leaves behind a ready plate that spoils sooner if a colleague set out for it first.
+fn Audit.check_soonest_first(self, id: Size, visit: Visit) {
+  for taken in visit.plates {
+    for other in visit.plates {
+      if other.course != taken.course or other.spoils >= taken.spoils { continue }
+      if not other.ready <= taken.picked_up < other.picked_up { continue }
+      own = @settings_out(id, taken)
+      expect @settings_out(id, other).any(sooner => own.any(start => sooner <= start))
+    }
+
+    for remake in visit.remakes {
+      if remake.course == taken.course and remake.ready <= taken.picked_up <= remake.binned {
+        expect taken.spoils <= remake.binned
+      }
+    }
+  }
+}
+
+// When a plate's waiter set out for the pass. Two waiters may have kept the same times from there.
+fn Audit.settings_out(self, id: Size, plate: ServedPlate) -> List<Int> {
+  @service.staff
+    .filter(sheet => {
+      sheet.tasks.any(
+        task => task.work == :serve and task.booking == id and task.end == plate.served
+      )
+    })
+    .flat_map(sheet => sheet.tasks)
+    .filter(task => task.work == :pick_up and task.end == plate.picked_up)
+    .map(task => task.start)
 }
 
 // With nothing in their way, a ticket's dishes are all ready in the same second. That's just in
@@ -576,6 +607,7 @@ fn Audit.check(self) {
     @check_courses(id, visit)
     @check_plates(id, visit)
     @check_pickups(id, visit)
+    @check_soonest_first(id, visit)
     @check_cooking(id, visit)
     @check_table(id, visit)
     @check_bare_table(id, visit)
@@ -612,6 +644,16 @@ test "five thousand evenings keep the rules" {
   for seed in 0..2500 {
     Audit(random_evening(u32(seed))).check()
     Audit(at_random_pace(u32(seed))).check()
+  }
+}
+
+// A plate can only be remade within a waiter's walk to the pass if it's quick to make.
+test "no plate is passed over when dishes are quicker to make than to fetch" {
+  set_time_limit(120s)
+  for seed in 0..5000 {
+    evening = brief_evening(u32(seed))
+    house = House { ..evening.house, picking_up: u32(4 + seed % 8), patience: 120 }
+    Audit(Evening { ..evening, house }).check()
   }
 }
 
