@@ -281,7 +281,11 @@ fn served_plate(plate: Plate, course: Size, picked_up: Int, served: Int) -> Serv
 pub fn Party.plates_to_clear(self) -> Size { @plates.count(plate => plate.course == @cleared.size) }
 
 pub fn Party.clear(edit self, time: Int) {
-  require @want() is some(want) and want.errand == :clear and want.since <= time
+  require match @stage {
+    :eating(until) => until <= time
+    :gone(departure) => departure.time <= time and @leftovers_cleared is none
+    else => false
+  }
 
   if @stage is :gone(_) {
     @leftovers_cleared = time
