@@ -7,7 +7,6 @@ The "500 thin Fridays" below are the sample with its bookings moved by up to 15 
 - **Should a rota that loses more guests always rank as worse?** Read literally, rule 6's first words don't hold today. A lost party counts for the worst delay itself, but it also frees its table and the staff, and others can gain more than it lost. In tests/rotas.tests, a missing waiter loses a couple, a party of 8 then gets their table on time, and that shift ranks as the least missed. Of 500 thin Fridays, 215 ranked some shift below another whose absence lost fewer parties, and 11 had one that lost more parties than the full rota and yet had less delay. Ranking by lost guests first would settle it, but then one lost guest would outweigh any amount of lateness. For now shifts are still ranked by delay, and the lost parties are shown beside it.
 - **Do the other dishes on a ticket count as "work already planned"?** For now they do, once they're booked, since the search for every way to interleave a ticket grows too fast to run. Dishes are booked slowest first, and if one is left out, the ticket is tried again with that one first. So a ticket that only fits by some other interleaving is "no cook". Trying 60 random orders as well changed 3 of 500 thin Fridays.
 - **Does rule 7 outrank "an evening whose dishes all have one step plays exactly as before"?** The ticket about steaks asked for both. For now rule 7 wins, so such an evening changes where an order that was refused would have fitted.
-- **Which plates go first when a course is too large for the tray?** For now they go in the kitchen's order, which tends to put the freshest first. So with eight fish that keep for 4 minutes and a tray of six, the two oldest are left to spoil, and the course is 5 minutes late. Taking those that spoil soonest would avoid that, but would change evenings that have no fault under SPEC.md.
 
 ## Rules that must always hold
 1. A table's next course is never served before the last is cleared, even when the last was another party's.
@@ -17,6 +16,7 @@ The "500 thin Fridays" below are the sample with its bookings moved by up to 15 
 5. Two parties never share a table, and a station never holds more dishes than it has places.
 6. Losing guests never makes a rota look better: every booking is in the report, and a course that never came counts as the worst delay. (See the first open question.)
 7. No dish is given up for lack of a cook while it still fits around the work already planned.
+8. A waiter never takes one of a course's plates and leaves behind a ready one that spoils sooner, unless a colleague is already fetching it.
 
 ## Other rules
 **Delays**
@@ -41,6 +41,7 @@ The "500 thin Fridays" below are the sample with its bookings moved by up to 15 
 - A departing waiter with no colleague stays on until their tables finish or a colleague arrives, seats nobody new, and is reported as working overtime. Cooks always leave on time.
 - Only a table's own waiter takes its order and its bill. Anyone on shift may serve or clear it, if their own tables need nothing or if it fits on a tray that they're already carrying.
 - Food comes first, and then whoever has waited longest, allowing for the walk. A waiter with dirty plates may only clear another table before dropping them off.
+- When more of a course can go than the tray has room for, the plates that spoil soonest go first. Ties go in the kitchen's order.
 - Nobody takes on an errand that their own cooking would interrupt, even for their own table. It waits for a colleague, or for a gap between their dishes. Only dropping off dirty plates may be put off, and holding them outside a shift is overtime.
 - Waiters walk a metre a second, along the aisles. An errand that was begun on shift is finished, as overtime.
 

@@ -229,6 +229,20 @@ fn Party.can_be_served(self, time: Int) -> Bool {
 
 fn can_go(plate: Plate, time: Int) -> Bool { plate.ready <= time <= plate.spoils() }
 
+// Returns the position of the next plate for a tray. Those that spoil soonest go first if some will
+// be left behind, and otherwise, or in a tie, they go in the kitchen's order.
+fn Ticket.next_to_go(self, time: Int, is_tray_short: Bool) -> Size? {
+  var next: Size? = none
+  for at, plate in @plates {
+    if not can_go(plate, time) { continue }
+    if not is_tray_short { return at }
+    if next is some(other) and @plates[other].spoils() <= plate.spoils() { continue }
+    next = at
+  }
+
+  next
+}
+
 // Brings up to `room` of the plates that can go. If that completes the course, the kitchen is told
 // when the next is due.
 pub fn Party.serve(
@@ -245,8 +259,9 @@ pub fn Party.serve(
 
   course = @cleared.size
   @attended_until = max(@attended_until, served)
+  is_tray_short = @plates_to_go(picked_up) > room
   for _ in 0..room {
-    at = @ticket.plates.find_where(plate => can_go(plate, picked_up)) else break
+    at = @ticket.next_to_go(picked_up, is_tray_short) else break
     @plates.push(served_plate(@ticket.plates.remove(at), course, picked_up, served))
   }
 
