@@ -42,6 +42,7 @@ The "500 thin Fridays" below are the sample with its bookings moved by up to 15 
 - Only a table's own waiter takes its order and its bill. Anyone on shift may serve or clear it, if their own tables need nothing or if it fits on a tray that they're already carrying.
 - Food comes first, and then whoever has waited longest, allowing for the walk. A waiter with dirty plates may only clear another table before dropping them off.
 - When more of a course can go than the tray has room for, the plates that spoil soonest go first. Ties go in the kitchen's order.
+- How many plates a waiter brings is settled as they set out. A plate that's remade before they pick up takes the place of one of its course that keeps longer, and otherwise waits for the next trip.
 - Nobody takes on an errand that their own cooking would interrupt, even for their own table. It waits for a colleague, or for a gap between their dishes. Only dropping off dirty plates may be put off, and holding them outside a shift is overtime.
 - Waiters walk a metre a second, along the aisles. An errand that was begun on shift is finished, as overtime.
 

@@ -27,30 +27,34 @@ pub type Party {
   // When the plates that it left on the table were cleared, if it left any.
   leftovers_cleared: Int? = none,
   ticket: Ticket = Ticket {},
-  plates: List<ServedPlate> = [],
+  deliveries: List<Delivery> = [],
   remakes: List<Remake> = [],
 }
   claim every plate in @ticket.plates { @evening.menu.has(plate.dish) }
-  claim every plate in @plates { plate.is_fresh(@evening.menu) }
-  claim every remake in @remakes { remake.had_spoiled(@evening.menu) }
-  claim every plate in @plates {
-    plate.course <= @cleared.size and plate.served <= @attended_until
+  claim every delivery in @deliveries {
+    @evening.menu.has(delivery.plate.dish) and can_go(delivery.plate, delivery.picked_up)
   }
-  claim every plate in @plates {
+  claim every remake in @remakes { remake.had_spoiled(@evening.menu) }
+  claim every delivery in @deliveries {
+    delivery.course <= @cleared.size and delivery.served <= @attended_until
+  }
+  claim every delivery in @deliveries {
     every course, time in @cleared {
-      (if course == plate.course - 1 { time <= plate.served })
-        and (if course == plate.course { plate.served <= time })
+      (if course == delivery.course - 1 { time <= delivery.served })
+        and (if course == delivery.course { delivery.served <= time })
     }
   }
   claim match @stage {
-    :expected | :choosing(_) => @cleared.is_empty() and @plates.is_empty()
+    :expected | :choosing(_) => @cleared.is_empty() and @deliveries.is_empty()
     :awaiting_food(since) => @cleared.is_empty() or @cleared[@cleared.size - 1] <= since
     :eating(until) => @attended_until <= until
     :awaiting_bill(_) | :gone(_) => true
   }
   claim if @stage is :expected { @seating is none }
   // Its plates come after it's seated, and before it leaves.
-  claim every plate in @plates { @seating is some(seating) and seating.time <= plate.served }
+  claim every delivery in @deliveries {
+    @seating is some(seating) and seating.time <= delivery.served
+  }
   claim match @stage {
     :expected => true
     :choosing(time) | :awaiting_food(time) | :eating(time) => {
@@ -80,6 +84,9 @@ type Stage =
 
 data Departure { time: Int, ending: Ending }
 
+// A plate that a waiter has brought, or has set out for.
+type Delivery { plate: Plate, course: Size, picked_up: Int, served: Int }
+
 // The plates of the next course that are cooking or waiting at the pass.
 type Ticket {
   plates: List<Plate> = [],
@@ -107,7 +114,8 @@ pub fn Party.new(evening: Evening, id: Size) -> Party {
 
 // How many of a station's places this party's plates fill at a time.
 pub spec fn Party.load(self, station: Text, time: Int) -> Int {
-  load_of(@plates, @remakes, @evening.menu, station, time)
+  load_of([], @remakes, @evening.menu, station, time)
+    + @deliveries.sum(delivery => delivery.plate.load(station, time))
     + @ticket.plates.sum(plate => plate.load(station, time))
 }
 
@@ -195,14 +203,31 @@ fn Party.send_to_kitchen(
 
   match kitchen.plan(edit crew, @id, dishes, now, @due[@served.size] - @lead) {
     some(plates) => {
-      for plate in plates { @ticket.all_ready = max(@ticket.all_ready, plate.ready) }
-      @ticket.plates.append(plates)
+      for plate in take plates { @add_to_ticket(plate) }
     }
     none => {
       @ticket.refused.extend(dishes)
       @ticket.asked = now
     }
   }
+}
+
+// A waiter's tray is chosen as they set out, but a plate may be remade before they reach the pass.
+// It then takes the place of one that keeps longer, which waits for the next trip instead.
+fn Party.add_to_ticket(edit self, take plate: Plate) {
+  @ticket.all_ready = max(@ticket.all_ready, plate.ready)
+
+  var waiting = plate
+  while @deliveries.find_where(each => each.passes_over(waiting, @served.size)) is some(at) {
+    swap(edit waiting, edit @deliveries[at].plate)
+  }
+
+  @ticket.plates.push(waiting)
+}
+
+// Another plate of this course could go in its place, and spoils sooner.
+fn Delivery.passes_over(self, other: Plate, course: Size) -> Bool {
+  @course == course and can_go(other, @picked_up) and other.spoils() < @plate.spoils()
 }
 
 // Sends the kitchen any dishes that it had no cook for, now that it may have.
@@ -262,7 +287,7 @@ pub fn Party.serve(
   is_tray_short = @plates_to_go(picked_up) > room
   for _ in 0..room {
     at = @ticket.next_to_go(picked_up, is_tray_short) else break
-    @plates.push(served_plate(@ticket.plates.remove(at), course, picked_up, served))
+    @deliveries.push(Delivery { plate: @ticket.plates.remove(at), course, picked_up, served })
   }
 
   if not @ticket.plates.is_empty() or @ticket.lacks_cook() { return }
@@ -279,21 +304,23 @@ pub fn Party.serve(
   }
 }
 
-fn served_plate(plate: Plate, course: Size, picked_up: Int, served: Int) -> ServedPlate {
+fn Delivery.served_plate(self) -> ServedPlate {
   ServedPlate {
-    course,
-    dish: plate.dish.name,
-    step_starts: plate.step_starts(),
-    ready: plate.ready,
-    spoils: plate.spoils(),
-    picked_up,
-    served,
-    has_cooled: plate.dish.stays_hot is some(limit) and served - plate.ready > limit,
+    course: @course,
+    dish: @plate.dish.name,
+    step_starts: @plate.step_starts(),
+    ready: @plate.ready,
+    spoils: @plate.spoils(),
+    picked_up: @picked_up,
+    served: @served,
+    has_cooled: @plate.dish.stays_hot is some(limit) and @served - @plate.ready > limit,
   }
 }
 
 // A party that has walked out may have had only part of the course.
-pub fn Party.plates_to_clear(self) -> Size { @plates.count(plate => plate.course == @cleared.size) }
+pub fn Party.plates_to_clear(self) -> Size {
+  @deliveries.count(delivery => delivery.course == @cleared.size)
+}
 
 pub fn Party.clear(edit self, time: Int) {
   require match @stage {
@@ -424,7 +451,7 @@ pub fn Party.visit(self) -> Visit {
     seating: @seating,
     left: departure.time,
     courses,
-    plates: @plates,
+    plates: @deliveries.map(delivery => delivery.served_plate()),
     remakes: @remakes,
   }
 }

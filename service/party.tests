@@ -85,7 +85,7 @@ test "a plate that's held too long is remade, and the rest don't wait for it" {
   rig.serve(25)
   expect rig.party.want() == Want { errand: :serve, since: clock(19, 28) }
   rig.serve(28)
-  expect rig.party.plates.map(plate => plate.dish) == ["salad", "fish"]
+  expect rig.party.deliveries.map(delivery => delivery.plate.dish.name) == ["salad", "fish"]
 }
 
 test "a party gives up, and every course that it missed counts as the worst delay" {
