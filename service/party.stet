@@ -203,7 +203,16 @@ fn Party.send_to_kitchen(
 
   match kitchen.plan(edit crew, @id, dishes, now, @due[@served.size] - @lead) {
     some(plates) => {
-      for plate in take plates { @add_to_ticket(plate) }
+      for at, plate in plates {
+        invariant every station: Text {
+          every time: Int {
+            @load(station, time)
+              == (old self).load(station, time) + plates[..at].sum(each => each.load(station, time))
+          }
+        }
+
+        @add_to_ticket(plate)
+      }
     }
     none => {
       @ticket.refused.extend(dishes)
@@ -215,6 +224,13 @@ fn Party.send_to_kitchen(
 // A waiter's tray is chosen as they set out, but a plate may be remade before they reach the pass.
 // It then takes the place of one that keeps longer, which waits for the next trip instead.
 fn Party.add_to_ticket(edit self, take plate: Plate) {
+  proved require @evening.menu.has(plate.dish)
+  claim every station: Text {
+    every time: Int {
+      @load(station, time) == (old self).load(station, time) + plate.load(station, time)
+    }
+  }
+
   @ticket.all_ready = max(@ticket.all_ready, plate.ready)
 
   var waiting = plate
@@ -281,6 +297,7 @@ pub fn Party.serve(
   proved require @can_be_served(picked_up) and picked_up <= served
   proved require kitchen.evening == @evening
   claim keeps_to_its_places(old self, old kitchen, self, kitchen)
+  claim @left() is none
 
   course = @cleared.size
   @attended_until = max(@attended_until, served)
@@ -427,6 +444,7 @@ pub fn Party.next_event(self, now: Int) -> Int? {
 }
 
 pub fn Party.visit(self) -> Visit {
+  proved require @evening.menu.all_distinct(dish => dish.name)
   claim result.has_courses_in_turn()
     and result.clears_whole_courses()
     and result.is_served_during_its_stay()
