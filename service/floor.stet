@@ -56,15 +56,16 @@ type Floor {
   }
   claim @kitchen.evening == @evening and every party in @parties { party.evening == @evening }
   claim is_crew_for(@rota, @evening.shifts) and are_same_people(@crew, @rota)
-  // A party's table stays open for it until it has left.
+  // A party's table stays open for it until it has left, and taken until it's bare.
   claim every id, party in @parties {
     if party.seating is some(seating) {
-      party.has_left(@now) or @sections.is_open_for(seating.table, id)
+      (party.has_left(@now) or @sections.is_open_for(seating.table, id))
+        and (party.has_vacated(@now) or @sections.is_taken_by(seating.table, id))
     }
   }
   claim every id, party in @parties {
     every other_id, other in @parties {
-      id == other_id or take_turns(party.seating, party.left(), other.seating, other.left())
+      id == other_id or take_turns(party.seating, party.vacated(), other.seating, other.vacated())
     }
   }
   // Each plate has its own places in the kitchen.

@@ -32,7 +32,7 @@ pub type Party {
 }
   claim every plate in @ticket.plates { @evening.menu.has(plate.dish) }
   claim every delivery in @deliveries {
-    @evening.menu.has(delivery.plate.dish) and can_go(delivery.plate, delivery.picked_up)
+    @evening.menu.has(delivery.plate.dish) and is_good(delivery.plate, delivery.picked_up)
   }
   claim every remake in @remakes { remake.had_spoiled(@evening.menu) }
   claim every delivery in @deliveries {
@@ -62,6 +62,12 @@ pub type Party {
     }
     :awaiting_bill(since) => @attended_until <= since
     :gone(departure) => @attended_until <= departure.time
+  }
+  // Its courses are cleared before it leaves, and anything that it leaves is cleared after.
+  claim @cleared.size <= @booking.courses.size
+    and every time in @cleared { time <= @attended_until }
+  claim if @leftovers_cleared is some(time) {
+    @stage is :gone(departure) and departure.time <= time
   }
   // Only a party that has had all of its courses gets as far as the bill.
   claim 0 < @due.size == min(@served.size + 1, @booking.courses.size)
@@ -111,6 +117,10 @@ pub fn Party.new(evening: Evening, id: Size) -> Party {
   due = Int(booking.time) + evening.house.first_course
   Party { evening: proof_only(evening), id, booking, house: evening.house, due: [due] }
 }
+
+spec fn is_good(plate: Plate, time: Int) -> Bool { plate.ready <= time <= good_until(plate) }
+
+spec fn good_until(plate: Plate) -> Int { plate.ready + plate.dish.hold_limit }
 
 // How many of a station's places this party's plates fill at a time.
 pub spec fn Party.load(self, station: Text, time: Int) -> Int {
@@ -250,6 +260,7 @@ fn Delivery.passes_over(self, other: Plate, course: Size) -> Bool {
 pub fn Party.ask_again(edit self, edit kitchen: Kitchen, edit crew: [Person], now: Int) {
   proved require kitchen.evening == @evening
   claim keeps_to_its_places(old self, old kitchen, self, kitchen)
+  claim @vacated() == (old self).vacated()
 
   if not @ticket.lacks_cook() { return }
   dishes = replace(edit @ticket.refused, [])
@@ -369,6 +380,7 @@ pub fn Party.pass_time(edit self, edit kitchen: Kitchen, edit crew: [Person], no
   claim keeps_to_its_places(old self, old kitchen, self, kitchen)
   claim @left() == (old self).left()
     or ((old self).left() is none and @left() is some(time) and time >= now)
+  claim if (old self).left() is not none { @vacated() == (old self).vacated() }
 
   if @is_giving_up(now) {
     @give_up(edit kitchen, edit crew, now)
@@ -418,7 +430,7 @@ fn Party.patience_ends(self) -> Int? {
 pub fn Party.is_giving_up(self, now: Int) -> Bool { @patience_ends() is some(time) and time <= now }
 
 fn Party.give_up(edit self, edit kitchen: Kitchen, edit crew: [Person], now: Int) {
-  proved require @served.size < @booking.courses.size
+  proved require @left() is none and @served.size < @booking.courses.size
   claim keeps_to_its_places(old self, old kitchen, self, kitchen)
 
   kitchen.cancel_all(edit crew, @ticket.plates, now)
@@ -449,6 +461,7 @@ pub fn Party.visit(self) -> Visit {
     and result.clears_whole_courses()
     and result.is_served_during_its_stay()
     and result.has_only_fresh_plates(@evening.menu)
+  claim result.vacated() == @vacated() and result.is_cleared_up_after_leaving()
   claim result.accounts_for(@booking, @house)
   claim every station: Text {
     every time: Int {
@@ -468,6 +481,7 @@ pub fn Party.visit(self) -> Visit {
     ending: departure.ending,
     seating: @seating,
     left: departure.time,
+    leftovers_cleared: @leftovers_cleared,
     courses,
     plates: @deliveries.map(delivery => delivery.served_plate()),
     remakes: @remakes,

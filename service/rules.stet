@@ -5,6 +5,7 @@ part of floor
 pub spec fn Service.keeps_the_rules(self, evening: Evening) -> Bool {
   @accounts_for(evening)
     and @has_one_party_to_a_table()
+    and @seats_parties_at_bare_tables()
     and @never_overfills_a_station(evening)
     and @hands_over_rightly(evening)
     and @never_leaves_a_table_behind(evening)
@@ -12,6 +13,7 @@ pub spec fn Service.keeps_the_rules(self, evening: Evening) -> Bool {
     and every visit in @visits {
       visit.has_courses_in_turn()
         and visit.clears_whole_courses()
+        and visit.is_cleared_up_after_leaving()
         and visit.is_served_during_its_stay()
         and visit.has_only_fresh_plates(evening.menu)
     }
@@ -38,6 +40,15 @@ pub spec fn Service.has_one_party_to_a_table(self) -> Bool {
   every id, visit in @visits {
     every other_id, other in @visits {
       id == other_id or take_turns(visit.seating, visit.left, other.seating, other.left)
+    }
+  }
+}
+
+// By then, every plate that it was served has been cleared too.
+pub spec fn Service.seats_parties_at_bare_tables(self) -> Bool {
+  every id, visit in @visits {
+    every other_id, other in @visits {
+      id == other_id or take_turns(visit.seating, visit.vacated(), other.seating, other.vacated())
     }
   }
 }

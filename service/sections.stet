@@ -41,6 +41,10 @@ pub spec fn Sections.is_open_for(self, table: Size, booking: Int) -> Bool {
   table < @waiters.size and @waiters[table] is not none and @bookings[table] == booking
 }
 
+pub spec fn Sections.is_taken_by(self, table: Size, booking: Int) -> Bool {
+  table < @is_taken.size and @is_taken[table] and @bookings[table] == booking
+}
+
 pub fn Sections.booking_at(self, table: Size) -> Size? {
   if @is_taken[table] { @bookings[table] } else { none }
 }

@@ -6,6 +6,8 @@ pub data Visit {
   ending: Ending,
   seating: Seating?,
   left: Int,
+  // When a waiter finished clearing the plates that it left on the table, if one did.
+  leftovers_cleared: Int?,
   // One for each course that was booked, whether or not it came.
   courses: List<CourseResult>,
   // The plates that reached the table, in the order that waiters came for them.
@@ -59,6 +61,20 @@ pub spec fn Visit.clears_whole_courses(self) -> Bool {
       if at == plate.course and course.cleared is some(cleared) { plate.served <= cleared }
     }
   }
+}
+
+// When the party had gone and all of its plates had been cleared, or none if they never were.
+pub spec fn Visit.vacated(self) -> Int? {
+  is_bare = every plate in @plates {
+    @courses.get(plate.course) is some(course) and course.cleared is some(time) and time <= @left
+  }
+
+  if is_bare { @left } else { @leftovers_cleared }
+}
+
+// No plate arrives after a party has left, so this clearing can't miss one.
+pub spec fn Visit.is_cleared_up_after_leaving(self) -> Bool {
+  if @leftovers_cleared is some(time) { @left <= time }
 }
 
 // The rules about tables and handovers go by when a party was seated and when it left, so its

@@ -466,13 +466,14 @@ fn Audit.check_bare_table(self, id: Size, visit: Visit) {
 fn Audit.check_leftovers(self, id: Size, visit: Visit) {
   cleared = @meal_clearings(id).size
   clearings = @tasks_for(id, :clear)
+  clearing = clearings.get(cleared)
+  expect visit.leftovers_cleared == clearing?.end
   if visit.plates.all(plate => plate.course < cleared) {
     expect clearings.size == cleared
     return
   }
 
   expect clearings.size <= cleared + 1
-  clearing = clearings.get(cleared)
   for person, sheet in @service.staff {
     moments = [visit.left]
       + sheet.tasks.map(task => task.end)
