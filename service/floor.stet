@@ -68,6 +68,10 @@ type Floor {
       id == other_id or take_turns(party.seating, party.vacated(), other.seating, other.vacated())
     }
   }
+  // A plate that has been binned is gone before any pick-up that's still to be planned.
+  claim every party in @parties {
+    every remake in party.remakes { remake.binned <= @now }
+  }
   // Each plate has its own places in the kitchen.
   claim every station: Text {
     every time: Int {

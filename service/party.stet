@@ -28,13 +28,28 @@ pub type Party {
   leftovers_cleared: Int? = none,
   ticket: Ticket = Ticket {},
   deliveries: List<Delivery> = [],
-  remakes: List<Remake> = [],
+  pub readonly remakes: List<Remake> = [],
 }
   claim every plate in @ticket.plates { @evening.menu.has(plate.dish) }
   claim every delivery in @deliveries {
     @evening.menu.has(delivery.plate.dish) and is_good(delivery.plate, delivery.picked_up)
   }
   claim every remake in @remakes { remake.had_spoiled(@evening.menu) }
+  // No plate is taken ahead of one that spoils sooner, be it waiting, fetched later or binned.
+  claim every delivery in @deliveries {
+    every plate in @ticket.plates { delivery.is_due_before(plate, @served.size) }
+  }
+  claim are_soonest_first(@deliveries)
+  claim every delivery in @deliveries {
+    every remake in @remakes {
+      remake.was_not_passed_over(
+        delivery.course,
+        delivery.picked_up,
+        good_until(delivery.plate),
+        @evening.menu,
+      )
+    }
+  }
   claim every delivery in @deliveries {
     delivery.course <= @cleared.size and delivery.served <= @attended_until
   }
@@ -121,6 +136,21 @@ pub fn Party.new(evening: Evening, id: Size) -> Party {
 spec fn is_good(plate: Plate, time: Int) -> Bool { plate.ready <= time <= good_until(plate) }
 
 spec fn good_until(plate: Plate) -> Int { plate.ready + plate.dish.hold_limit }
+
+// If another plate of its course could have gone with it, that one spoils no sooner.
+spec fn Delivery.is_due_before(self, other: Plate, course: Int) -> Bool {
+  if @course == course and is_good(other, @picked_up) { good_until(@plate) <= good_until(other) }
+}
+
+spec fn are_soonest_first(deliveries: [Delivery]) -> Bool {
+  every at, delivery in deliveries {
+    every later, other in deliveries {
+      if at < later and delivery.picked_up < other.picked_up {
+        delivery.is_due_before(other.plate, other.course)
+      }
+    }
+  }
+}
 
 // How many of a station's places this party's plates fill at a time.
 pub spec fn Party.load(self, station: Text, time: Int) -> Int {
@@ -284,6 +314,14 @@ fn can_go(plate: Plate, time: Int) -> Bool { plate.ready <= time <= plate.spoils
 // Returns the position of the next plate for a tray. Those that spoil soonest go first if some will
 // be left behind, and otherwise, or in a tie, they go in the kitchen's order.
 fn Ticket.next_to_go(self, time: Int, is_tray_short: Bool) -> Size? {
+  claim (result is none) == every plate in @plates { not is_good(plate, time) }
+  claim if result is some(at) { at < @plates.size and is_good(@plates[at], time) }
+  claim if is_tray_short and result is some(at) {
+    every plate in @plates {
+      if is_good(plate, time) { good_until(@plates[at]) <= good_until(plate) }
+    }
+  }
+
   var next: Size? = none
   for at, plate in @plates {
     if not can_go(plate, time) { continue }
@@ -306,6 +344,7 @@ pub fn Party.serve(
   served: Int,
 ) {
   proved require @can_be_served(picked_up) and picked_up <= served
+  proved require every remake in @remakes { remake.binned < picked_up }
   proved require kitchen.evening == @evening
   claim keeps_to_its_places(old self, old kitchen, self, kitchen)
   claim @left() is none
@@ -313,9 +352,21 @@ pub fn Party.serve(
   course = @cleared.size
   @attended_until = max(@attended_until, served)
   is_tray_short = @plates_to_go(picked_up) > room
-  for _ in 0..room {
+  for count in 0..room {
+    invariant is_tray_short
+      or @ticket.plates.count(plate => is_good(plate, picked_up)) <= room - count
+    invariant every delivery in @deliveries {
+      (not is_tray_short and delivery.picked_up == picked_up)
+        or every plate in @ticket.plates { delivery.is_due_before(plate, course) }
+    }
+
     at = @ticket.next_to_go(picked_up, is_tray_short) else break
     @deliveries.push(Delivery { plate: @ticket.plates.remove(at), course, picked_up, served })
+  }
+
+  prove is_tray_short or every plate in @ticket.plates { not is_good(plate, picked_up) }
+  prove every delivery in @deliveries {
+    every plate in @ticket.plates { delivery.is_due_before(plate, @served.size) }
   }
 
   if not @ticket.plates.is_empty() or @ticket.lacks_cook() { return }
@@ -381,6 +432,7 @@ pub fn Party.pass_time(edit self, edit kitchen: Kitchen, edit crew: [Person], no
   claim @left() == (old self).left()
     or ((old self).left() is none and @left() is some(time) and time >= now)
   claim if (old self).left() is not none { @vacated() == (old self).vacated() }
+  claim every remake in @remakes { remake.binned == now or (old @remakes).has(remake) }
 
   if @is_giving_up(now) {
     @give_up(edit kitchen, edit crew, now)
@@ -461,6 +513,7 @@ pub fn Party.visit(self) -> Visit {
     and result.clears_whole_courses()
     and result.is_served_during_its_stay()
     and result.has_only_fresh_plates(@evening.menu)
+    and result.has_soonest_plates_first(@evening.menu)
   claim result.vacated() == @vacated() and result.is_cleared_up_after_leaving()
   claim result.accounts_for(@booking, @house)
   claim every station: Text {

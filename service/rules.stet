@@ -16,6 +16,7 @@ pub spec fn Service.keeps_the_rules(self, evening: Evening) -> Bool {
         and visit.is_cleared_up_after_leaving()
         and visit.is_served_during_its_stay()
         and visit.has_only_fresh_plates(evening.menu)
+        and visit.has_soonest_plates_first(evening.menu)
     }
 }
 

@@ -109,6 +109,39 @@ pub spec fn Remake.had_spoiled(self, menu: [Dish]) -> Bool {
   }
 }
 
+// No plate leaves the pass while a ready one of its course that spoils sooner stays there, whether
+// that's later fetched or binned. One that's listed before it was already being fetched.
+pub spec fn Visit.has_soonest_plates_first(self, menu: [Dish]) -> Bool {
+  every at, plate in @plates {
+    (every later, other in @plates {
+      if at < later
+          and other.course == plate.course
+          and other.ready <= plate.picked_up < other.picked_up {
+        plate.spoils <= other.spoils
+      }
+    })
+      and every remake in @remakes {
+        remake.was_not_passed_over(plate.course, plate.picked_up, plate.spoils, menu)
+      }
+  }
+}
+
+// If it could have gone with a plate that was picked up, that one spoiled no later.
+pub spec fn Remake.was_not_passed_over(
+  self,
+  course: Size,
+  picked_up: Int,
+  spoils: Int,
+  menu: [Dish],
+) -> Bool {
+  any dish in menu {
+    dish.name == @dish
+      and if @course == course and @ready <= picked_up <= @ready + dish.hold_limit {
+        spoils <= @ready + dish.hold_limit
+      }
+  }
+}
+
 // How many of a station's places are filled at a time by the plates that were served or binned.
 pub spec fn load_of(
   plates: [ServedPlate],
