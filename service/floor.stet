@@ -101,6 +101,9 @@ pub fn run(evening: Evening) -> Service {
 
   var floor = Floor(evening)
   loop {
+    invariant floor.evening == evening
+    invariant every handover in floor.handovers { handover.time < floor.now }
+
     floor.update_parties()
     floor.hand_over_tables()
     floor.start_errands()
@@ -228,6 +231,7 @@ fn Floor.waiter_off_shift(self) -> Size? {
 // Moves on to the next event, and counts the overtime until then.
 fn Floor.advance(edit self, next: Int) {
   proved require next > @now and is_steady(@rota, @now, next) and @is_staffed()
+  claim @now == next and @handovers == old @handovers
 
   for waiter, person in @crew {
     if person.is_on_shift(:waiter, @now) or person.is_on_shift(:cook, @now) { continue }
