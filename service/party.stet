@@ -6,7 +6,9 @@
 import ./crew { Person }
 import ./evening { Booking, Evening, House }
 import ./kitchen { Kitchen, Plate }
-import ./visit { CourseResult, Ending, Remake, Seating, ServedPlate, Visit, course_delay, load_of }
+import ./visit {
+  CourseResult, Ending, Remake, Seating, ServedPlate, Visit, course_delay, load_by_name, load_of,
+}
 
 pub type Party {
   pub readonly evening: ProofOnly<Evening>,
@@ -204,7 +206,8 @@ pub fn Party.has_left(self, now: Int) -> Bool { @left() is some(time) and time <
 
 // When it has left and its table is bare. This is none while nobody has set out to clear it.
 pub fn Party.vacated(self) -> Int? {
-  if @plates_to_clear() > 0 { @leftovers_cleared } else { @left() }
+  left = try @left()
+  if @plates_to_clear() > 0 { @leftovers_cleared } else { left }
 }
 
 pub fn Party.has_vacated(self, now: Int) -> Bool { @vacated() is some(time) and time <= now }
@@ -530,13 +533,25 @@ pub fn Party.visit(self) -> Visit {
     delay: course_delay(@due.get(at), @served.get(at), @house.patience),
   })
 
+  plates = @deliveries.map(delivery => delivery.served_plate())
+
+  // A plate in the report fills the places that were booked for it.
+  prove every station: Text {
+    every time: Int {
+      every at, plate in plates {
+        load_by_name(@evening.menu, plate.dish, plate.step_starts, station, time)
+          == @deliveries[at].plate.load(station, time)
+      }
+    }
+  }
+
   Visit {
     ending: departure.ending,
     seating: @seating,
     left: departure.time,
     leftovers_cleared: @leftovers_cleared,
     courses,
-    plates: @deliveries.map(delivery => delivery.served_plate()),
+    plates,
     remakes: @remakes,
   }
 }
