@@ -1,12 +1,7 @@
 # Notes
 
 ## Open questions
-The "500 thin Fridays" below are the sample with its bookings moved by up to 15 minutes, its cooks leaving up to 2 hours sooner, and one or two shifts dropped.
-
-- **Should shifts be ranked by an average of several plays?** Today each rota is played once, and ties between people or parties go by their order in the lists. One early tie can change the whole evening. With the sample's shifts listed in 200 random orders, Friday without Priya came to anything from 200 to 724 guest-minutes, and Ben was the most missed in 154. With the bookings shuffled too, he was in only 53. Sorting the lists would only hide this. An average over 20 orders would be steadier, but take 20 times as long, and its totals would no longer be those that `Play` gives.
-- **Should a rota that loses more guests always rank as worse?** Read literally, rule 6's first words don't hold today. A lost party counts for the worst delay itself, but it also frees its table and the staff, and others can gain more than it lost. In tests/rotas.tests, a missing waiter loses a couple, a party of 8 then gets their table on time, and that shift ranks as the least missed. Of 500 thin Fridays, 215 ranked some shift below another whose absence lost fewer parties, and 11 had one that lost more parties than the full rota and yet had less delay. Ranking by lost guests first would settle it, but then one lost guest would outweigh any amount of lateness. For now shifts are still ranked by delay, and the lost parties are shown beside it.
-- **Do the other dishes on a ticket count as "work already planned"?** For now they do, once they're booked, since the search for every way to interleave a ticket grows too fast to run. Dishes are booked slowest first, and if one is left out, the ticket is tried again with that one first. So a ticket that only fits by some other interleaving is "no cook". Trying 60 random orders as well changed 3 of 500 thin Fridays.
-- **Does rule 7 outrank "an evening whose dishes all have one step plays exactly as before"?** The ticket about steaks asked for both. For now rule 7 wins, so such an evening changes where an order that was refused would have fitted.
+None.
 
 ## Rules that must always hold
 1. A table's next course is never served before the last is cleared, even when the last was another party's.
@@ -14,8 +9,8 @@ The "500 thin Fridays" below are the sample with its bookings moved by up to 15 
 3. A departing waiter's open tables each pass to exactly one colleague.
 4. No dish reaches a table after standing longer than its hold limit, whether between two steps or at the pass. One that's held too long at the pass is remade.
 5. Two parties never share a table, and a station never holds more dishes than it has places.
-6. Losing guests never makes a rota look better: every booking is in the report, and a course that never came counts as the worst delay. (See the first open question.)
-7. No dish is given up for lack of a cook while it still fits around the work already planned.
+6. Every booking is in the report, and a course that never came counts as the worst delay.
+7. No dish is given up for lack of a cook while it still fits around the work already planned. Its own ticket's other dishes count as planned once they're booked. This outranks keeping an evening as it played before.
 8. A waiter never takes one of a course's plates and leaves behind a ready one that spoils sooner, unless a colleague is already fetching it.
 
 ## Other rules
@@ -23,8 +18,8 @@ The "500 thin Fridays" below are the sample with its bookings moved by up to 15 
 - The first course is due a set time after the booking, so a wait for a table counts as delay. Each other course is due a set pause after the one before was eaten, so no delay is counted twice.
 - A course is served when its last plate arrives.
 - A party leaves when a course is overdue by the house's patience. That course, and each after it, counts as delayed by the patience, and no course counts for more. The party's unstarted cooking is canceled.
-- Shifts are ranked by guest delay, and ties by overtime. Cooled and remade plates don't affect the ranking.
-- Nothing is random: guests come on time, and order what the booking says. Ties between people, tables or parties go by their order in the evening's lists.
+- Shifts are ranked by guest delay, and ties by overtime. Lost parties are shown beside it. Their number doesn't affect the ranking, and nor do cooled and remade plates. A lost party makes room for others, so a rota that loses more guests can have less delay.
+- Nothing is random: guests come on time, and order what the booking says. Ties between people, tables or parties go by their order in the evening's lists. Both calls play each rota once, so that order can change the ranking.
 
 **Seating**
 - A party is seated at the smallest free table that it fits, and its wait counts from its booked time. One that has no table yet doesn't hold up the others. Tables aren't joined.
@@ -48,6 +43,7 @@ The "500 thin Fridays" below are the sample with its bookings moved by up to 15 
 
 **The kitchen**
 - It gets the first course when the order is taken, and each other when the one before is served. It aims for the time that the course is due, and doesn't replan an earlier ticket for a later one, even by changing its cook or its place at a station.
+- A ticket's dishes are booked slowest first. If one is left out, the ticket is tried again with that one first. A ticket that only fits by some other interleaving has "no cook".
 - A ticket's dishes are moved towards its finish in two rounds, with those that keep worst going first. So in a crowded kitchen, one may be ready a little sooner than it had to be.
 - A step's hands-on time has to fit within a cook's shift. Different cooks may do a dish's steps, and a dish may wait between them, which takes no place.
 - A wait between steps runs from the end of one's unattended time to the start of the next. Each may be as long as the hold limit, and they aren't added together. Rather than plan a longer one, the kitchen starts the dish later, or finishes it sooner and leaves it at the pass.
@@ -57,7 +53,7 @@ The "500 thin Fridays" below are the sample with its bookings moved by up to 15 
 
 **Needs**
 - A need is the delay that one more cook, or one more waiter, saves in just that half hour. It's found by playing the evening again with them, and half hours are ranked by it.
-- The extra cook can work every station. Half hours start on the hour or the half hour, and only those that save some delay are listed.
+- The extra cook can work every station. Half hours start on the hour or the half hour, and only those that have guests and save some delay are listed. A half hour with nothing but a table to clear isn't tried.
 - The extra waiter stays on like any other if there's nobody to take their tables, and all that they save counts for their half hour.
 - A shortage that no one person could ease in half an hour gives no need, such as having no cook for a dish whose hands-on steps are further apart than that.
 

@@ -111,7 +111,7 @@ test "a missing shift that loses a party ranks above one that keeps it waiting a
   expect absences.map(absence => absence.added_delay / (2 * 60)) == [45, 43, 0]
 }
 
-// This is the first open question in NOTES.md. It shows what happens today, and not what should.
+// Shifts are ranked by guest delay alone, which is why README.md says to read the lost parties too.
 test "a lost party can leave its table to a larger one, which outweighs it" {
   couple = party(clock(18), 2, ["salad"])
   evening = Evening {

@@ -80,8 +80,8 @@ type Seating struct {
 type CourseResult struct {
 	Due     *time.Duration
 	Served  *time.Duration // When its last plate reached the table.
-	Cleared *time.Duration
-	Delay   time.Duration // This is the house's Patience if it never came, and is never more.
+	Cleared *time.Duration // This is nil if the party left first. That clearing is only in Report.Staff.
+	Delay   time.Duration  // This is the house's Patience if it never came, and is never more.
 }
 
 // Plate is one dish's way from the kitchen to the table.
