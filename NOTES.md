@@ -12,6 +12,9 @@ None.
 6. Every booking is in the report, and a course that never came counts as the worst delay.
 7. No dish is given up for lack of a cook while it still fits around the work already planned. Its own ticket's other dishes count as planned once they're booked. This outranks keeping an evening as it played before.
 8. A waiter never takes one of a course's plates and leaves behind a ready one that spoils sooner, unless a colleague is already fetching it.
+9. Over many Fridays, every rota faces the same guests. A Friday's guests and their order never depend on the rota, the allowances, or how many Fridays are played.
+10. Each Friday's totals are exactly what playing that Friday by itself gives.
+11. A shift is never "safe to cut" if cutting it loses more guests on over a tenth of the Fridays.
 
 ## Other rules
 **Delays**
@@ -19,7 +22,7 @@ None.
 - A course is served when its last plate arrives.
 - A party leaves when a course is overdue by the house's patience. That course, and each after it, counts as delayed by the patience, and no course counts for more. The party's unstarted cooking is canceled.
 - Shifts are ranked by guest delay, and ties by overtime. Lost parties are shown beside it. Their number doesn't affect the ranking, and nor do cooled and remade plates. A lost party makes room for others, so a rota that loses more guests can have less delay.
-- Nothing is random: guests come on time, and order what the booking says. Ties between people, tables or parties go by their order in the evening's lists. Both calls play each rota once, so that order can change the ranking.
+- Nothing in a play is random: guests come on time, and order what the booking says. Ties between people, tables or parties go by their order in the evening's lists. `Play` and `OneFewer` play each rota once, so that order can change the ranking.
 
 **Seating**
 - A party is seated at the smallest free table that it fits, and its wait counts from its booked time. One that has no table yet doesn't hold up the others. Tables aren't joined.
@@ -57,7 +60,18 @@ None.
 - The extra waiter stays on like any other if there's nobody to take their tables, and all that they save counts for their half hour.
 - A shortage that no one person could ease in half an hour gives no need, such as having no cook for a dish whose hands-on steps are further apart than that.
 
+**Many Fridays**
+- The Fridays are numbered from 0, and the same input always gives the same ones. On each, it's drawn evenly and separately for each party whether it comes, how many whole seconds early or late it is, and its pace. Both ends of a range can be drawn.
+- A party that doesn't come is left out, so no table is held for it. One that comes counts as booked for when it arrives. It eats all of its courses at one whole percentage of the booked times, rounded down to the second.
+- Each Friday also draws the order of the bookings and of the shifts. Tables keep theirs. Cutting a shift leaves the others in that Friday's order.
+- Cutting a shift spoils a Friday if, against the full rota on that Friday, it adds more guest delay than the allowance times the guests who came, loses more guests, or adds more overtime than the allowance. The overtime is the whole staff's, and all of a lost party's guests are lost.
+- A Friday that's spoiled in several ways counts once in all, and once for each cause. A shift is "safe to cut" if it spoils at most a tenth of the Fridays, "needed" if at least half, and otherwise "too close to call".
+- Averages are over all of the Fridays. Only the range of added delay drops the best and worst tenths, rounded down. The worst Friday is the first with the most added delay.
+- Shifts are ranked by average guest delay, then average overtime, greatest first, and then the caller's order. The verdict doesn't affect the ranking.
+- The needs are the full rota's. A Friday that the extra person makes worse counts against them, even one that had no delay. One with no guests in that half hour counts as zero. Averages above zero are listed, greatest first, then earliest, then cook.
+
 **Input**
 - Shifts with the same name are one person's, and may not overlap. A person may cook in one shift and wait in another.
 - Times are whole seconds that fit in 32 bits. Counts and distances fit in 16.
 - These are refused: a repeated name of a table, station or dish, an unknown station or dish, a party that fits no table, an empty dish, course or booking, a station or tray that holds nothing, a step, errand or hold limit of no time, and a patience that's no longer than the grace.
+- Over many Fridays, these are refused too: Fridays outside 1 to 10,000, a percentage outside 0 to 100, and a Friday or shift that doesn't exist. So is a booking whose arrival or eating could be drawn outside the allowed times, even if it never is, or the party never comes. Positions are those in the caller's own lists. Any seed will do.
