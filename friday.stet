@@ -2,8 +2,9 @@
 
 import ./service/evening { Evening, House }
 import ./service/floor { Service, run }
+import ./service/fridays { Settings, draw }
 import ./service/totals { Totals, add_up }
-import ./service/validation { Problem, validate }
+import ./service/validation { Problem, validate, validate_fridays, validate_range, validate_shift }
 import ./service/what_if { Absence, Need, absences, is_ranking, needs }
 
 pub data Report {
@@ -21,6 +22,9 @@ pub data Comparison {
 
 // The pace of a typical table-service restaurant, for a caller to adjust.
 export fn default_house() -> House { House {} }
+
+// The usual settings for playing many Fridays, for a caller to adjust.
+export fn default_settings() -> Settings { Settings {} }
 
 // Plays the evening as its rota stands. The same evening always gives the same report.
 export fn play(evening: Evening) -> Report fails Problem {
@@ -57,4 +61,18 @@ export fn one_fewer(evening: Evening) -> Comparison fails Problem {
   validate(evening)
   full_rota = add_up(evening, run(evening))
   Comparison { full_rota, absences: absences(evening, full_rota) }
+}
+
+// Gives one of many Fridays as an ordinary evening, with the full rota or without one shift.
+// `without` is a position in the caller's own list, and not in the Friday's, which is shuffled.
+export fn one_friday(
+  evening: Evening,
+  settings: Settings,
+  number: Int,
+  without: Int? = none,
+) -> Evening fails Problem {
+  validate_fridays(evening, settings)
+  validate_range("friday", number, 0, settings.fridays - 1)
+  cut: Size? = if without is some(at) { validate_shift(evening, at) } else { none }
+  draw(evening, settings.luck, number, cut)
 }

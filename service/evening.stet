@@ -124,6 +124,9 @@ pub spec fn Step.load(self, start: Int, station: Text, time: Int) -> Int {
   if @station == station and start <= time < start + @hands_on + @unattended { 1 } else { 0 }
 }
 
+// How long it takes to eat at a percentage of the booked time, rounded down.
+pub fn Course.eating_at(self, pace: Int) -> Int { @eating * pace / 100 }
+
 pub fn Shift.can_cook_at(self, station: Str) -> Bool {
   @role == :cook and (@stations.is_empty() or @stations.any(name => name == station))
 }

@@ -1,6 +1,7 @@
 // Refuses an evening that makes no sense. One that's only short of staff is played.
 
 import ./evening { Booking, Dish, Evening, House, Shift }
+import ./fridays { Luck, Settings, most_fridays }
 
 // What's wrong with an evening.
 pub data Problem {
@@ -44,9 +45,29 @@ pub fn validate(evening: Evening) fails Problem {
   if house_flaw(evening.house) is some(reason) { fail Problem { place: "house", reason } }
 }
 
-fn problem(list: Str, at: Size, reason: Str) -> Problem {
-  Problem { place: "{list}[{at}]", reason }
+// A booking is judged by all that could be drawn for it, so the seed never decides a refusal.
+pub fn validate_fridays(evening: Evening, settings: Settings) fails Problem {
+  validate(evening)
+  validate_range("settings.fridays", settings.fridays, 1, most_fridays)
+  validate_range("settings.pace", settings.luck.pace, 0, 100)
+  validate_range("settings.no_shows", settings.luck.no_shows, 0, 100)
+  for at, booking in evening.bookings {
+    if draw_flaw(booking, settings.luck) is some(flaw) { fail problem("bookings", at, flaw) }
+  }
 }
+
+pub fn validate_range(place: Str, n: Int, low: Int, high: Int) fails Problem {
+  if not low <= n <= high {
+    fail Problem { place, reason: "{n} isn't between {low} and {high}" }
+  }
+}
+
+pub fn validate_shift(evening: Evening, at: Int) -> Size fails Problem {
+  if not 0 <= at < evening.shifts.size { fail problem("shifts", at, "doesn't exist") }
+  at
+}
+
+fn problem(list: Str, at: Int, reason: Str) -> Problem { Problem { place: "{list}[{at}]", reason } }
 
 fn distinct_names(list: Str, names: [Text]) -> Set<Text> fails Problem {
   var seen = Set<Text>()
@@ -81,6 +102,16 @@ fn booking_flaw(booking: Booking, dishes: Set<Text>, most_seats: u16) -> Text? {
     for dish in course.dishes {
       if not dishes.has(dish) { return "orders the unknown dish \"{dish}\"" }
     }
+  }
+
+  none
+}
+
+fn draw_flaw(booking: Booking, luck: Luck) -> Text? {
+  if booking.time < luck.early { return "could arrive before the day begins" }
+  if Int(booking.time) + luck.late > u32.max_value() { return "could arrive after the latest time" }
+  if booking.courses.any(course => course.eating_at(100 + luck.pace) > u32.max_value()) {
+    return "could eat for more than the longest time"
   }
 
   none

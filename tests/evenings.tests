@@ -4,6 +4,7 @@ import random
 import /service/evening {
   Booking, Course, Dish, Evening, House, Role, Shift, Spot, Station, Step, Table,
 }
+import /service/fridays { Allowance, Luck, Settings }
 
 // Times are drawn on a grid, so that things often happen at the same moment. Rotas are often too
 // thin, and have gaps, split shifts and people who both cook and wait.
@@ -91,6 +92,27 @@ pub fn with_ample_places(evening: Evening) -> Evening {
   Evening {
     ..evening,
     stations: evening.stations.map(station => Station { ..station, places: 100 }),
+  }
+}
+
+// A few Fridays, on which no party of this evening could arrive before the day begins.
+pub fn random_settings(evening: Evening, seed: u32) -> Settings {
+  var rng = random.stream(seed, 1)
+  earliest = evening.bookings.map(booking => booking.time).min() else 0
+  reach = evening.house.patience
+  Settings {
+    fridays: 1 + rng.below(12),
+    luck: Luck {
+      seed: Int(seed) - 100,
+      early: draw(edit rng, 0, earliest, 1),
+      late: draw(edit rng, 0, reach, 1),
+      pace: [0, 20, 100][rng.below(3)],
+      no_shows: [0, 5, 50][rng.below(3)],
+    },
+    allowance: Allowance {
+      delay: draw(edit rng, 0, reach / 8, 1),
+      overtime: draw(edit rng, 0, reach / 2, 1),
+    },
   }
 }
 
