@@ -56,6 +56,77 @@ func decodeHouse(in C.friday_House) House {
 	}
 }
 
+func decodeSettings(in C.friday_Settings) Settings {
+	return Settings{
+		Fridays:           int(in.fridays),
+		Seed:              int64(in.luck.seed),
+		Early:             duration(in.luck.early),
+		Late:              duration(in.luck.late),
+		PacePercent:       int(in.luck.pace),
+		NoShowPercent:     int(in.luck.no_shows),
+		DelayAllowance:    duration(in.allowance.delay),
+		OvertimeAllowance: duration(in.allowance.overtime),
+	}
+}
+
+func decodeEvening(in C.friday_Evening) Evening {
+	return Evening{
+		Tables:   decodeList(in.tables.data, in.tables.size, decodeTable),
+		Stations: decodeList(in.stations.data, in.stations.size, decodeStation),
+		Menu:     decodeList(in.menu.data, in.menu.size, decodeDish),
+		Bookings: decodeList(in.bookings.data, in.bookings.size, decodeBooking),
+		Shifts:   decodeList(in.shifts.data, in.shifts.size, decodeShift),
+		House:    decodeHouse(in.house),
+	}
+}
+
+func decodeTable(in C.friday_Table) Table {
+	return Table{Name: decodeText(in.name), Seats: int(in.seats), X: int(in.spot.x), Y: int(in.spot.y)}
+}
+
+func decodeStation(in C.friday_Station) Station {
+	return Station{Name: decodeText(in.name), Places: int(in.places)}
+}
+
+func decodeDish(in C.friday_Dish) Dish {
+	out := Dish{
+		Name:      decodeText(in.name),
+		Steps:     decodeList(in.steps.data, in.steps.size, decodeStep),
+		HoldLimit: duration(in.hold_limit),
+	}
+	if in.stays_hot.is_some {
+		out.StaysHot = duration(in.stays_hot.value)
+	}
+	return out
+}
+
+func decodeStep(in C.friday_Step) Step {
+	return Step{Station: decodeText(in.station), HandsOn: duration(in.hands_on), Unattended: duration(in.unattended)}
+}
+
+func decodeBooking(in C.friday_Booking) Booking {
+	return Booking{
+		Name:    decodeText(in.name),
+		Time:    duration(in.time),
+		Guests:  int(in.guests),
+		Courses: decodeList(in.courses.data, in.courses.size, decodeBookedCourse),
+	}
+}
+
+func decodeBookedCourse(in C.friday_Course) Course {
+	return Course{Dishes: decodeList(in.dishes.data, in.dishes.size, decodeText), Eating: duration(in.eating)}
+}
+
+func decodeShift(in C.friday_Shift) Shift {
+	return Shift{
+		Person:   decodeText(in.person),
+		Role:     roles[in.role],
+		Start:    duration(in.start),
+		End:      duration(in.end),
+		Stations: decodeList(in.stations.data, in.stations.size, decodeText),
+	}
+}
+
 func decodeTotals(in C.friday_Totals) Totals {
 	return Totals{
 		GuestMinutes:    minutes(in.guest_delay),

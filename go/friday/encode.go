@@ -161,3 +161,30 @@ func (e *encoder) house(in House) C.friday_House {
 		patience:     e.seconds(in.Patience),
 	}
 }
+
+// encodeSettings leaves it to the library to refuse a count or a percentage.
+func encodeSettings(in Settings) (C.friday_Settings, error) {
+	var e encoder
+	seconds := func(name string, d time.Duration) C.uint32_t {
+		e.place = "settings." + name
+		return e.seconds(d)
+	}
+	out := C.friday_Settings{
+		fridays: C.int64_t(in.Fridays),
+		luck: C.friday_Luck{
+			seed:     C.int64_t(in.Seed),
+			early:    seconds("early", in.Early),
+			late:     seconds("late", in.Late),
+			pace:     C.int64_t(in.PacePercent),
+			no_shows: C.int64_t(in.NoShowPercent),
+		},
+		allowance: C.friday_Allowance{
+			delay:    seconds("delay_allowance", in.DelayAllowance),
+			overtime: seconds("overtime_allowance", in.OvertimeAllowance),
+		},
+	}
+	if e.problem != nil {
+		return out, e.problem
+	}
+	return out, nil
+}

@@ -21,7 +21,7 @@ import (
 //go:embed lib/libfriday.a
 var _ string
 
-// Problem is the error for an evening that makes no sense. Being short of staff isn't one.
+// Problem is the error for an evening or a setting that makes no sense. Being short of staff isn't one.
 type Problem struct {
 	Place  string // The part that's at fault, such as "bookings[3]".
 	Reason string
@@ -32,6 +32,11 @@ func (p *Problem) Error() string { return p.Place + ": " + p.Reason }
 // DefaultHouse returns the pace of a typical table-service restaurant.
 func DefaultHouse() House {
 	return decodeHouse(C.friday_default_house())
+}
+
+// DefaultSettings returns the usual settings for playing many Fridays.
+func DefaultSettings() Settings {
+	return decodeSettings(C.friday_default_settings())
 }
 
 // Play plays the evening as its rota stands.
@@ -61,6 +66,35 @@ func OneFewer(evening Evening) (Comparison, error) {
 			return Comparison{}, decodeProblem(*(*C.friday_Problem)(payload))
 		}
 		return decodeComparison(*(*C.friday_Comparison)(payload)), nil
+	})
+}
+
+// OneFriday gives one of many Fridays as an ordinary evening, with the full rota. Its bookings and
+// shifts are in that Friday's own order, so their positions aren't the caller's.
+func OneFriday(evening Evening, settings Settings, number int) (Evening, error) {
+	return oneFriday(evening, settings, number, C.friday_IntOrNone{})
+}
+
+// OneFridayWithout is OneFriday with one shift left off, by its position in evening.Shifts.
+func OneFridayWithout(evening Evening, settings Settings, number, shift int) (Evening, error) {
+	return oneFriday(evening, settings, number, C.friday_IntOrNone{is_some: true, value: C.int64_t(shift)})
+}
+
+func oneFriday(evening Evening, settings Settings, number int, without C.friday_IntOrNone) (Evening, error) {
+	encoded, err := encodeSettings(settings)
+	if err != nil {
+		return Evening{}, err
+	}
+	return call(evening, func(heap *C.friday_Heap, input *C.friday_Evening) (Evening, error) {
+		var result C.friday_EveningOrProblem
+		if C.friday_try_one_friday(heap, input, &encoded, C.int64_t(number), without, &result) != C.friday_RETURNED {
+			return Evening{}, stopped()
+		}
+		payload := unsafe.Pointer(&result.anon0)
+		if result.kind != C.friday_EveningOrProblem_ok {
+			return Evening{}, decodeProblem(*(*C.friday_Problem)(payload))
+		}
+		return decodeEvening(*(*C.friday_Evening)(payload)), nil
 	})
 }
 
