@@ -5,6 +5,7 @@ import ./service/floor { Service, run }
 import ./service/fridays { Settings, draw }
 import ./service/totals { Totals, add_up }
 import ./service/validation { Problem, validate, validate_fridays, validate_range, validate_shift }
+import ./service/verdicts { Cut, Trial, cuts, try_rota }
 import ./service/what_if { Absence, Need, absences, is_ranking, needs }
 
 pub data Report {
@@ -18,6 +19,12 @@ pub data Comparison {
   full_rota: Totals,
   // One for each shift, with the one that's missed most first.
   absences: List<Absence>,
+}
+
+pub data Outlook {
+  full_rota: Trial,
+  // One for each shift, with the one that's missed most first.
+  cuts: List<Cut>,
 }
 
 // The pace of a typical table-service restaurant, for a caller to adjust.
@@ -63,7 +70,15 @@ export fn one_fewer(evening: Evening) -> Comparison fails Problem {
   Comparison { full_rota, absences: absences(evening, full_rota) }
 }
 
-// Gives one of many Fridays as an ordinary evening, with the full rota or without one shift.
+// Plays many versions of the evening, with the full rota and without each shift, and gives a
+// verdict on cutting each shift alone. The same input always gives the same Fridays.
+export fn many_fridays(evening: Evening, settings: Settings) -> Outlook fails Problem {
+  validate_fridays(evening, settings)
+  full_rota = try_rota(evening, settings, none)
+  Outlook { cuts: cuts(evening, settings, full_rota), full_rota }
+}
+
+// Gives one of those Fridays as an ordinary evening, with the full rota or without one shift.
 // `without` is a position in the caller's own list, and not in the Friday's, which is shuffled.
 export fn one_friday(
   evening: Evening,

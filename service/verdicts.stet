@@ -1,0 +1,131 @@
+// Judges each shift, by playing many Fridays with it and without it.
+
+import ./evening { Evening }
+import ./floor { run }
+import ./fridays { Allowance, Settings, draw }
+import ./totals { Totals, add_up }
+
+// How one rota does over all of the Fridays.
+pub data Trial {
+  // One for each Friday, by its number.
+  fridays: List<Outcome>,
+  average_delay: F64,
+}
+
+pub data Outcome {
+  totals: Totals,
+  // How many came, and how many of those were in lost parties.
+  guests: Int,
+  lost_guests: Int,
+}
+
+// What comes of leaving one shift off the rota.
+pub data Cut {
+  // The shift's position in the caller's list.
+  shift: Size,
+  trial: Trial,
+  added_delay: AddedDelay,
+  spoiled: Spoiled,
+  verdict: Verdict,
+}
+
+// How much more guest delay there is than with the full rota. It may be negative.
+pub data AddedDelay {
+  average: F64,
+  // Its range, once the best and worst tenths of the Fridays are dropped.
+  low: Int,
+  high: Int,
+  // The first Friday with the most.
+  worst_friday: Size,
+}
+
+// How many Fridays a cut spoils. One Friday may have several causes.
+pub data Spoiled { in_all: Int, by_delay: Int, by_lost_guests: Int, by_overtime: Int }
+
+pub type Verdict = safe_to_cut | too_close_to_call | needed
+
+// Plays every Friday, without the shift at position `cut` if there is one.
+pub fn try_rota(evening: Evening, settings: Settings, cut: Size?) -> Trial {
+  fridays = List.filled_by(settings.fridays, number => {
+    outcome_of(draw(evening, settings.luck, number, cut))
+  })
+
+  Trial { average_delay: average(total_delay(fridays), fridays.size), fridays }
+}
+
+fn outcome_of(friday: Evening) -> Outcome {
+  service = run(friday)
+  var guests = 0, lost_guests = 0
+  for id, booking in friday.bookings {
+    guests += booking.guests
+    if service.visits[id].ending != :finished { lost_guests += booking.guests }
+  }
+
+  Outcome { totals: add_up(friday, service), guests, lost_guests }
+}
+
+// Returns a cut for each shift, with the most harmful first.
+pub fn cuts(evening: Evening, settings: Settings, full_rota: Trial) -> List<Cut> {
+  each_shift = List.filled_by(evening.shifts.size, shift => {
+    trial = try_rota(evening, settings, shift)
+    added_delay = added_delay_of(full_rota.fridays, trial.fridays)
+    spoiled = count_spoiled(full_rota.fridays, trial.fridays, settings.allowance)
+    Cut {
+      shift,
+      trial,
+      added_delay,
+      spoiled,
+      verdict: verdict_on(spoiled.in_all, settings.fridays),
+    }
+  })
+
+  // Sums rank as their averages do, and aren't rounded.
+  each_shift.sorted_by(cut => (-total_delay(cut.trial.fridays), -total_overtime(cut.trial.fridays)))
+}
+
+fn added_delay_of(full: [Outcome], short: [Outcome]) -> AddedDelay {
+  added =
+    List.filled_by(full.size, at => short[at].totals.guest_delay - full[at].totals.guest_delay)
+  in_order = added.sorted()
+  tenth = added.size / 10
+  AddedDelay {
+    average: average(total_delay(short) - total_delay(full), added.size),
+    low: in_order[tenth],
+    high: in_order[added.size - 1 - tenth],
+    worst_friday: added.find_max_by(delay => delay) else panic("there's at least one Friday"),
+  }
+}
+
+fn count_spoiled(full: [Outcome], short: [Outcome], allowance: Allowance) -> Spoiled {
+  harms = List.filled_by(full.size, at => harm_of(full[at], short[at], allowance))
+  Spoiled {
+    in_all: harms.count(harm => harm.delays or harm.loses_guests or harm.adds_overtime),
+    by_delay: harms.count(harm => harm.delays),
+    by_lost_guests: harms.count(harm => harm.loses_guests),
+    by_overtime: harms.count(harm => harm.adds_overtime),
+  }
+}
+
+// The ways in which a cut spoils one Friday.
+type Harm { delays: Bool, loses_guests: Bool, adds_overtime: Bool }
+
+fn harm_of(full: Outcome, short: Outcome, allowance: Allowance) -> Harm {
+  Harm {
+    delays: short.totals.guest_delay - full.totals.guest_delay
+      > i128(allowance.delay) * full.guests,
+    loses_guests: short.lost_guests > full.lost_guests,
+    adds_overtime: short.totals.overtime - full.totals.overtime > allowance.overtime,
+  }
+}
+
+fn verdict_on(spoiled: Int, fridays: Int) -> Verdict {
+  if spoiled * 10 <= fridays { return :safe_to_cut }
+  if spoiled * 2 >= fridays { :needed } else { :too_close_to_call }
+}
+
+// A delay that fits in an Int on one Friday may not when thousands are added up.
+fn total_delay(fridays: [Outcome]) -> i128 { fridays.sum(each => i128(each.totals.guest_delay)) }
+
+fn total_overtime(fridays: [Outcome]) -> i128 { fridays.sum(each => i128(each.totals.overtime)) }
+
+fn average(total: i128, fridays: Int) -> F64 { F64(total) / F64(fridays) }
