@@ -5,7 +5,7 @@ import ./service/floor { Service, run }
 import ./service/fridays { Settings, draw }
 import ./service/totals { Totals, add_up }
 import ./service/validation { Problem, validate, validate_fridays, validate_range, validate_shift }
-import ./service/verdicts { Cut, Trial, cuts, try_rota }
+import ./service/verdicts { AverageNeed, Cut, Trial, average_needs, cuts, try_rota }
 import ./service/what_if { Absence, Need, absences, is_ranking, needs }
 
 pub data Report {
@@ -25,6 +25,8 @@ pub data Outlook {
   full_rota: Trial,
   // One for each shift, with the one that's missed most first.
   cuts: List<Cut>,
+  // The full rota's, greatest first.
+  needs: List<AverageNeed>,
 }
 
 // The pace of a typical table-service restaurant, for a caller to adjust.
@@ -75,7 +77,11 @@ export fn one_fewer(evening: Evening) -> Comparison fails Problem {
 export fn many_fridays(evening: Evening, settings: Settings) -> Outlook fails Problem {
   validate_fridays(evening, settings)
   full_rota = try_rota(evening, settings, none)
-  Outlook { cuts: cuts(evening, settings, full_rota), full_rota }
+  Outlook {
+    cuts: cuts(evening, settings, full_rota),
+    needs: average_needs(evening, settings),
+    full_rota,
+  }
 }
 
 // Gives one of those Fridays as an ordinary evening, with the full rota or without one shift.

@@ -1,9 +1,10 @@
-// Judges each shift, by playing many Fridays with it and without it.
+// Finds what a pair of hands is worth over many Fridays, and judges which shifts can be cut.
 
-import ./evening { Evening }
+import ./evening { Evening, Role, Seconds }
 import ./floor { run }
 import ./fridays { Allowance, Settings, draw }
 import ./totals { Totals, add_up }
+import ./what_if { savings }
 
 // How one rota does over all of the Fridays.
 pub data Trial {
@@ -43,6 +44,16 @@ pub data AddedDelay {
 pub data Spoiled { in_all: Int, by_delay: Int, by_lost_guests: Int, by_overtime: Int }
 
 pub type Verdict = safe_to_cut | too_close_to_call | needed
+
+// A half hour in which another cook or waiter would help the full rota, on average.
+pub data AverageNeed {
+  role: Role,
+  start: Seconds,
+  // Over all of the Fridays, including those that they make worse and those with no guests then.
+  delay_saved: F64,
+  // On how many they saved anything.
+  fridays_helped: Int,
+}
 
 // Plays every Friday, without the shift at position `cut` if there is one.
 pub fn try_rota(evening: Evening, settings: Settings, cut: Size?) -> Trial {
@@ -122,6 +133,34 @@ fn verdict_on(spoiled: Int, fridays: Int) -> Verdict {
   if spoiled * 10 <= fridays { return :safe_to_cut }
   if spoiled * 2 >= fridays { :needed } else { :too_close_to_call }
 }
+
+// Returns the needs, greatest first.
+pub fn average_needs(evening: Evening, settings: Settings) -> List<AverageNeed> {
+  var tallies = Map<(Seconds, Role), Tally>()
+  for number in 0..settings.fridays {
+    friday = draw(evening, settings.luck, number, none)
+
+    // Even a Friday with no delay is tried, since another person could make it worse.
+    for saving in savings(friday, run(friday)) {
+      (start, role) = (saving.start, saving.role)
+      edit tally = tallies.get_or_insert((start, role), Tally { start, role })
+      tally.delay_saved += saving.delay_saved
+      if saving.delay_saved > 0 { tally.fridays_helped += 1 }
+    }
+  }
+
+  tallies.values()
+    .filter(tally => tally.delay_saved > 0)
+    .sorted_by(tally => (-tally.delay_saved, tally.start, tally.role != :cook))
+    .map(tally => AverageNeed {
+      role: tally.role,
+      start: tally.start,
+      delay_saved: average(tally.delay_saved, settings.fridays),
+      fridays_helped: tally.fridays_helped,
+    })
+}
+
+type Tally { start: Seconds, role: Role, delay_saved: i128 = 0, fridays_helped: Int = 0 }
 
 // A delay that fits in an Int on one Friday may not when thousands are added up.
 fn total_delay(fridays: [Outcome]) -> i128 { fridays.sum(each => i128(each.totals.guest_delay)) }

@@ -28,20 +28,27 @@ pub data Absence {
 
 // Returns the needs, greatest first. `service` is how the evening went as it stands.
 pub fn needs(evening: Evening, service: Service) -> List<Need> {
-  delay = add_up(evening, service).guest_delay
-  if delay == 0 { return [] }
+  if add_up(evening, service).guest_delay == 0 { return [] }
+  savings(evening, service)
+    .filter(need => need.delay_saved > 0)
+    .sorted_by(need => -need.delay_saved)
+}
 
+// Returns what another cook or waiter saves in each half hour that has guests, even if that's
+// nothing, or they make it worse.
+pub fn savings(evening: Evening, service: Service) -> List<Need> {
+  delay = add_up(evening, service).guest_delay
   var found = List<Need>()
   for start in busy_half_hours(evening, service) {
     for role in Role.all {
       // The caller's shifts all have names, so this one can't be mistaken for any of them.
       helper = Shift { person: "", role, start, end: start + half_hour }
       delay_saved = delay - totals_with(evening, (copy evening.shifts) + [helper]).guest_delay
-      if delay_saved > 0 { found.push(Need { role, start, delay_saved }) }
+      found.push(Need { role, start, delay_saved })
     }
   }
 
-  found.sorted_by(need => -need.delay_saved)
+  found
 }
 
 // Returns the starts of the half hours in which there were guests, as far as a shift could go.

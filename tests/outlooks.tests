@@ -7,7 +7,7 @@ import /service/evening { Booking, Evening, House, Table }
 import /service/fridays { Allowance, Luck, Settings }
 import /service/totals { Totals }
 import /service/validation { Problem }
-import /service/verdicts { AddedDelay, Outcome, Spoiled }
+import /service/verdicts { AddedDelay, AverageNeed, Outcome, Spoiled }
 
 fn always_adds(delay: Int) -> AddedDelay {
   AddedDelay { average: F64(delay), low: delay, high: delay, worst_friday: 0 }
@@ -24,7 +24,7 @@ fn spoils(
 
 test "the only waiter and the early cook are needed, and the late cook isn't" {
   outlook = many_fridays(steakhouse(), steady)
-  expect outlook.full_rota.average_delay == 0.0
+  expect outlook.full_rota.average_delay == 0.0 and outlook.needs.is_empty()
   expect outlook.full_rota.fridays
     == List.filled(20, Outcome { totals: Totals {}, guests: 2, lost_guests: 0 })
 
@@ -48,6 +48,22 @@ test "shifts that are missed equally are in the caller's order" {
   expect outlook.full_rota.average_delay == 2522.0
   expect outlook.cuts.map(cut => (cut.shift, cut.added_delay))
     == [(0, always_adds(2878)), (1, always_adds(2878))]
+}
+
+test "a cook is needed until the late one comes in, and a little after" {
+  expect many_fridays(steakhouse(shifts: [ana, priya]), steady).needs == [
+    AverageNeed { role: :cook, start: clock(19), delay_saved: 2522.0, fridays_helped: 20 },
+    AverageNeed { role: :cook, start: clock(19, 30), delay_saved: 120.0, fridays_helped: 20 },
+  ]
+}
+
+test "a need is averaged over the Fridays with no guests too" {
+  settings = Settings { fridays: 100, luck: Luck { ..no_luck, no_shows: 70 } }
+  outlook = many_fridays(steakhouse(shifts: [ana, priya]), settings)
+  came = outlook.full_rota.fridays.count(friday => friday.guests > 0)
+  expect 0 < came < 100
+  expect outlook.needs[0].delay_saved == F64(2522 * came) / 100.0
+  expect outlook.needs[0].fridays_helped == came
 }
 
 test "a shift can be needed for overtime alone" {
@@ -113,7 +129,7 @@ test "a shift that's only missed when the couple come is too close to call" {
 test "every shift is safe to cut if nobody comes" {
   settings = Settings { fridays: 1000, luck: Luck { ..no_luck, no_shows: 100 } }
   outlook = many_fridays(steakhouse(), settings)
-  expect outlook.full_rota.average_delay == 0.0
+  expect outlook.full_rota.average_delay == 0.0 and outlook.needs.is_empty()
   expect outlook.full_rota.fridays
     == List.filled(1000, Outcome { totals: Totals {}, guests: 0, lost_guests: 0 })
 
