@@ -1,9 +1,9 @@
-// Plays many Fridays in the steakhouse, where the answers can be worked out by hand.
+// Plays many Fridays of evenings whose answers can be worked out by hand.
 
 import ./steakhouse { ana, couple, diners, marco, no_luck, priya, steady, steakhouse }
 import /friday { many_fridays, one_friday }
-import /service/bistro { clock, cook, minute, waiter }
-import /service/evening { Booking, Evening, House, Table }
+import /service/bistro { bistro, clock, cook, minute, party, waiter }
+import /service/evening { Booking, Evening, House, Shift, Table }
 import /service/fridays { Allowance, Luck, Settings }
 import /service/totals { Totals }
 import /service/validation { Problem }
@@ -64,6 +64,22 @@ test "a need is averaged over the Fridays with no guests too" {
   expect 0 < came < 100
   expect outlook.needs[0].delay_saved == F64(2522 * came) / 100.0
   expect outlook.needs[0].fridays_helped == came
+}
+
+test "needs that save the same go earliest first, and then cook" {
+  // Nobody can make the salad, and Wu isn't on shift to seat the party that wants fish.
+  shifts = [
+    waiter("Wu", clock(17), clock(17, 55)),
+    Shift { ..cook("Al", clock(15)), stations: ["stove"] },
+  ]
+  salad = party(clock(17, 50), 2, ["salad"])
+  at_once = many_fridays(bistro([party(clock(18), 2, ["fish"]), salad], shifts), steady).needs
+  expect at_once[..2].map(need => (need.role, need.start, need.delay_saved))
+    == [(:cook, clock(18), 5400.0), (:waiter, clock(18), 5400.0)]
+
+  in_turn = many_fridays(bistro([salad, party(clock(15), 2, ["fish"])], shifts), steady).needs
+  expect in_turn[..2].map(need => (need.role, need.start, need.delay_saved))
+    == [(:waiter, clock(15), 5400.0), (:cook, clock(18), 5400.0)]
 }
 
 test "a shift can be needed for overtime alone" {
