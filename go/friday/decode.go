@@ -20,7 +20,7 @@ func duration[T C.int64_t | C.uint32_t](seconds T) time.Duration {
 	return time.Duration(seconds) * time.Second
 }
 
-func minutes(seconds C.int64_t) float64 { return float64(seconds) / 60 }
+func minutes[T C.int64_t | C.double](seconds T) float64 { return float64(seconds) / 60 }
 
 func decodeText(in C.friday_Text) string {
 	return string(unsafe.Slice((*byte)(unsafe.Pointer(in.data)), in.size))
@@ -148,6 +148,61 @@ func decodeComparison(in C.friday_Comparison) Comparison {
 
 func decodeAbsence(in C.friday_Absence) Absence {
 	return Absence{Shift: int(in.shift), Totals: decodeTotals(in.totals), AddedGuestMinutes: minutes(in.added_delay)}
+}
+
+func decodeOutlook(in C.friday_Outlook) Outlook {
+	return Outlook{
+		FullRota: decodeTrial(in.full_rota),
+		Cuts:     decodeList(in.cuts.data, in.cuts.size, decodeCut),
+		Needs:    decodeList(in.needs.data, in.needs.size, decodeAverageNeed),
+	}
+}
+
+func decodeTrial(in C.friday_Trial) Trial {
+	return Trial{
+		Fridays:             decodeList(in.fridays.data, in.fridays.size, decodeOutcome),
+		AverageGuestMinutes: minutes(in.average_delay),
+	}
+}
+
+func decodeOutcome(in C.friday_Outcome) Outcome {
+	return Outcome{Totals: decodeTotals(in.totals), Guests: int(in.guests), LostGuests: int(in.lost_guests)}
+}
+
+func decodeCut(in C.friday_Cut) Cut {
+	added, spoiled := in.added_delay, in.spoiled
+	return Cut{
+		Shift: int(in.shift),
+		Trial: decodeTrial(in.trial),
+		AddedGuestMinutes: AddedDelay{
+			Average:     minutes(added.average),
+			Low:         minutes(added.low),
+			High:        minutes(added.high),
+			WorstFriday: int(added.worst_friday),
+		},
+		Spoiled: Spoiled{
+			InAll:        int(spoiled.in_all),
+			ByDelay:      int(spoiled.by_delay),
+			ByLostGuests: int(spoiled.by_lost_guests),
+			ByOvertime:   int(spoiled.by_overtime),
+		},
+		Verdict: verdicts[in.verdict],
+	}
+}
+
+func decodeAverageNeed(in C.friday_AverageNeed) AverageNeed {
+	return AverageNeed{
+		Role:              roles[in.role],
+		Start:             duration(in.start),
+		SavedGuestMinutes: minutes(in.delay_saved),
+		FridaysHelped:     int(in.fridays_helped),
+	}
+}
+
+var verdicts = map[C.friday_Verdict]Verdict{
+	C.friday_Verdict_safe_to_cut:       SafeToCut,
+	C.friday_Verdict_too_close_to_call: TooCloseToCall,
+	C.friday_Verdict_needed:            Needed,
 }
 
 var roles = map[C.friday_Role]Role{C.friday_Role_cook: Cook, C.friday_Role_waiter: Waiter}

@@ -69,7 +69,27 @@ func OneFewer(evening Evening) (Comparison, error) {
 	})
 }
 
-// OneFriday gives one of many Fridays as an ordinary evening, with the full rota. Its bookings and
+// ManyFridays plays many versions of the evening, with the full rota and without each shift, and
+// gives a verdict on cutting each shift alone.
+func ManyFridays(evening Evening, settings Settings) (Outlook, error) {
+	encoded, err := encodeSettings(settings)
+	if err != nil {
+		return Outlook{}, err
+	}
+	return call(evening, func(heap *C.friday_Heap, input *C.friday_Evening) (Outlook, error) {
+		var result C.friday_OutlookOrProblem
+		if C.friday_try_many_fridays(heap, input, &encoded, &result) != C.friday_RETURNED {
+			return Outlook{}, stopped()
+		}
+		payload := unsafe.Pointer(&result.anon0)
+		if result.kind != C.friday_OutlookOrProblem_ok {
+			return Outlook{}, decodeProblem(*(*C.friday_Problem)(payload))
+		}
+		return decodeOutlook(*(*C.friday_Outlook)(payload)), nil
+	})
+}
+
+// OneFriday gives one of those Fridays as an ordinary evening, with the full rota. Its bookings and
 // shifts are in that Friday's own order, so their positions aren't the caller's.
 func OneFriday(evening Evening, settings Settings, number int) (Evening, error) {
 	return oneFriday(evening, settings, number, C.friday_IntOrNone{})

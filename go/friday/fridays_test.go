@@ -4,6 +4,7 @@ import (
 	"errors"
 	"reflect"
 	"slices"
+	"sync"
 	"testing"
 	"time"
 
@@ -97,6 +98,8 @@ func TestBadSettingsSayWhereAndWhy(t *testing.T) {
 		spoil(&settings)
 		_, err := friday.OneFriday(supper(), settings, 0)
 		refused(t, err, want)
+		_, err = friday.ManyFridays(supper(), settings)
+		refused(t, err, want)
 	}
 }
 
@@ -107,4 +110,82 @@ func TestAFridayOrAShiftThatDoesNotExistIsRefused(t *testing.T) {
 	refused(t, err, "shifts[3]: doesn't exist")
 	_, err = friday.OneFridayWithout(supper(), steady(), 0, -1)
 	refused(t, err, "shifts[-1]: doesn't exist")
+}
+
+func TestManyFridaysGivesTheWholeOutlook(t *testing.T) {
+	trial := func(totals friday.Totals, lostGuests int) friday.Trial {
+		outcome := friday.Outcome{Totals: totals, Guests: 2, LostGuests: lostGuests}
+		return friday.Trial{Fridays: slices.Repeat([]friday.Outcome{outcome}, 20), AverageGuestMinutes: totals.GuestMinutes}
+	}
+	same(t, must(friday.ManyFridays(supper(), steady())), friday.Outlook{
+		FullRota: trial(friday.Totals{CooledPlates: 1}, 0),
+		Cuts: []friday.Cut{{
+			Shift:             2,
+			Trial:             trial(friday.Totals{GuestMinutes: 90, UnservedCourses: 1, LostParties: 1}, 2),
+			AddedGuestMinutes: friday.AddedDelay{Average: 90, Low: 90, High: 90},
+			Spoiled:           friday.Spoiled{InAll: 20, ByDelay: 20, ByLostGuests: 20},
+			Verdict:           friday.Needed,
+		}, {
+			Shift:             0,
+			Trial:             trial(friday.Totals{GuestMinutes: 49.5, LateCourses: 1, CooledPlates: 1}, 0),
+			AddedGuestMinutes: friday.AddedDelay{Average: 49.5, Low: 49.5, High: 49.5},
+			Spoiled:           friday.Spoiled{InAll: 20, ByDelay: 20},
+			Verdict:           friday.Needed,
+		}, {
+			Shift:   1,
+			Trial:   trial(friday.Totals{CooledPlates: 1, Overtime: 14*time.Minute + 35*time.Second}, 0),
+			Verdict: friday.SafeToCut,
+		}},
+	})
+}
+
+func TestEachAllowanceReachesTheLibrary(t *testing.T) {
+	settings := steady()
+	settings.DelayAllowance, settings.OvertimeAllowance = 25*time.Minute, 14*time.Minute
+	cuts := must(friday.ManyFridays(supper(), settings)).Cuts
+	same(t, cuts[1].Spoiled, friday.Spoiled{})
+	same(t, cuts[2].Spoiled, friday.Spoiled{InAll: 20, ByOvertime: 20})
+}
+
+// On steady Fridays, a range's ends and its average are all the same, and the worst Friday is 0.
+func TestFiguresThatVaryReachGo(t *testing.T) {
+	settings := steady()
+	settings.Fridays, settings.NoShowPercent, settings.Seed = 100, 70, 2
+	outlook := must(friday.ManyFridays(supper(), settings))
+	came, first := 0, slices.IndexFunc(outlook.FullRota.Fridays, func(o friday.Outcome) bool { return o.Guests > 0 })
+	for _, outcome := range outlook.FullRota.Fridays {
+		came += outcome.Guests / 2
+	}
+	average := float64(came*5400) / 100 / 60
+	same(t, first > 0, true)
+	same(t, outlook.Cuts[0].AddedGuestMinutes, friday.AddedDelay{Average: average, High: 90, WorstFriday: first})
+	same(t, outlook.Cuts[0].Verdict, friday.TooCloseToCall)
+
+	needs := must(friday.ManyFridays(supper().Without(2), settings)).Needs
+	same(t, needs[0], friday.AverageNeed{Role: friday.Cook, Start: at(19, 0, 0), SavedGuestMinutes: average, FridaysHelped: came})
+}
+
+func TestGoroutinesGetTheSameFridays(t *testing.T) {
+	evening, settings := supper(), friday.DefaultSettings()
+	evening.Bookings = slices.Repeat(evening.Bookings, 4)
+	want := must(friday.ManyFridays(evening, settings))
+
+	var group sync.WaitGroup
+	for range 8 {
+		group.Add(1)
+		go func() {
+			defer group.Done()
+			same(t, must(friday.ManyFridays(evening, settings)), want)
+		}()
+	}
+	group.Wait()
+}
+
+func TestTheMostFridays(t *testing.T) {
+	settings := friday.DefaultSettings()
+	settings.Fridays = 10_000
+	outlook := must(friday.ManyFridays(supper(), settings))
+	last := must(friday.Play(must(friday.OneFriday(supper(), settings, 9_999))))
+	same(t, len(outlook.FullRota.Fridays), 10_000)
+	same(t, outlook.FullRota.Fridays[9_999].Totals, last.Totals)
 }
