@@ -1,5 +1,6 @@
 // Rota tries a sample Friday with one fewer person. With no arguments it ranks the shifts by how
-// much they'd be missed. Given a person's name, it shows the evening without them.
+// much they'd be missed. Given a person's name, it shows the evening without them. With -verdicts,
+// it plays many Fridays, and says which shifts are safe to cut.
 package main
 
 import (
@@ -26,6 +27,9 @@ func run(out io.Writer, evening friday.Evening, args []string) error {
 	case 0:
 		return rankShifts(out, evening)
 	case 1:
+		if args[0] == "-verdicts" {
+			return showVerdicts(out, evening)
+		}
 		others := slices.DeleteFunc(slices.Clone(evening.Shifts), func(s friday.Shift) bool { return s.Person == args[0] })
 		if len(others) == len(evening.Shifts) {
 			return fmt.Errorf("%s isn't on the rota", args[0])
@@ -33,7 +37,7 @@ func run(out io.Writer, evening friday.Evening, args []string) error {
 		evening.Shifts = others
 		return showEvening(out, evening)
 	default:
-		return errors.New("give one name, or none")
+		return errors.New("give one name, -verdicts, or nothing")
 	}
 }
 
@@ -50,10 +54,32 @@ func rankShifts(out io.Writer, evening friday.Evening) error {
 			t.GuestMinutes, t.LateCourses, t.LostParties, t.CooledPlates, t.RemadePlates, t.Overtime.Minutes())
 	}
 	for _, absence := range comparison.Absences {
-		s := evening.Shifts[absence.Shift]
-		row(fmt.Sprintf("%s, %s %s-%s", s.Person, s.Role, clock(s.Start), clock(s.End)), absence.Totals)
+		row(describe(evening.Shifts[absence.Shift]), absence.Totals)
 	}
 	row("nobody", comparison.FullRota)
+	return table.Flush()
+}
+
+func showVerdicts(out io.Writer, evening friday.Evening) error {
+	settings := friday.DefaultSettings()
+	outlook, err := friday.ManyFridays(evening, settings)
+	if err != nil {
+		return err
+	}
+
+	table := tabwriter.NewWriter(out, 0, 0, 2, ' ', 0)
+	fmt.Fprintln(table, "Without\tVerdict\tFridays spoiled\tBy delay\tLost guests\tOvertime\tGuest-minutes added")
+	for _, cut := range outlook.Cuts {
+		spoiled, added := cut.Spoiled, cut.AddedGuestMinutes
+		fmt.Fprintf(table, "%s\t%s\t%d of %d\t%d\t%d\t%d\t%.0f (%.0f to %.0f)\n", describe(evening.Shifts[cut.Shift]), cut.Verdict,
+			spoiled.InAll, settings.Fridays, spoiled.ByDelay, spoiled.ByLostGuests, spoiled.ByOvertime, added.Average, added.Low, added.High)
+	}
+
+	fmt.Fprintln(table, "\nEach verdict is for cutting that shift alone.")
+	for _, need := range outlook.Needs[:min(3, len(outlook.Needs))] {
+		fmt.Fprintf(table, "Another %s from %s to %s would save %.0f guest-minutes on average, and help on %d of %d Fridays.\n",
+			need.Role, clock(need.Start), clock(need.Start+30*time.Minute), need.SavedGuestMinutes, need.FridaysHelped, settings.Fridays)
+	}
 	return table.Flush()
 }
 
@@ -93,6 +119,10 @@ func showEvening(out io.Writer, evening friday.Evening) error {
 			need.Role, clock(need.Start), clock(need.Start+30*time.Minute), need.SavedGuestMinutes)
 	}
 	return table.Flush()
+}
+
+func describe(s friday.Shift) string {
+	return fmt.Sprintf("%s, %s %s-%s", s.Person, s.Role, clock(s.Start), clock(s.End))
 }
 
 func clock(t time.Duration) string {
