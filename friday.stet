@@ -75,6 +75,12 @@ export fn one_fewer(evening: Evening) -> Comparison fails Problem {
 // Plays many versions of the evening, with the full rota and without each shift, and gives a
 // verdict on cutting each shift alone. The same input always gives the same Fridays.
 export fn many_fridays(evening: Evening, settings: Settings) -> Outlook fails Problem {
+  claim fails == (validate_fridays(evening, settings) fails _)
+  claim if succeeds { result.full_rota.is_of(evening, settings, none) }
+  claim if succeeds {
+    every cut in result.cuts { cut.trial.is_of(evening, settings, cut.shift) }
+  }
+
   validate_fridays(evening, settings)
   full_rota = try_rota(evening, settings, none)
   Outlook {
@@ -92,8 +98,37 @@ export fn one_friday(
   number: Int,
   without: Int? = none,
 ) -> Evening fails Problem {
+  claim succeeds
+    == (not (validate_fridays(evening, settings) fails _)
+      and 0 <= number < settings.fridays
+      and if without is some(at) { 0 <= at < evening.shifts.size })
+
+  // It's the Friday that `many_fridays` plays.
+  claim if succeeds {
+    result == draw(evening, settings.luck, number, without.map(at => Size(at)))
+  }
+
   validate_fridays(evening, settings)
   validate_range("friday", number, 0, settings.fridays - 1)
   cut: Size? = if without is some(at) { validate_shift(evening, at) } else { none }
   draw(evening, settings.luck, number, cut)
+}
+
+// A Friday's guests and their order don't depend on the rota, the allowances or how many are
+// played.
+pub proof fn every_rota_faces_the_same_guests(
+  evening: Evening,
+  settings: Settings,
+  number: Int,
+  without: Int?,
+  other_evening: Evening,
+  other_settings: Settings,
+  other_without: Int?,
+) {
+  require evening.bookings == other_evening.bookings, settings.luck == other_settings.luck
+  require not (one_friday(evening, settings, number, without) fails _)
+  require not (one_friday(other_evening, other_settings, number, other_without) fails _)
+
+  claim one_friday(evening, settings, number, without).bookings
+    == one_friday(other_evening, other_settings, number, other_without).bookings
 }

@@ -35,6 +35,8 @@ pub data Allowance {
 // Returns one Friday, without the shift at position `cut` if there is one. The evening and its luck
 // have to have been validated.
 pub fn draw(evening: Evening, luck: Luck, number: Int, cut: Size?) -> Evening {
+  claim result.bookings == draw_bookings(evening.bookings, luck, number)
+
   Evening {
     ..evening,
     bookings: draw_bookings(evening.bookings, luck, number),

@@ -1,9 +1,10 @@
 // Finds what a pair of hands is worth over many Fridays, and judges which shifts can be cut.
 
-import ./evening { Evening, Role, Seconds }
+import ./evening { Booking, Evening, Role, Seconds }
 import ./floor { run }
 import ./fridays { Allowance, Settings, draw }
 import ./totals { Totals, add_up }
+import ./visit { Visit }
 import ./what_if { savings }
 
 // How one rota does over all of the Fridays.
@@ -55,8 +56,36 @@ pub data AverageNeed {
   fridays_helped: Int,
 }
 
+// Each Friday has the figures that it gives when it's drawn and played by itself.
+pub spec fn Trial.is_of(self, evening: Evening, settings: Settings, cut: Size?) -> Bool {
+  @fridays.size == settings.fridays and every number, outcome in @fridays {
+    outcome.is_of(draw(evening, settings.luck, number, cut))
+  }
+}
+
+spec fn Outcome.is_of(self, friday: Evening) -> Bool {
+  @totals == add_up(friday, run(friday))
+    and @guests == friday.bookings.sum(booking => booking.guests)
+    and @lost_guests == lost_guests_of(friday.bookings, run(friday).visits, friday.bookings.size)
+}
+
+// How many of the first `count` bookings' guests left before the end of their meal.
+spec fn lost_guests_of(bookings: [Booking], visits: [Visit], count: Int) -> Int {
+  range_list(0, count).sum(id => {
+    if bookings.get(id) is some(booking)
+        and visits.get(id) is some(visit)
+        and visit.ending != :finished {
+      booking.guests
+    } else {
+      0
+    }
+  })
+}
+
 // Plays every Friday, without the shift at position `cut` if there is one.
 pub fn try_rota(evening: Evening, settings: Settings, cut: Size?) -> Trial {
+  claim result.is_of(evening, settings, cut)
+
   fridays = List.filled_by(settings.fridays, number => {
     outcome_of(draw(evening, settings.luck, number, cut))
   })
@@ -65,9 +94,13 @@ pub fn try_rota(evening: Evening, settings: Settings, cut: Size?) -> Trial {
 }
 
 fn outcome_of(friday: Evening) -> Outcome {
+  claim result.is_of(friday)
+
   service = run(friday)
   var guests = 0, lost_guests = 0
   for id, booking in friday.bookings {
+    invariant lost_guests == lost_guests_of(friday.bookings, service.visits, id)
+
     guests += booking.guests
     if service.visits[id].ending != :finished { lost_guests += booking.guests }
   }
@@ -77,6 +110,10 @@ fn outcome_of(friday: Evening) -> Outcome {
 
 // Returns a cut for each shift, with the most harmful first.
 pub fn cuts(evening: Evening, settings: Settings, full_rota: Trial) -> List<Cut> {
+  claim every cut in result {
+    cut.shift < evening.shifts.size and cut.trial.is_of(evening, settings, cut.shift)
+  }
+
   each_shift = List.filled_by(evening.shifts.size, shift => {
     trial = try_rota(evening, settings, shift)
     added_delay = added_delay_of(full_rota.fridays, trial.fridays)
