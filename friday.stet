@@ -5,7 +5,9 @@ import ./service/floor { Service, run }
 import ./service/fridays { Settings, draw }
 import ./service/totals { Totals, add_up }
 import ./service/validation { Problem, validate, validate_fridays, validate_range, validate_shift }
-import ./service/verdicts { AverageNeed, Cut, Trial, average_needs, cuts, try_rota }
+import ./service/verdicts {
+  AverageNeed, Cut, Trial, are_ranked, average_needs, cuts, loses_more, try_rota,
+}
 import ./service/what_if { Absence, Need, absences, is_ranking, needs }
 
 pub data Report {
@@ -78,7 +80,21 @@ export fn many_fridays(evening: Evening, settings: Settings) -> Outlook fails Pr
   claim fails == (validate_fridays(evening, settings) fails _)
   claim if succeeds { result.full_rota.is_of(evening, settings, none) }
   claim if succeeds {
-    every cut in result.cuts { cut.trial.is_of(evening, settings, cut.shift) }
+    every cut in result.cuts {
+      cut.trial.is_of(evening, settings, cut.shift)
+        and cut.is_judged_against(result.full_rota.fridays, settings.allowance)
+    }
+  }
+
+  claim if succeeds { are_ranked(result.cuts, evening.shifts.size) }
+
+  // However much delay it saves, a cut that often loses more guests is never called safe.
+  claim if succeeds {
+    every cut in result.cuts {
+      worse = range_list(0, settings.fridays)
+        .count(number => loses_more(result.full_rota.fridays, cut.trial.fridays, number))
+      if worse * 10 > settings.fridays { cut.verdict != :safe_to_cut }
+    }
   }
 
   validate_fridays(evening, settings)

@@ -108,8 +108,73 @@ fn outcome_of(friday: Evening) -> Outcome {
   Outcome { totals: add_up(friday, service), guests, lost_guests }
 }
 
+// The spoiled Fridays are counted from the two rotas' own figures, and the verdict follows.
+pub spec fn Cut.is_judged_against(self, full: [Outcome], allowance: Allowance) -> Bool {
+  @spoiled.is_counted_from(full, @trial.fridays, allowance)
+    and (@verdict == :safe_to_cut) == (@spoiled.in_all * 10 <= full.size)
+    and (@verdict == :needed) == (@spoiled.in_all * 2 >= full.size)
+}
+
+spec fn Spoiled.is_counted_from(
+  self,
+  full: [Outcome],
+  short: [Outcome],
+  allowance: Allowance,
+) -> Bool {
+  numbers = range_list(0, full.size)
+  @by_delay == numbers.count(at => is_later(full, short, at, allowance))
+    and @by_lost_guests == numbers.count(at => loses_more(full, short, at))
+    and @by_overtime == numbers.count(at => stays_longer(full, short, at, allowance))
+    and @in_all == numbers.count(at => {
+      is_later(full, short, at, allowance)
+        or loses_more(full, short, at)
+        or stays_longer(full, short, at, allowance)
+    })
+}
+
+spec fn is_later(full: [Outcome], short: [Outcome], at: Int, allowance: Allowance) -> Bool {
+  full.get(at) is some(before)
+    and short.get(at) is some(after)
+    and after.totals.guest_delay > before.totals.guest_delay + allowance.delay * before.guests
+}
+
+pub spec fn loses_more(full: [Outcome], short: [Outcome], at: Int) -> Bool {
+  full.get(at) is some(before)
+    and short.get(at) is some(after)
+    and after.lost_guests > before.lost_guests
+}
+
+spec fn stays_longer(full: [Outcome], short: [Outcome], at: Int, allowance: Allowance) -> Bool {
+  full.get(at) is some(before)
+    and short.get(at) is some(after)
+    and after.totals.overtime > before.totals.overtime + allowance.overtime
+}
+
+// Each shift is listed once, in order of guest delay, then of overtime, and then as it was given.
+pub spec fn are_ranked(cuts: [Cut], shift_count: Int) -> Bool {
+  cuts.size == shift_count
+    and (every shift in 0..shift_count {
+      any cut in cuts { cut.shift == shift }
+    })
+    and every at, cut in cuts {
+      every higher in cuts[..at] { higher.outranks(cut) }
+    }
+}
+
+spec fn Cut.outranks(self, other: Cut) -> Bool {
+  more_delay = @trial.fridays.sum(each => each.totals.guest_delay)
+    - other.trial.fridays.sum(each => each.totals.guest_delay)
+  more_overtime = @trial.fridays.sum(each => each.totals.overtime)
+    - other.trial.fridays.sum(each => each.totals.overtime)
+  if more_delay != 0 { return more_delay > 0 }
+  if more_overtime != 0 { more_overtime > 0 } else { @shift < other.shift }
+}
+
 // Returns a cut for each shift, with the most harmful first.
 pub fn cuts(evening: Evening, settings: Settings, full_rota: Trial) -> List<Cut> {
+  require full_rota.fridays.size == settings.fridays > 0
+  claim are_ranked(result, evening.shifts.size)
+  claim every cut in result { cut.is_judged_against(full_rota.fridays, settings.allowance) }
   claim every cut in result {
     cut.shift < evening.shifts.size and cut.trial.is_of(evening, settings, cut.shift)
   }
@@ -145,6 +210,8 @@ fn added_delay_of(full: [Outcome], short: [Outcome]) -> AddedDelay {
 }
 
 fn count_spoiled(full: [Outcome], short: [Outcome], allowance: Allowance) -> Spoiled {
+  claim result.is_counted_from(full, short, allowance)
+
   harms = List.filled_by(full.size, at => harm_of(full[at], short[at], allowance))
   Spoiled {
     in_all: harms.count(harm => harm.delays or harm.loses_guests or harm.adds_overtime),
