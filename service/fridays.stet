@@ -32,10 +32,37 @@ pub data Allowance {
   overtime: Seconds = 1800,
 }
 
+// It's the same party with the same order, and its arrival and pace are within the luck's limits.
+spec fn could_become(booked: Booking, came: Booking, luck: Luck) -> Bool {
+  came.name == booked.name
+    and came.guests == booked.guests
+    and booked.time - luck.early <= came.time <= booked.time + luck.late
+    and came.courses.size == booked.courses.size
+    and any pace in 100 - luck.pace..=100 + luck.pace {
+      every at, course in came.courses {
+        course.dishes == booked.courses[at].dishes
+          and course.eating == booked.courses[at].eating * pace / 100
+      }
+    }
+}
+
+// Every shift but the one at position `cut` is kept, and there are no others.
+spec fn keeps_all_but(cut: Size?, shifts: [Shift], kept: [Shift]) -> Bool {
+  (every at, shift in shifts { at == cut or kept.has(shift) }) and every shift in kept {
+    any at, given in shifts { at != cut and given == shift }
+  }
+}
+
 // Returns one Friday, without the shift at position `cut` if there is one. The evening and its luck
 // have to have been validated.
 pub fn draw(evening: Evening, luck: Luck, number: Int, cut: Size?) -> Evening {
   claim result.bookings == draw_bookings(evening.bookings, luck, number)
+  claim Evening { ..result, bookings: evening.bookings, shifts: evening.shifts } == evening
+  claim every came in result.bookings {
+    any booked in evening.bookings { could_become(booked, came, luck) }
+  }
+
+  claim keeps_all_but(cut, evening.shifts, result.shifts)
 
   Evening {
     ..evening,
@@ -47,6 +74,10 @@ pub fn draw(evening: Evening, luck: Luck, number: Int, cut: Size?) -> Evening {
 // Each Friday has one generator for its guests and another for its shifts, so nothing but the
 // bookings and the luck can affect who comes.
 fn draw_bookings(bookings: [Booking], luck: Luck, number: Int) -> List<Booking> {
+  claim every came in result {
+    any booked in bookings { could_become(booked, came, luck) }
+  }
+
   var rng = random.stream(luck.seed, 2 * number)
   var came = List<Booking>()
   for booking in bookings {
@@ -66,6 +97,8 @@ fn draw_bookings(bookings: [Booking], luck: Luck, number: Int) -> List<Booking> 
 
 // The whole rota is shuffled before one shift is cut, so that ties among the rest go the same way.
 fn draw_shifts(shifts: [Shift], seed: Int, number: Int, cut: Size?) -> List<Shift> {
+  claim keeps_all_but(cut, shifts, result)
+
   var rng = random.stream(seed, 2 * number + 1)
   var order: List<Size> = List.filled_by(shifts.size, at => at)
   rng.shuffle(edit order)
