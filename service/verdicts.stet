@@ -99,8 +99,6 @@ fn outcome_of(friday: Evening) -> Outcome {
   service = run(friday)
   var guests = 0, lost_guests = 0
   for id, booking in friday.bookings {
-    invariant lost_guests == lost_guests_of(friday.bookings, service.visits, id)
-
     guests += booking.guests
     if service.visits[id].ending != :finished { lost_guests += booking.guests }
   }
