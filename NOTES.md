@@ -1,7 +1,8 @@
 # Notes
 
 ## Open questions
-None.
+- **Should a waiter stay on for a party that asked for them?** The ticket says that they keep its table, but rule 3 passes on a departing waiter's tables. Rule 3 stands, so the table is handed over, and the request counts as missed unless they'd already set out with the bill.
+- **Should a large table still be kept back for a party that's waiting for its waiter?** The ticket says that no table is held, so it isn't. A smaller party may then take the last table that it fits, even one that was kept for it until it came.
 
 ## Rules that must always hold
 1. A table's next course is never served before the last is cleared, even when the last was another party's.
@@ -15,6 +16,8 @@ None.
 9. Over many Fridays, every rota faces the same guests. A Friday's guests and their order never depend on the rota, the allowances, or how many Fridays are played.
 10. Each Friday's totals are exactly what playing that Friday by itself gives.
 11. A shift is never "safe to cut" if cutting it loses more guests on over a tenth of the Fridays.
+12. While the waiter that a party asked for is on a waiting shift, nobody else starts to seat it.
+13. An evening with no requests plays as it did before there were any, and misses none.
 
 ## Other rules
 **Delays**
@@ -26,8 +29,18 @@ None.
 
 **Seating**
 - A party is seated at the smallest free table that it fits, and its wait counts from its booked time. One that has no table yet doesn't hold up the others. Tables aren't joined.
-- A party only gets a larger table than it needs if enough of that size stay free for the parties that are due during its meal.
+- A party only gets a larger table than it needs if enough of that size stay free for the parties that are due during its meal. One that's waiting for the waiter it asked for isn't counted.
 - A table with no plates on it is free as soon as its party leaves. If there are any, even part of a course, nobody starts to seat another party there until a waiter has finished clearing them.
+
+**Asking for a waiter**
+- A booking may ask for one waiter, by their exact name on the rota. An empty name is no request. A cook's name, or one that isn't on the rota, isn't refused.
+- While that person is on a waiting shift, the party waits for them, and takes its usual turn among their errands. Its delay and patience count as usual. While they're busy, no table is held for it, and later parties may go ahead.
+- If they're free and seating it is their next errand, they set out before any colleague chooses one, so it doesn't lose its table to a later party.
+- What counts is who is on shift as someone sets out to seat it. So a party that's still at the door becomes its waiter's when their shift starts, and anyone's when it ends, even if they stay on.
+- Once the party is seated, the request has no effect on the service. Its table is handed over like any other, and never moves to the waiter because it asked for them.
+- A request is missed unless that waiter seats the party, and keeps its table until they set out with the bill or it walks out. So it's missed if the party is never seated, or if the table only comes to them, or back to them, by a handover.
+- The count of missed requests doesn't affect rankings, needs or verdicts.
+- Over many Fridays a party keeps its request, and no draw depends on it. One that doesn't come misses nothing.
 
 **Clearing up after a party that left**
 - It's an ordinary clearing of the plates that are really there, with the usual time, tray limit and dropping off. It's in the timesheet under the booking that left, whose visit still shows that course as not cleared.
@@ -35,7 +48,7 @@ None.
 - Meanwhile the table is nobody's. It isn't handed over, and no waiter stays on to start clearing it. With nobody on shift, it waits for the next waiter, or is never cleared.
 
 **Waiters**
-- The waiter who seats a party has its table. Of those who are free, that's the one with the fewest tables. A handed-over table also goes to whoever has the fewest.
+- The waiter who seats a party has its table. Unless it asked for one, that's the free one with the fewest tables. A handed-over table also goes to whoever has the fewest.
 - A departing waiter with no colleague stays on until their tables finish or a colleague arrives, seats nobody new, and is reported as working overtime. Cooks always leave on time.
 - Only a table's own waiter takes its order and its bill. Anyone on shift may serve or clear it, if their own tables need nothing or if it fits on a tray that they're already carrying.
 - Food comes first, and then whoever has waited longest, allowing for the walk. A waiter with dirty plates may only clear another table before dropping them off.
