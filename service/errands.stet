@@ -42,11 +42,26 @@ fn Floor.is_own(self, waiter: Size, call: Call) -> Bool {
 // Anyone on shift can carry plates, but only a table's own waiter takes its order and its bill.
 fn Floor.may_answer(self, waiter: Size, call: Call) -> Bool {
   is_allowed = @sections.waiters[call.table] == waiter or match call.errand {
-    :seat | :serve | :clear => @crew[waiter].is_on_shift(:waiter, @now)
+    :seat => @may_seat(waiter, call.id)
+    :serve | :clear => @crew[waiter].is_on_shift(:waiter, @now)
     :take_order | :bill => false
   }
 
   is_allowed and @has_time_for(waiter, call)
+}
+
+fn Floor.may_seat(self, waiter: Size, id: Size) -> Bool {
+  if @asked_for(id) is some(asked) { return waiter == asked }
+  @crew[waiter].is_on_shift(:waiter, @now)
+}
+
+// Returns the waiter that a party asked for, if they're on a waiting shift.
+fn Floor.asked_for(self, id: Size) -> Size? {
+  name = @parties[id].booking.waiter
+
+  // The extra waiter who is tried for a need has no name either.
+  if name.is_empty() { return none }
+  @crew.find_where(person => person.name == name and person.is_on_shift(:waiter, @now))
 }
 
 // A waiter who also cooks may have dishes to start. An errand that was put off until after those

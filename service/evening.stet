@@ -37,7 +37,14 @@ pub data Dish {
 // places throughout.
 pub data Step { station: Text, hands_on: Seconds, unattended: Seconds = 0 }
 
-pub data Booking { name: Text, time: Seconds, guests: u16, courses: List<Course> }
+pub data Booking {
+  name: Text,
+  time: Seconds,
+  guests: u16,
+  courses: List<Course>,
+  // The waiter that it asks for, by their exact name on the rota. An empty name is no request.
+  waiter: Text = "",
+}
 
 pub data Course {
   // The name of a dish for each plate.

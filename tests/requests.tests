@@ -1,0 +1,140 @@
+// Parties that ask for a waiter.
+
+import ./steakhouse { diners, steakhouse }
+import /friday { Report, play }
+import /service/bistro { clock, cook, time_of_day, waiter }
+import /service/diary { Work }
+import /service/evening { Booking, Evening, Seconds, Shift, Spot, Table }
+import /service/what_if { Need }
+
+const ana = waiter("Ana", clock(18), clock(23))
+const ben = waiter("Ben", clock(18), clock(23))
+const marco = cook("Marco", clock(17), clock(23))
+
+fn asking(name: Str, time: Seconds = clock(19), guests: u16 = 2) -> Booking {
+  Booking { ..diners(time, guests), waiter: name }
+}
+
+// The tables are 8, 10, 12 and so on metres from the pass, along one aisle.
+fn room(
+  bookings: [Booking],
+  shifts: [Shift] = [ana, ben, marco],
+  seats: [u16] = [2, 2, 2],
+) -> Evening {
+  tables = List.filled_by(seats.size, at => Table {
+    name: "table {at}",
+    seats: seats[at],
+    spot: Spot { x: i16(8 + 2 * at) },
+  })
+
+  Evening { ..steakhouse(bookings, shifts), tables }
+}
+
+// Says who had each party seated, at which table, and when.
+fn seatings(report: Report) -> List<Text> {
+  report.service.visits.map(visit => {
+    seating = visit.seating else return "never"
+    "{report.service.staff[seating.waiter].person} {seating.table} {time_of_day(seating.time)}"
+  })
+}
+
+// Names whoever did this work, booking by booking.
+fn who_did(report: Report, work: Work) -> Text {
+  var names = List<Text>()
+  for id in 0..report.service.visits.size {
+    for sheet in report.service.staff {
+      if sheet.tasks.any(task => task.booking == id and task.work == work) {
+        names.push(sheet.person)
+      }
+    }
+  }
+
+  names.join(" ")
+}
+
+// One waiter does everything for a couple booked for 19:00, and it all runs on time.
+fn expect_all_done_by(report: Report, name: Str) {
+  visit = report.service.visits[0]
+  expect seatings(report) == ["{name} 0 19:01:08"]
+  expect who_did(report, :take_order) == name and who_did(report, :bill) == name
+  expect visit.courses[0].served == clock(19, 20) and time_of_day(visit.left) == "19:49:31"
+  expect report.service.handovers.is_empty()
+  for sheet in report.service.staff {
+    expect sheet.person == name or sheet.person == "Marco" or sheet.tasks.is_empty()
+  }
+}
+
+test "a couple who ask for Ben have him from the door to the bill" {
+  report = play(room([asking("Ben")]))
+  expect_all_done_by(report, "Ben")
+}
+
+test "an empty name is no request" {
+  report = play(room([asking("")]))
+  expect_all_done_by(report, "Ana")
+}
+
+test "a couple wait for Ben while he's busy, although Ana is free" {
+  report = play(room([asking("Ben"), asking("Ben")]))
+  expect seatings(report) == ["Ben 0 19:01:08", "Ben 1 19:02:10"]
+  expect who_did(report, :take_order) == "Ben Ben" and who_did(report, :bill) == "Ben Ben"
+}
+
+test "a couple who wait for Ben don't hold up the next" {
+  report = play(room([asking("Ben"), asking("Ben", clock(19) + 10), asking("", clock(19) + 30)]))
+  expect seatings(report) == ["Ben 0 19:01:08", "Ben 2 19:02:12", "Ana 1 19:01:40"]
+}
+
+test "a couple don't wait for Ben's shift to start, and don't move to him when it does" {
+  report = play(room([asking("Ben")], [ana, Shift { ..ben, start: clock(19, 3) }, marco]))
+  expect_all_done_by(report, "Ana")
+}
+
+test "a shift that starts as the couple come is in time" {
+  report = play(room([asking("Ben")], [ana, Shift { ..ben, start: clock(19) }, marco]))
+  expect_all_done_by(report, "Ben")
+}
+
+test "anyone seats a couple who ask for a cook, or for a name that isn't on the rota" {
+  report = play(room([asking(each("Marco", "Zoe", "ben"))]))
+  expect_all_done_by(report, "Ana")
+}
+
+test "with no waiter at all, a couple who ask for one are never seated" {
+  report = play(room([asking("Ben")], [marco]))
+  expect report.service.visits[0].ending == :never_seated
+}
+
+test "an extra waiter may seat a couple whose own isn't in yet" {
+  report = play(room([asking(each("Ben", ""))], [Shift { ..ben, start: clock(19, 30) }, marco]))
+  expect seatings(report) == ["Ben 0 19:31:08"]
+  expect report.needs[0] == Need { role: :waiter, start: clock(19), delay_saved: 3558 }
+}
+
+test "a couple who are still at the door when Ben comes in are his" {
+  // Ana is busy until 19:01:08, and Ben from his start until 19:01:40.
+  bookings = [asking(""), asking("Ben"), asking("Ben")]
+  report = play(room(bookings, [ana, Shift { ..ben, start: clock(19) + 30 }, marco]))
+  expect seatings(report) == ["Ana 0 19:01:08", "Ben 1 19:01:40", "Ben 2 19:02:42"]
+}
+
+test "a couple who are still at the door when Ben's shift ends are anyone's" {
+  shifts = [ana, Shift { ..ben, end: clock(19) + 30 }, marco]
+  report = play(room([asking("Ben"), asking("Ben")], shifts))
+  expect seatings(report) == ["Ben 0 19:01:08", "Ana 1 19:01:40"]
+}
+
+test "a couple take their usual turn among Ben's errands" {
+  // The other two come while he's taking the first order, and the one that came first goes first.
+  (second, third) = each(("", "Ben"), ("Ben", ""))
+  bookings = [asking("Ben"), asking(second, clock(19, 7)), asking(third, clock(19, 8))]
+  report = play(room(bookings, [ben, marco]))
+  expect seatings(report) == ["Ben 0 19:01:08", "Ben 1 19:09:40", "Ben 2 19:10:42"]
+}
+
+test "Ben's table is handed over when his shift ends, even though the couple asked for him" {
+  report = play(room([asking("Ben")], [ana, Shift { ..ben, end: clock(19, 30) }, marco]))
+  expect report.service.handovers.map(each => (each.time, each.from, each.to))
+    == [(clock(19, 30), 1, 0)]
+  expect who_did(report, :take_order) == "Ben" and who_did(report, :bill) == "Ana"
+}
