@@ -101,19 +101,33 @@ fn Floor.calls(self, time: Int) -> List<Call> {
 fn Floor.table_for(self, id: Size, free_tables: [Size], time: Int) -> Size? {
   booking = @parties[id].booking
   choose_table(@tables, free_tables, booking.guests, seats => {
-    @tables_needed(seats, time + expected_stay(booking, @house))
+    @tables_needed(seats, free_tables, time + expected_stay(booking, @house))
   })
 }
 
-// Counts the parties that need a table of this size before a given time.
-fn Floor.tables_needed(self, seats: u16, before: Int) -> Int {
-  var count = @present.count(id => @best_fits[id] == seats and @parties[id].seating is none)
+// Counts the parties that need one of the free tables of this size before a given time. None is
+// held for a party that's waiting for its waiter.
+fn Floor.tables_needed(self, seats: u16, free_tables: [Size], before: Int) -> Int {
+  var count = @present.count(id => {
+    @best_fits[id] == seats
+      and @parties[id].seating is none
+      and not @is_waiting_for_waiter(id, free_tables)
+  })
+
   for id in @coming {
     if @parties[id].booking.time >= before { break }
     if @best_fits[id] == seats { count += 1 }
   }
 
   count
+}
+
+// A table of the party's own size is free, but the waiter that it asked for can't seat it yet.
+fn Floor.is_waiting_for_waiter(self, id: Size, free_tables: [Size]) -> Bool {
+  waiter = @asked_for(id) else return false
+  table = free_tables.first_where(table => @tables[table].seats == @best_fits[id]) else return false
+  call = Call { id, errand: :seat, since: @parties[id].booking.time, table }
+  @waiters[waiter].free_at > @now or not @has_time_for(waiter, call)
 }
 
 // Starts on one of these calls, and may combine it with others. Returns false if there's nothing

@@ -4,7 +4,7 @@ import ./steakhouse { diners, steakhouse }
 import /friday { Report, play }
 import /service/bistro { clock, cook, time_of_day, waiter }
 import /service/diary { Work }
-import /service/evening { Booking, Evening, Seconds, Shift, Spot, Table }
+import /service/evening { Booking, Evening, House, Seconds, Shift, Spot, Table }
 import /service/what_if { Need }
 
 const ana = waiter("Ana", clock(18), clock(23))
@@ -137,4 +137,33 @@ test "Ben's table is handed over when his shift ends, even though the couple ask
   expect report.service.handovers.map(each => (each.time, each.from, each.to))
     == [(clock(19, 30), 1, 0)]
   expect who_did(report, :take_order) == "Ben" and who_did(report, :bill) == "Ana"
+}
+
+test "the last table isn't held for a couple who wait for Ben, and their patience runs as usual" {
+  bookings = [asking("Ben"), asking("Ben", clock(19) + 10), asking("", clock(19) + 30)]
+  report = play(Evening { ..room(bookings, seats: [2, 2]), house: House { patience: 600 } })
+  expect seatings(report) == ["Ben 0 19:01:08", "never", "Ana 1 19:01:40"]
+  expect report.service.visits[1].left == clock(19, 30) + 10
+}
+
+test "a large table is kept for a party until it comes, but not while it waits for Ben" {
+  bookings = [asking("Ben"), asking("Ben", clock(19) + 30, 4), asking("", clock(19) + 10)]
+  report = play(room(bookings, seats: [2, 4]))
+  expect seatings(report)[2] == "Ana 1 19:01:40"
+  expect seatings(report)[1].starts_with("Ben 1 ")
+}
+
+test "a large table is kept as usual for a party whose waiter is free" {
+  bookings = [asking("", clock(18, 55)), asking("", clock(18, 59)), asking("Ben", clock(19), 4)]
+  expect seatings(play(room(bookings, seats: [2, 4])))[2] == "Ben 1 19:01:10"
+}
+
+test "no table is held while Ben is too close to his own cooking to seat a party" {
+  // He starts the first couple's steaks at 19:09, and seating would take him until 19:09:50.
+  change = clock(19, 9)
+  shifts = [ana, Shift { ..ben, end: change }, cook("Ben", change)]
+  bookings = [asking(""), asking("Ben", change - 20, 4), asking("", change - 10)]
+  report = play(room(bookings, shifts, [2, 4]))
+  expect report.service.staff[1].tasks[0].start == change
+  expect seatings(report)[2] == "Ana 1 19:09:52"
 }
