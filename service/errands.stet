@@ -25,12 +25,36 @@ fn Floor.start_errands(edit self) {
   // Everyone sees to their own tables before anyone helps a colleague.
   for is_helping in [false, true] {
     for waiter in free {
+      // A party mustn't lose its table just because a colleague chooses before its own waiter.
+      while @seat_a_regular(calls) { calls = @calls(@now) }
+
       if @waiters[waiter].free_at > @now { continue }
       open =
         calls.filter(call => @may_answer(waiter, call) and (is_helping or @is_own(waiter, call)))
       if @start_errand(waiter, open) { calls = @calls(@now) }
     }
   }
+}
+
+// Has the waiter that a party asked for seat it, if they're free and that's their next errand.
+// Returns false if there's no such party.
+fn Floor.seat_a_regular(edit self, calls: [Call]) -> Bool {
+  claim if (old self).is_staffed() { @is_staffed() }
+
+  for call in calls {
+    if call.errand != :seat { continue }
+    waiter = @asked_for(call.id) else continue
+    if @waiters[waiter].free_at > @now or @waiters[waiter].dirty_plates > 0 { continue }
+
+    own = calls.filter(each => @may_answer(waiter, each) and @is_own(waiter, each))
+    picked_up = @pick_up_time(waiter)
+    if own.any(each => @parties[each.id].plates_to_go(picked_up) > 0) { continue }
+    if @longest_waiting(waiter, own) != call { continue }
+    @attend(waiter, call)
+    return true
+  }
+
+  false
 }
 
 // Seating a party, and clearing up after one, are at tables that are nobody's, and so are every
@@ -144,10 +168,16 @@ fn Floor.start_errand(edit self, waiter: Size, calls: [Call]) -> Bool {
 
   if @run_food(waiter, calls) { return true }
 
-  open = calls.filter(call => call.errand != :serve)
-  call = open.min_by(call => call.since + @walk(waiter, call.table)) else return false
+  call = @longest_waiting(waiter, calls) else return false
   @attend(waiter, call)
   true
+}
+
+// Of the calls that aren't for food, returns the one that has waited longest, allowing for the
+// walk.
+fn Floor.longest_waiting(self, waiter: Size, calls: [Call]) -> Call? {
+  open = calls.filter(call => call.errand != :serve)
+  open.min_by(call => call.since + @walk(waiter, call.table))
 }
 
 // Clears the nearest table whose plates fit on the tray. Returns false if there's none.
@@ -226,12 +256,17 @@ fn Floor.drop_off(edit self, waiter: Size) {
   @waiters[waiter].dirty_plates = 0
 }
 
+// When a waiter who set out for the pass now would have picked up.
+fn Floor.pick_up_time(self, waiter: Size) -> Int {
+  length = @waiters[waiter].spot.walk_to(pass) + @house.picking_up
+  @crew[waiter].diary.opening_after(@now, length) + length
+}
+
 // Fetches the food that has waited longest, and fills the tray with other tables' if all that's
 // ready for them fits. Returns false if there's none that would still be good when the waiter got
 // to the pass.
 fn Floor.run_food(edit self, waiter: Size, calls: [Call]) -> Bool {
-  length = @waiters[waiter].spot.walk_to(pass) + @house.picking_up
-  picked_up = @crew[waiter].diary.opening_after(@now, length) + length
+  picked_up = @pick_up_time(waiter)
   hungry = calls.filter(call => @parties[call.id].plates_to_go(picked_up) > 0)
   first = hungry.min_by(call => call.since) else return false
   _ = @send(waiter, :pick_up, first.id, pass, @house.picking_up, @now)

@@ -167,3 +167,23 @@ test "no table is held while Ben is too close to his own cooking to seat a party
   expect report.service.staff[1].tasks[0].start == change
   expect seatings(report)[2] == "Ana 1 19:09:52"
 }
+
+test "the last table goes to whoever came first, when Ben and Ana are both free" {
+  // Ben has just brought the bill, and Ana is listed before him.
+  (second, third) = each(("Ben", ""), ("Ben", "Ana"), ("", "Ben"), ("Ana", "Ben"))
+  bookings = [asking("Ben"), asking(second, clock(19, 30)), asking(third, clock(19, 40))]
+  report = play(room(bookings, seats: [2]))
+  expect seatings(report)[1] == if second == "Ben" { "Ben 0 19:50:31" } else { "Ana 0 19:50:39" }
+}
+
+test "couples who come together are seated in their order, whichever of them asks for Ben" {
+  expect seatings(play(room([asking("Ben"), asking("")]))) == ["Ben 0 19:01:08", "Ana 1 19:01:10"]
+  expect seatings(play(room([asking(""), asking("Ben")]))) == ["Ana 0 19:01:08", "Ben 1 19:01:10"]
+}
+
+test "food that's ready comes before a couple who ask for Ben" {
+  // The first couple's steaks are ready just as the second come, and Ben is at their table.
+  report = play(room([asking("Ben"), asking("Ben", clock(19, 18) + 59)]))
+  expect report.service.visits[0].courses[0].served == clock(19, 20)
+  expect seatings(report)[1] == "Ben 1 19:21:02"
+}
