@@ -14,6 +14,8 @@ pub data Totals {
   cooled_plates: Int = 0,
   remade_plates: Int = 0,
   overtime: Int = 0,
+  // Parties that asked for a waiter and weren't looked after by them. Nothing is ranked by this.
+  missed_requests: Int = 0,
 }
 
 // The delay of the first `count` bookings.
@@ -53,9 +55,24 @@ pub fn add_up(evening: Evening, service: Service) -> Totals {
     if visit.ending != :finished { totals.lost_parties += 1 }
     totals.cooled_plates += visit.plates.count(plate => plate.has_cooled)
     totals.remade_plates += visit.remakes.size
+    if misses_request(service, id, evening.bookings[id].waiter) { totals.missed_requests += 1 }
   }
 
   totals
+}
+
+// A request is met if that waiter seats the party and keeps its table. A handover doesn't matter
+// once they've set out with the bill, since they finish that errand themselves.
+fn misses_request(service: Service, id: Size, name: Text) -> Bool {
+  if name.is_empty() { return false }
+  seating = service.visits[id].seating else return true
+  sheet = service.staff[seating.waiter]
+  if sheet.person != name { return true }
+
+  handover = service.handovers.first_where(each => each.booking == id) else return false
+  not sheet.tasks.any(
+    task => task.work == :bill and task.booking == id and task.start < handover.time
+  )
 }
 
 // Losing courses can't make a service look better, unless the others come sooner for it.

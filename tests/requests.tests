@@ -1,7 +1,7 @@
 // Parties that ask for a waiter.
 
 import ./steakhouse { diners, steakhouse }
-import /friday { Report, play }
+import /friday { Report, one_fewer, play }
 import /service/bistro { clock, cook, time_of_day, waiter }
 import /service/diary { Work }
 import /service/evening { Booking, Evening, House, Seconds, Shift, Spot, Table }
@@ -67,48 +67,57 @@ fn expect_all_done_by(report: Report, name: Str) {
 test "a couple who ask for Ben have him from the door to the bill" {
   report = play(room([asking("Ben")]))
   expect_all_done_by(report, "Ben")
+  expect report.totals.missed_requests == 0
 }
 
 test "an empty name is no request" {
   report = play(room([asking("")]))
   expect_all_done_by(report, "Ana")
+  expect report.totals.missed_requests == 0
 }
 
 test "a couple wait for Ben while he's busy, although Ana is free" {
   report = play(room([asking("Ben"), asking("Ben")]))
   expect seatings(report) == ["Ben 0 19:01:08", "Ben 1 19:02:10"]
   expect who_did(report, :take_order) == "Ben Ben" and who_did(report, :bill) == "Ben Ben"
+  expect report.totals.missed_requests == 0
 }
 
 test "a couple who wait for Ben don't hold up the next" {
   report = play(room([asking("Ben"), asking("Ben", clock(19) + 10), asking("", clock(19) + 30)]))
   expect seatings(report) == ["Ben 0 19:01:08", "Ben 2 19:02:12", "Ana 1 19:01:40"]
+  expect report.totals.missed_requests == 0
 }
 
 test "a couple don't wait for Ben's shift to start, and don't move to him when it does" {
   report = play(room([asking("Ben")], [ana, Shift { ..ben, start: clock(19, 3) }, marco]))
   expect_all_done_by(report, "Ana")
+  expect report.totals.missed_requests == 1
 }
 
 test "a shift that starts as the couple come is in time" {
   report = play(room([asking("Ben")], [ana, Shift { ..ben, start: clock(19) }, marco]))
   expect_all_done_by(report, "Ben")
+  expect report.totals.missed_requests == 0
 }
 
 test "anyone seats a couple who ask for a cook, or for a name that isn't on the rota" {
   report = play(room([asking(each("Marco", "Zoe", "ben"))]))
   expect_all_done_by(report, "Ana")
+  expect report.totals.missed_requests == 1
 }
 
 test "with no waiter at all, a couple who ask for one are never seated" {
   report = play(room([asking("Ben")], [marco]))
   expect report.service.visits[0].ending == :never_seated
+  expect report.totals.missed_requests == 1
 }
 
 test "an extra waiter may seat a couple whose own isn't in yet" {
   report = play(room([asking(each("Ben", ""))], [Shift { ..ben, start: clock(19, 30) }, marco]))
   expect seatings(report) == ["Ben 0 19:31:08"]
   expect report.needs[0] == Need { role: :waiter, start: clock(19), delay_saved: 3558 }
+  expect report.totals.missed_requests == 0
 }
 
 test "a couple who are still at the door when Ben comes in are his" {
@@ -122,6 +131,7 @@ test "a couple who are still at the door when Ben's shift ends are anyone's" {
   shifts = [ana, Shift { ..ben, end: clock(19) + 30 }, marco]
   report = play(room([asking("Ben"), asking("Ben")], shifts))
   expect seatings(report) == ["Ben 0 19:01:08", "Ana 1 19:01:40"]
+  expect report.totals.missed_requests == 2
 }
 
 test "a couple take their usual turn among Ben's errands" {
@@ -137,6 +147,7 @@ test "Ben's table is handed over when his shift ends, even though the couple ask
   expect report.service.handovers.map(each => (each.time, each.from, each.to))
     == [(clock(19, 30), 1, 0)]
   expect who_did(report, :take_order) == "Ben" and who_did(report, :bill) == "Ana"
+  expect report.totals.missed_requests == 1
 }
 
 test "the last table isn't held for a couple who wait for Ben, and their patience runs as usual" {
@@ -144,6 +155,7 @@ test "the last table isn't held for a couple who wait for Ben, and their patienc
   report = play(Evening { ..room(bookings, seats: [2, 2]), house: House { patience: 600 } })
   expect seatings(report) == ["Ben 0 19:01:08", "never", "Ana 1 19:01:40"]
   expect report.service.visits[1].left == clock(19, 30) + 10
+  expect report.totals.missed_requests == 1
 }
 
 test "a large table is kept for a party until it comes, but not while it waits for Ben" {
@@ -186,4 +198,31 @@ test "food that's ready comes before a couple who ask for Ben" {
   report = play(room([asking("Ben"), asking("Ben", clock(19, 18) + 59)]))
   expect report.service.visits[0].courses[0].served == clock(19, 20)
   expect seatings(report)[1] == "Ben 1 19:21:02"
+}
+
+test "a handover only misses a request if it comes before Ben sets out with the bill" {
+  (end, biller, missed) = each((clock(19, 46) + 23, "Ana", 1), (clock(19, 46) + 24, "Ben", 0))
+  report = play(room([asking("Ben")], [ana, Shift { ..ben, end }, marco]))
+  expect report.service.handovers.size == 1 and who_did(report, :bill) == biller
+  expect report.totals.missed_requests == missed
+}
+
+test "a request is met if Ben stays on because nobody can take the table" {
+  totals = play(room([asking("Ben")], [Shift { ..ben, end: clock(19, 30) }, marco])).totals
+  expect totals.missed_requests == 0 and totals.overtime == 19 * 60 + 31
+}
+
+test "a request is missed if the table only comes to Ben, or back to him, by a handover" {
+  early = Shift { ..ben, end: clock(19, 3) }
+  later = [Shift { ..ana, end: clock(19, 5) }, Shift { ..ben, start: clock(19, 4) }, marco]
+  report = play(room([asking("Ben")], each(later, [early] + later)))
+  expect who_did(report, :take_order) == "Ben" and who_did(report, :bill) == "Ben"
+  expect report.totals.missed_requests == 1
+}
+
+test "only the rota without Ben misses the request, and that doesn't move him up the ranking" {
+  comparison = one_fewer(room([asking("Ben")]))
+  expect comparison.full_rota.missed_requests == 0
+  expect comparison.absences.map(absence => (absence.shift, absence.totals.missed_requests))
+    == [(2, 0), (0, 0), (1, 1)]
 }
