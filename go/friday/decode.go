@@ -110,6 +110,7 @@ func decodeBooking(in C.friday_Booking) Booking {
 		Time:    duration(in.time),
 		Guests:  int(in.guests),
 		Courses: decodeList(in.courses.data, in.courses.size, decodeBookedCourse),
+		Waiter:  decodeText(in.waiter),
 	}
 }
 
@@ -136,6 +137,7 @@ func decodeTotals(in C.friday_Totals) Totals {
 		CooledPlates:    int(in.cooled_plates),
 		RemadePlates:    int(in.remade_plates),
 		Overtime:        duration(in.overtime),
+		MissedRequests:  int(in.missed_requests),
 	}
 }
 

@@ -119,7 +119,12 @@ func (e *encoder) step(in Step) C.friday_Step {
 }
 
 func (e *encoder) booking(in Booking) C.friday_Booking {
-	out := C.friday_Booking{name: e.text(in.Name), time: e.seconds(in.Time), guests: e.count(in.Guests)}
+	out := C.friday_Booking{
+		name:   e.text(in.Name),
+		time:   e.seconds(in.Time),
+		guests: e.count(in.Guests),
+		waiter: e.text(in.Waiter),
+	}
 	out.courses.data, out.courses.size = encodeList(e, "", in.Courses, e.course)
 	return out
 }

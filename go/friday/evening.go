@@ -62,6 +62,7 @@ type Booking struct {
 	Time    time.Duration
 	Guests  int
 	Courses []Course
+	Waiter  string // The waiter that it asks for, exactly as in Shift.Person, or "" for no request.
 }
 
 // Course names a dish for each plate.

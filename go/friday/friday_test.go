@@ -199,6 +199,30 @@ func TestEachSettingReachesTheLibrary(t *testing.T) {
 	same(t, oneByOne.Totals.LateCourses, 1)
 }
 
+// The couple ask for Zoë, who is listed second. Both waiters are in all evening.
+func regulars() friday.Evening {
+	evening := supper()
+	evening.Shifts[0].End, evening.Shifts[1].Start = friday.At(23, 0), friday.At(17, 0)
+	evening.Bookings[0].Waiter = "Zoë"
+	return evening
+}
+
+func TestABookingMayAskForAWaiter(t *testing.T) {
+	for name, want := range map[string]struct{ waiter, missed int }{"Zoë": {1, 0}, "": {0, 0}, "Zoe": {0, 1}} {
+		evening := regulars()
+		evening.Bookings[0].Waiter = name
+		report := must(friday.Play(evening))
+		same(t, report.Visits[0].Seating.Waiter, want.waiter)
+		same(t, report.Totals, friday.Totals{CooledPlates: 1, MissedRequests: want.missed})
+	}
+
+	var missed [3]int
+	for _, absence := range must(friday.OneFewer(regulars())).Absences {
+		missed[absence.Shift] = absence.Totals.MissedRequests
+	}
+	same(t, missed, [3]int{0, 1, 0})
+}
+
 func TestProblemsSayWhereAndWhy(t *testing.T) {
 	for want, spoil := range map[string]func(*friday.Evening){
 		`bookings[0]: orders the unknown dish "sole meunière"`: func(e *friday.Evening) { e.Menu = nil },
@@ -207,6 +231,7 @@ func TestProblemsSayWhereAndWhy(t *testing.T) {
 		`shifts[2]: has the unknown role ""`:                   func(e *friday.Evening) { e.Shifts[2].Role = "" },
 		`tables[0]: 65538 isn't between 0 and 65535`:           func(e *friday.Evening) { e.Tables[0].Seats = 65538 },
 		`tables[0]: "\xff" isn't valid UTF-8`:                  func(e *friday.Evening) { e.Tables[0].Name = "\xff" },
+		`bookings[0]: "\xff" isn't valid UTF-8`:                func(e *friday.Evening) { e.Bookings[0].Waiter = "\xff" },
 		`house: has an errand that takes no time`:              func(e *friday.Evening) { e.House = friday.House{} },
 	} {
 		evening := supper()

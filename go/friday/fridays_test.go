@@ -44,6 +44,18 @@ func TestASteadyFridayIsTheEveningWithItsShiftsShuffled(t *testing.T) {
 	}
 }
 
+func TestARequestHoldsOverManyFridays(t *testing.T) {
+	same(t, must(friday.OneFriday(regulars(), steady(), 3)).Bookings, regulars().Bookings)
+
+	var missed [3]int
+	for _, cut := range must(friday.ManyFridays(regulars(), steady())).Cuts {
+		for _, outcome := range cut.Trial.Fridays {
+			missed[cut.Shift] += outcome.Totals.MissedRequests
+		}
+	}
+	same(t, missed, [3]int{0, 20, 0})
+}
+
 func TestEachKindOfLuckReachesTheLibrary(t *testing.T) {
 	// This gives the couple's arrival and eating time on each Friday that they come.
 	draw := func(change func(*friday.Settings)) (times, eating []time.Duration) {

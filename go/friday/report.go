@@ -13,6 +13,10 @@ type Totals struct {
 	CooledPlates    int
 	RemadePlates    int
 	Overtime        time.Duration
+
+	// MissedRequests counts the parties that asked for a waiter who didn't seat them, or who handed
+	// their table over before setting out with the bill. Nothing is ranked or judged by it.
+	MissedRequests int
 }
 
 // Comparison says how much each shift is missed.
