@@ -35,7 +35,7 @@
 **Asking for a waiter**
 - A booking may ask for one waiter, by their exact name on the rota. An empty name is no request. A cook's name, or one that isn't on the rota, isn't refused.
 - While that person is on a waiting shift, the party waits for them, and takes its usual turn among their errands. Its delay and patience count as usual. While they're busy, no table is held for it, and later parties may go ahead.
-- If they're free and seating it is their next errand, they set out before any colleague chooses one, so it doesn't lose its table to a later party.
+- If they're free and seating it is their next errand, they set out before any colleague chooses one, so it doesn't lose its table to a later party. If a colleague is about to give that table away, it also goes ahead of a job at a table that's nobody's.
 - What counts is who is on shift as someone sets out to seat it. So a party that's still at the door becomes its waiter's when their shift starts, and anyone's when it ends, even if they stay on.
 - Once the party is seated, the request has no effect on the service. Its table is handed over like any other, and never moves to the waiter because it asked for them.
 - A request is missed unless that waiter seats the party, and keeps its table until they set out with the bill or it walks out. So it's missed if the party is never seated, or if the table only comes to them, or back to them, by a handover.

@@ -36,25 +36,45 @@ fn Floor.start_errands(edit self) {
   }
 }
 
-// Has the waiter that a party asked for seat it, if they're free and that's their next errand.
-// Returns false if there's no such party.
+// Sends the waiter that a party asked for to seat it, if that's their next errand. Returns false if
+// there's no such party.
 fn Floor.seat_a_regular(edit self, calls: [Call]) -> Bool {
   claim if (old self).is_staffed() { @is_staffed() }
 
   for call in calls {
     if call.errand != :seat { continue }
     waiter = @asked_for(call.id) else continue
-    if @waiters[waiter].free_at > @now or @waiters[waiter].dirty_plates > 0 { continue }
+    next = @next_errand(waiter, calls) else continue
+    if not @may_answer(waiter, call) { continue }
 
-    own = calls.filter(each => @may_answer(waiter, each) and @is_own(waiter, each))
-    picked_up = @pick_up_time(waiter)
-    if own.any(each => @parties[each.id].plates_to_go(picked_up) > 0) { continue }
-    if @longest_waiting(waiter, own) != call { continue }
-    @attend(waiter, call)
-    return true
+    // A job at a table that's nobody's may yet go to a colleague, and leave the waiter idle.
+    if next == call or (@sections.waiters[next.table] is none and @is_contested(call, calls)) {
+      @attend(waiter, call)
+      return true
+    }
   }
 
   false
+}
+
+// Some waiter's next errand is to seat a later party at the same table.
+fn Floor.is_contested(self, call: Call, calls: [Call]) -> Bool {
+  for waiter in 0..@waiters.size {
+    rival = @next_errand(waiter, calls) else continue
+    if rival.table == call.table and (rival.since, rival.id) > (call.since, call.id) { return true }
+  }
+
+  false
+}
+
+// Returns which of their own jobs a waiter would start now, unless they're busy, or have food to
+// fetch or dirty plates to carry.
+fn Floor.next_errand(self, waiter: Size, calls: [Call]) -> Call? {
+  if @waiters[waiter].free_at > @now or @waiters[waiter].dirty_plates > 0 { return none }
+  own = calls.filter(call => @may_answer(waiter, call) and @is_own(waiter, call))
+  picked_up = @pick_up_time(waiter)
+  if own.any(call => @parties[call.id].plates_to_go(picked_up) > 0) { return none }
+  @longest_waiting(waiter, own)
 }
 
 // Seating a party, and clearing up after one, are at tables that are nobody's, and so are every

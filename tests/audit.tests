@@ -3,10 +3,12 @@
 
 import ./evenings {
   at_random_pace, brief_evening, random_evening, with_ample_kitchen, with_ample_places,
+  with_requests,
 }
 import /service/diary { Task, Work }
 import /service/evening { Dish, Evening, House, Spot, Step }
 import /service/floor { Service, run }
+import /service/seating { best_fit, expected_stay }
 import /service/totals { Totals, add_up }
 import /service/validation { validate }
 import /service/visit { ServedPlate, Visit }
@@ -447,6 +449,94 @@ fn Audit.check_table(self, id: Size, visit: Visit) {
   for stint in @stints(id) { @check_stint(id, stint) }
 }
 
+// The waiter that a party asked for, if they're on a waiting shift at this time.
+fn Audit.asked_for(self, id: Size, time: Int) -> Size? {
+  person = try @service.staff.find_where(sheet => sheet.person == @evening.bookings[id].waiter)
+  if @is_waiting(person, time) { person } else { none }
+}
+
+fn Audit.check_request(self, id: Size) {
+  for person, sheet in @service.staff {
+    for task in sheet.tasks {
+      if task.booking != id or task.work != :seat { continue }
+      expect (@asked_for(id, task.start) else person) == person
+    }
+  }
+}
+
+// The waiter that it asked for had its table from the door to the bill, or to its walking out.
+fn Audit.was_looked_after(self, id: Size) -> Bool {
+  last_moment = @tasks_for(id, :bill).first()?.start else (@service.visits[id].left - 1)
+  stints = @stints(id).filter(stint => stint.from <= last_moment)
+  not stints.is_empty()
+    and stints.all(stint => @service.staff[stint.waiter].person == @evening.bookings[id].waiter)
+}
+
+// No party stands at the door while there's a table that it may have and an idle waiter who may
+// seat it. Nor does it lose a table of its size to a later party while its own waiter is idle.
+fn Audit.check_door(self) {
+  bookings = @evening.bookings
+  tables = @evening.tables
+  visits = @service.visits
+  opened = List.filled_by(visits.size, id => @tasks_for(id, :seat).first()?.start)
+  fits = bookings.map(booking => best_fit(tables, booking.guests))
+  moments = bookings.map(booking => Int(booking.time))
+    + visits.map(visit => visit.left)
+    + @evening.shifts.flat_map(shift => [Int(shift.start), Int(shift.end)])
+    + @service.staff.flat_map(sheet => sheet.tasks.map(task => task.end))
+
+  for time in Set.of(moments) {
+    unseated =
+      List.filled_by(visits.size, id => id).filter(id => time < (opened[id] else visits[id].left))
+    for id in unseated {
+      if time < bookings[id].time { continue }
+      if @asked_for(id, time) is some(waiter) {
+        if not @is_idle_waiter(waiter, time) { continue }
+        for other, visit in visits {
+          if opened[other] == time and visit.seating is some(seating) {
+            expect tables[seating.table].seats != fits[id]
+              or (bookings[other].time, other) < (bookings[id].time, id)
+          }
+        }
+      } else if not any person in 0..@service.staff.size { @is_idle_waiter(person, time) } {
+        continue
+      }
+
+      // A larger table is only kept for parties that are due, or that anyone could seat.
+      stay_ends = time + expected_stay(bookings[id], @evening.house)
+      free = @free_sizes(opened, time)
+      for seats in free.filter(seats => seats >= bookings[id].guests) {
+        kept = unseated.count(other => {
+          fits[other] == seats
+            and bookings[other].time < stay_ends
+            and (time < bookings[other].time or @asked_for(other, time) is none)
+        })
+
+        expect seats > fits[id] and free.count(each => each == seats) <= kept
+      }
+    }
+  }
+}
+
+// The seats at each table that's free, given when a waiter set out to seat each party.
+fn Audit.free_sizes(self, opened: [Int?], time: Int) -> List<u16> {
+  var sizes = List<u16>()
+  for at, table in @evening.tables {
+    is_taken = any id, visit in @service.visits {
+      is_bare = visit.plates.all(plate => visit.courses[plate.course].cleared is not none)
+      freed: Int? = if is_bare { visit.left } else { visit.leftovers_cleared }
+      visit.seating?.table == at
+        and opened[id] is some(start)
+        and start <= time
+        and not (freed is some(end) and end <= time)
+    }
+
+    if not is_taken { sizes.push(table.seats) }
+  }
+
+  sizes
+}
+
 // Every plate that reaches a table is cleared before anyone starts to seat another party there.
 fn Audit.check_bare_table(self, id: Size, visit: Visit) {
   table = visit.seating?.table else return
@@ -578,8 +668,9 @@ fn seconds_in(spans: [(Int, Int)]) -> Int {
 
 // The totals are counted from the bookings, the plates and the bills, where they can be.
 fn Audit.check_totals(self) {
-  var delay = 0, late = 0, unserved = 0
+  var delay = 0, late = 0, unserved = 0, missed = 0
   for id, booking in @evening.bookings {
+    if booking.waiter != "" and not @was_looked_after(id) { missed += 1 }
     for course in @service.visits[id].courses {
       delay += booking.guests * course.delay
       match (course.due, course.served) {
@@ -599,6 +690,7 @@ fn Audit.check_totals(self) {
     cooled_plates: plates.count(plate => plate.has_cooled),
     remade_plates: @service.visits.flat_map(visit => visit.remakes).size,
     overtime: @service.staff.map(sheet => sheet.overtime).sum(),
+    missed_requests: missed,
   }
 }
 
@@ -611,6 +703,7 @@ fn Audit.check(self) {
     @check_soonest_first(id, visit)
     @check_cooking(id, visit)
     @check_table(id, visit)
+    @check_request(id)
     @check_bare_table(id, visit)
     @check_leftovers(id, visit)
     @check_leaving(id, visit)
@@ -646,6 +739,27 @@ test "five thousand evenings keep the rules" {
     Audit(random_evening(u32(seed))).check()
     Audit(at_random_pace(u32(seed))).check()
   }
+}
+
+fn check_with_requests(seed: u32) {
+  for evening in [random_evening(seed), at_random_pace(seed), brief_evening(seed)] {
+    audit = Audit(with_requests(evening, seed))
+    audit.check()
+    audit.check_door()
+  }
+}
+
+test "any evening keeps the rules when parties ask for waiters" (seed: u32) {
+  check_with_requests(seed)
+}
+
+test "three thousand evenings with requests keep the rules" {
+  set_time_limit(120s)
+  for seed in 0..1000 { check_with_requests(u32(seed)) }
+}
+
+test "a party keeps its table when its waiter's nearer job goes to a colleague" {
+  check_with_requests(30149)
 }
 
 // A plate can only be remade within a waiter's walk to the pass if it's quick to make.

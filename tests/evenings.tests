@@ -95,6 +95,18 @@ pub fn with_ample_places(evening: Evening) -> Evening {
   }
 }
 
+// The same evening, with about half of its parties asking for someone, who may be a cook or a
+// stranger.
+pub fn with_requests(evening: Evening, seed: u32) -> Evening {
+  var rng = random.stream(seed, 2)
+  names = evening.shifts.map(shift => shift.person) + ["stranger"]
+  bookings = evening.bookings.map(booking => {
+    Booking { ..booking, waiter: if rng.below(2) == 0 { names[rng.below(names.size)] } else { "" } }
+  })
+
+  Evening { ..evening, bookings }
+}
+
 // A few Fridays, on which no party of this evening could arrive before the day begins.
 pub fn random_settings(evening: Evening, seed: u32) -> Settings {
   var rng = random.stream(seed, 1)
