@@ -1,10 +1,12 @@
 // Parties that ask for a waiter.
 
+import ./evenings { at_random_pace, brief_evening, random_evening }
 import ./steakhouse { diners, steakhouse }
 import /friday { Report, one_fewer, play }
 import /service/bistro { clock, cook, time_of_day, waiter }
 import /service/diary { Work }
 import /service/evening { Booking, Evening, House, Seconds, Shift, Spot, Table }
+import /service/floor { run }
 import /service/what_if { Need }
 
 const ana = waiter("Ana", clock(18), clock(23))
@@ -225,4 +227,35 @@ test "only the rota without Ben misses the request, and that doesn't move him up
   expect comparison.full_rota.missed_requests == 0
   expect comparison.absences.map(absence => (absence.shift, absence.totals.missed_requests))
     == [(2, 0), (0, 0), (1, 1)]
+}
+
+// The figures are those of the library before it had requests.
+test "evenings with no requests play as they always did" {
+  var tasks = 0, checksum = 0
+  for seed in 0..500 {
+    for evening in [
+      random_evening(u32(seed)),
+      at_random_pace(u32(seed)),
+      brief_evening(u32(seed)),
+    ] {
+      for person, sheet in run(evening).staff {
+        tasks += sheet.tasks.size
+        checksum += sheet.tasks.sum(task => (person + 1) * (task.booking + 1) * task.end)
+      }
+    }
+  }
+
+  expect tasks == 50_167 and checksum == 3_409_005_497
+}
+
+test "asking for someone who never waits changes nothing but the count" (seed: u32) {
+  evening = brief_evening(seed)
+  waiters = evening.shifts.filter(shift => shift.role == :waiter).map(shift => shift.person)
+  name = evening.shifts.first_where(shift => not waiters.has(shift.person))?.person else "stranger"
+  bookings = evening.bookings.map(booking => Booking { ..booking, waiter: name })
+
+  var expected = play(evening)
+  expect expected.totals.missed_requests == 0
+  expected.totals.missed_requests = bookings.size
+  expect play(Evening { ..evening, bookings }) == expected
 }
