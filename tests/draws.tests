@@ -1,6 +1,6 @@
 // Looks at the Fridays that are drawn, and at the settings that are refused.
 
-import ./evenings { random_evening, random_settings }
+import ./evenings { random_evening, random_settings, with_requests }
 import ./steakhouse { ana, couple, diners, marco, no_luck, priya, steady, steakhouse }
 import /friday { default_settings, one_friday }
 import /service/bistro { clock, cook, minute }
@@ -118,6 +118,20 @@ test "cutting a shift changes nothing else about a Friday" (seed: u32) {
 
     other = Settings { fridays: number + 1, luck: settings.luck }
     expect one_friday(Evening { ..evening, shifts: [] }, other, number).bookings == friday.bookings
+  }
+}
+
+test "a party keeps its request, and that changes no draw" (seed: u32) {
+  plain = random_evening(seed)
+  asking = with_requests(plain, seed)
+  settings = random_settings(plain, seed)
+  for number, friday in fridays(plain, settings) {
+    bookings = friday.bookings.map(came => {
+      booked = asking.bookings.first_where(each => each.name == came.name) else panic("unbooked")
+      Booking { ..came, waiter: booked.waiter }
+    })
+
+    expect one_friday(asking, settings, number) == Evening { ..friday, bookings }
   }
 }
 

@@ -1,6 +1,6 @@
 // Works an outlook out the slow way, by fetching each Friday and playing it by itself.
 
-import ./evenings { at_random_pace, brief_evening, random_settings }
+import ./evenings { at_random_pace, brief_evening, random_settings, with_requests }
 import /friday { many_fridays, one_friday }
 import /service/bistro { bistro, clock, cook, party, waiter }
 import /service/evening { Evening, Role, Shift }
@@ -119,6 +119,13 @@ fn expect_the_slow_outlook(evening: Evening, settings: Settings) {
 test "an outlook is what playing each Friday by itself gives" (seed: u32) {
   set_time_limit(120s)
   evening = brief_evening(seed)
+  expect_the_slow_outlook(evening, random_settings(evening, seed))
+}
+
+// The slow way never looks at the missed requests when it ranks or judges.
+test "so is that of an evening with requests" (seed: u32) {
+  set_time_limit(120s)
+  evening = with_requests(brief_evening(seed), seed)
   expect_the_slow_outlook(evening, random_settings(evening, seed))
 }
 

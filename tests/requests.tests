@@ -1,8 +1,8 @@
 // Parties that ask for a waiter.
 
 import ./evenings { at_random_pace, brief_evening, random_evening }
-import ./steakhouse { diners, steakhouse }
-import /friday { Report, one_fewer, play }
+import ./steakhouse { diners, steady, steakhouse }
+import /friday { Report, many_fridays, one_fewer, one_friday, play }
 import /service/bistro { clock, cook, time_of_day, waiter }
 import /service/diary { Work }
 import /service/evening { Booking, Evening, House, Seconds, Shift, Spot, Table }
@@ -227,6 +227,23 @@ test "only the rota without Ben misses the request, and that doesn't move him up
   expect comparison.full_rota.missed_requests == 0
   expect comparison.absences.map(absence => (absence.shift, absence.totals.missed_requests))
     == [(2, 0), (0, 0), (1, 1)]
+}
+
+test "Ben seats the couple on every Friday, and is safe to cut although that misses them all" {
+  evening = room([asking("Ben")])
+  for number in 0..20 {
+    expect_all_done_by(play(one_friday(evening, steady, number)), "Ben")
+  }
+
+  outlook = many_fridays(evening, steady)
+  expect outlook.full_rota.fridays.all(friday => friday.totals.missed_requests == 0)
+  expect outlook.cuts.map(cut => cut.shift) == [2, 0, 1]
+  for cut in outlook.cuts {
+    expect cut.trial.fridays.map(friday => friday.totals.missed_requests)
+      == List.filled(20, if cut.shift == 1 { 1 } else { 0 })
+  }
+
+  expect outlook.cuts[2].verdict == :safe_to_cut and outlook.cuts[2].spoiled.in_all == 0
 }
 
 // The figures are those of the library before it had requests.
