@@ -32,10 +32,12 @@ pub data Allowance {
   overtime: Seconds = 1800,
 }
 
-// It's the same party with the same order, and its arrival and pace are within the luck's limits.
+// It's the same party with the same order and request, and its arrival and pace are within the
+// luck's limits.
 spec fn could_become(booked: Booking, came: Booking, luck: Luck) -> Bool {
   came.name == booked.name
     and came.guests == booked.guests
+    and came.waiter == booked.waiter
     and booked.time - luck.early <= came.time <= booked.time + luck.late
     and came.courses.size == booked.courses.size
     and any pace in 100 - luck.pace..=100 + luck.pace {

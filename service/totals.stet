@@ -29,15 +29,38 @@ pub spec fn guest_delay_of(evening: Evening, service: Service, count: Int) -> In
   })
 }
 
+// The booking asked for a waiter, who didn't seat it, or handed its table over before setting out
+// with its bill.
+spec fn is_disappointed(evening: Evening, service: Service, id: Int) -> Bool {
+  evening.bookings.get(id) is some(booking)
+    and not booking.waiter.is_empty()
+    and not (service.visits.get(id) is some(visit)
+      and visit.seating is some(seating)
+      and service.staff.find_where(sheet => sheet.person == booking.waiter) == seating.waiter
+      and service.staff.get(seating.waiter) is some(sheet)
+      and every handover in service.handovers {
+        handover.booking != id or any task in sheet.tasks {
+          task.work == :bill and task.booking == id and task.start < handover.time
+        }
+      })
+}
+
 pub fn add_up(evening: Evening, service: Service) -> Totals {
   require service.visits.size == evening.bookings.size
   claim result.guest_delay == guest_delay_of(evening, service, service.visits.size)
   claim result.lost_parties == service.visits.count(visit => visit.ending != :finished)
   claim result.overtime == service.staff.sum(sheet => sheet.overtime)
+  claim result.missed_requests
+    == range_list(0, evening.bookings.size).count(id => is_disappointed(evening, service, id))
+  claim if evening.bookings.all(booking => booking.waiter.is_empty()) {
+    result.missed_requests == 0
+  }
 
   var totals = Totals { overtime: service.staff.sum(sheet => sheet.overtime) }
   for id, visit in service.visits {
     invariant totals.guest_delay == guest_delay_of(evening, service, id)
+    invariant totals.missed_requests
+      == range_list(0, id).count(each => is_disappointed(evening, service, each))
 
     for at, course in visit.courses {
       invariant totals.guest_delay
@@ -65,14 +88,16 @@ pub fn add_up(evening: Evening, service: Service) -> Totals {
 // once they've set out with the bill, since they finish that errand themselves.
 fn misses_request(service: Service, id: Size, name: Text) -> Bool {
   if name.is_empty() { return false }
-  seating = service.visits[id].seating else return true
-  sheet = service.staff[seating.waiter]
-  if sheet.person != name { return true }
+  waiter = service.staff.find_where(sheet => sheet.person == name) else return true
+  if service.visits[id].seating?.waiter != waiter { return true }
 
-  handover = service.handovers.first_where(each => each.booking == id) else return false
-  not sheet.tasks.any(
-    task => task.work == :bill and task.booking == id and task.start < handover.time
-  )
+  sheet = service.staff[waiter]
+  service.handovers.any(handover => {
+    handover.booking == id
+      and not sheet.tasks.any(
+        task => task.work == :bill and task.booking == id and task.start < handover.time
+      )
+  })
 }
 
 // Losing courses can't make a service look better, unless the others come sooner for it.
