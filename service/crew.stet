@@ -25,9 +25,17 @@ pub spec fn are_same_people(crew: [Person], others: [Person]) -> Bool {
   }
 }
 
+// Nobody has been given any new task but cooking.
+pub spec fn only_adds_cooking(was: [Person], crew: [Person]) -> Bool {
+  crew.size == was.size and every at, person in crew {
+    every task in person.diary.tasks { task.work == :cook or was[at].diary.tasks.has(task) }
+  }
+}
+
 // Returns everyone who has a shift, in the order of their first ones in the list.
 pub fn gather(shifts: [Shift]) -> List<Person> {
   claim is_crew_for(result, shifts)
+  claim every person in result { person.diary.tasks.is_empty() }
 
   var crew = Map<Text, Person>()
   for shift in shifts {

@@ -69,6 +69,8 @@ pub fn Diary.book(edit self, work: Work, booking: Size, from: Int, length: Int) 
   require length > 0
   claim result.start >= from and result.end == result.start + length
   claim @tasks.has(result) and @tasks.size == old @tasks.size + 1
+  claim result.work == work and result.booking == booking
+  claim every task in @tasks { task == result or (old @tasks).has(task) }
   claim (old self).is_free(result.start, result.end)
   claim every time: Int {
     @is_busy(time) == ((old self).is_busy(time) or result.start <= time < result.end)
@@ -82,6 +84,7 @@ pub fn Diary.book(edit self, work: Work, booking: Size, from: Int, length: Int) 
 
 // Removes the task that has these times.
 pub fn Diary.cancel(edit self, start: Int, length: Int) {
+  claim every task in @tasks { (old @tasks).has(task) }
   claim every time: Int {
     @is_busy(time) == ((old self).is_busy(time) and not start <= time < start + length)
   }

@@ -85,16 +85,23 @@ fn Floor.is_own(self, waiter: Size, call: Call) -> Bool {
 
 // Anyone on shift can carry plates, but only a table's own waiter takes its order and its bill.
 fn Floor.may_answer(self, waiter: Size, call: Call) -> Bool {
-  is_allowed = @sections.waiters[call.table] == waiter or match call.errand {
+  claim if result and @waiters[waiter].free_at <= @now { @is_fit_to_seat(waiter, call) }
+
+  has_table = @sections.waiters[call.table] == waiter
+  is_allowed = match call.errand {
     :seat => @may_seat(waiter, call.id)
-    :serve | :clear => @crew[waiter].is_on_shift(:waiter, @now)
-    :take_order | :bill => false
+    :serve | :clear => has_table or @crew[waiter].is_on_shift(:waiter, @now)
+    :take_order | :bill => has_table
   }
 
   is_allowed and @has_time_for(waiter, call)
 }
 
 fn Floor.may_seat(self, waiter: Size, id: Size) -> Bool {
+  claim if result {
+    is_waiting(@rota, waiter, @now) and may_start_seating(@evening, @crew[waiter].name, id, @now)
+  }
+
   if @asked_for(id) is some(asked) { return waiter == asked }
   @crew[waiter].is_on_shift(:waiter, @now)
 }
@@ -224,6 +231,10 @@ fn Floor.send(
   length: Int,
   earliest: Int,
 ) -> Int {
+  proved require if work == :seat {
+    earliest == @now and @can_start_seating(waiter, id, spot, length)
+  }
+
   edit state = @waiters[waiter]
   from = max(earliest, state.free_at)
   task = @crew[waiter].diary.book(work, id, from, state.spot.walk_to(spot) + length)

@@ -83,6 +83,7 @@ type Floor {
   claim are_right(@handovers, @parties, @rota, @now)
   claim @handovers.all_distinct(handover => (handover.booking, handover.time))
   claim were_looked_after(@parties, @handovers, @rota, @now)
+  claim have_respected_requests(@crew, @evening)
 
 type Waiter {
   // When their last errand ends, and where.

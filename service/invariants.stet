@@ -1,4 +1,5 @@
-// What holds of the floor at every moment, from which the rules about handovers follow.
+// What holds of the floor at every moment, from which the rules about handovers and requests
+// follow.
 
 part of floor
 
@@ -59,6 +60,16 @@ spec fn were_looked_after(
   }
 }
 
+spec fn have_respected_requests(crew: [Person], evening: Evening) -> Bool {
+  every person in crew {
+    every task in person.diary.tasks {
+      if task.work == :seat {
+        may_start_seating(evening, person.name, task.booking, task.start)
+      }
+    }
+  }
+}
+
 // No table is waiting to be handed over.
 spec fn Floor.is_staffed(self) -> Bool {
   every entry in @sections.waiters {
@@ -75,9 +86,20 @@ spec fn Floor.has_closed_tables(self) -> Bool {
   }
 }
 
-// A waiter who is off shift isn't given a new table.
+// A waiter who is off shift isn't given a new table, and nobody is given a colleague's regular.
 spec fn Floor.is_fit_to_seat(self, waiter: Size, call: Call) -> Bool {
-  if call.errand == :seat and @sections.waiters.get(call.table) is some(none) {
+  if call.errand == :seat {
     is_waiting(@rota, waiter, @now)
+      and @tables.get(call.table) is some(table)
+      and @can_start_seating(waiter, call.id, table.spot, @house.seating)
   }
+}
+
+// The waiter may seat this party now, and nothing would put that off until later.
+spec fn Floor.can_start_seating(self, waiter: Size, id: Size, spot: Spot, length: Int) -> Bool {
+  @crew.get(waiter) is some(person)
+    and @waiters.get(waiter) is some(state)
+    and may_start_seating(@evening, person.name, id, @now)
+    and state.free_at <= @now
+    and person.diary.is_free(@now, @now + state.spot.walk_to(spot) + length)
 }

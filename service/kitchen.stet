@@ -4,7 +4,7 @@
 // how soon the whole ticket can be ready. Then each is moved as late as it can go without making
 // the ticket later. Tickets that are already planned are never moved for a new one.
 
-import ./crew { Person }
+import ./crew { Person, only_adds_cooking }
 import ./diary { Diary }
 import ./evening { Dish, Evening, Step }
 
@@ -46,6 +46,8 @@ type Slot { start: Int, place: Size, cook: Size? }
 type Direction = later | earlier
 
 pub fn Kitchen.new(evening: Evening, crew: [Person]) -> Kitchen {
+  claim result.evening == evening
+
   menu = Map.of(evening.menu, dish => (dish.name, dish))
   if menu.size != evening.menu.size { panic("a repeated dish is refused") }
 
@@ -122,6 +124,7 @@ pub fn Kitchen.plan(
   aim: Int,
 ) -> List<Plate>? {
   require names.all(name => @menu.has(name))
+  claim only_adds_cooking(old crew, crew)
   claim if result is some(plates) {
     every plate in plates { @evening.menu.has(plate.dish) }
   }
@@ -146,6 +149,7 @@ pub fn Kitchen.plan(
 
 // Frees the cooks and places for each of a plate's steps that hasn't begun before `now`.
 pub fn Kitchen.cancel(edit self, edit crew: [Person], plate: Plate, now: Int) {
+  claim only_adds_cooking(old crew, crew)
   claim @has_swapped(old self, [plate], [])
 
   for at, slot in plate.slots {
@@ -161,6 +165,7 @@ pub fn Kitchen.cancel(edit self, edit crew: [Person], plate: Plate, now: Int) {
 }
 
 pub fn Kitchen.cancel_all(edit self, edit crew: [Person], plates: [Plate], now: Int) {
+  claim only_adds_cooking(old crew, crew)
   claim @has_swapped(old self, plates, [])
 
   for at, plate in plates {
@@ -181,6 +186,7 @@ fn Kitchen.book_all_early(
   take dishes: List<Dish>,
   now: Int,
 ) -> List<Plate>? {
+  claim only_adds_cooking(old crew, crew)
   claim if result is some(plates) {
     every plate in plates { (old dishes).has(plate.dish) }
   }
@@ -213,6 +219,7 @@ fn Kitchen.book_early(
   take dish: Dish,
   now: Int,
 ) -> Plate? {
+  claim only_adds_cooking(old crew, crew)
   claim @has_swapped(old self, [], if result is some(plate) { [plate] } else { [] })
 
   slots = try @nearest_timing(crew, dish, now, :later)
@@ -222,6 +229,7 @@ fn Kitchen.book_early(
 }
 
 fn Kitchen.postpone(edit self, edit crew: [Person], booking: Size, edit plate: Plate, finish: Int) {
+  claim only_adds_cooking(old crew, crew)
   claim plate.dish == old plate.dish
   claim @has_swapped(old self, [old plate], [plate])
 
@@ -285,6 +293,7 @@ fn Kitchen.nearest_timing(
 }
 
 fn Kitchen.reserve(edit self, edit crew: [Person], booking: Size, plate: Plate) {
+  claim only_adds_cooking(old crew, crew)
   claim @has_swapped(old self, [], [plate])
 
   for at, step in plate.dish.steps {
@@ -300,6 +309,7 @@ fn Kitchen.reserve(edit self, edit crew: [Person], booking: Size, plate: Plate) 
 }
 
 fn Kitchen.reserve_step(edit self, edit crew: [Person], booking: Size, step: Step, slot: Slot) {
+  claim only_adds_cooking(old crew, crew)
   claim every station: Text {
     every time: Int {
       @load(station, time) >= (old self).load(station, time) + step.load(slot.start, station, time)
@@ -319,6 +329,7 @@ fn book_exactly(edit diary: Diary, booking: Size, start: Int, length: Int) {
 }
 
 fn Kitchen.release(edit self, edit crew: [Person], step: Step, slot: Slot) {
+  claim only_adds_cooking(old crew, crew)
   claim every station: Text {
     every time: Int {
       @load(station, time) >= (old self).load(station, time) - step.load(slot.start, station, time)

@@ -3,7 +3,7 @@
 // An errand is recorded as soon as a waiter sets out on it, with the time at which it will be done.
 // So the times here may still be in the future.
 
-import ./crew { Person }
+import ./crew { Person, only_adds_cooking }
 import ./evening { Booking, Evening, House }
 import ./kitchen { Kitchen, Plate }
 import ./visit {
@@ -227,6 +227,7 @@ pub fn Party.seat(edit self, seating: Seating, walk: Size) {
 pub fn Party.order(edit self, edit kitchen: Kitchen, edit crew: [Person], time: Int) {
   require @stage is :choosing(until) and until <= time
   proved require kitchen.evening == @evening
+  claim only_adds_cooking(old crew, crew)
   claim keeps_to_its_places(old self, old kitchen, self, kitchen)
 
   @attended_until = time
@@ -242,6 +243,7 @@ fn Party.send_to_kitchen(
   now: Int,
 ) {
   proved require kitchen.evening == @evening
+  claim only_adds_cooking(old crew, crew)
   claim keeps_to_its_places(old self, old kitchen, self, kitchen)
 
   match kitchen.plan(edit crew, @id, dishes, now, @due[@served.size] - @lead) {
@@ -292,6 +294,7 @@ fn Delivery.passes_over(self, other: Plate, course: Size) -> Bool {
 // Sends the kitchen any dishes that it had no cook for, now that it may have.
 pub fn Party.ask_again(edit self, edit kitchen: Kitchen, edit crew: [Person], now: Int) {
   proved require kitchen.evening == @evening
+  claim only_adds_cooking(old crew, crew)
   claim keeps_to_its_places(old self, old kitchen, self, kitchen)
   claim @vacated() == (old self).vacated()
 
@@ -349,6 +352,7 @@ pub fn Party.serve(
   proved require @can_be_served(picked_up) and picked_up <= served
   proved require every remake in @remakes { remake.binned < picked_up }
   proved require kitchen.evening == @evening
+  claim only_adds_cooking(old crew, crew)
   claim keeps_to_its_places(old self, old kitchen, self, kitchen)
   claim @left() is none
 
@@ -431,6 +435,7 @@ pub fn Party.pay(edit self, time: Int) {
 // Does what happens with no waiter: the party gives up, or a plate spoils and is ordered again.
 pub fn Party.pass_time(edit self, edit kitchen: Kitchen, edit crew: [Person], now: Int) {
   proved require kitchen.evening == @evening
+  claim only_adds_cooking(old crew, crew)
   claim keeps_to_its_places(old self, old kitchen, self, kitchen)
   claim @left() == (old self).left()
     or ((old self).left() is none and @left() is some(time) and time >= now)
@@ -486,6 +491,7 @@ pub fn Party.is_giving_up(self, now: Int) -> Bool { @patience_ends() is some(tim
 
 fn Party.give_up(edit self, edit kitchen: Kitchen, edit crew: [Person], now: Int) {
   proved require @left() is none and @served.size < @booking.courses.size
+  claim only_adds_cooking(old crew, crew)
   claim keeps_to_its_places(old self, old kitchen, self, kitchen)
 
   kitchen.cancel_all(edit crew, @ticket.plates, now)

@@ -10,6 +10,7 @@ pub spec fn Service.keeps_the_rules(self, evening: Evening) -> Bool {
     and @hands_over_rightly(evening)
     and @never_leaves_a_table_behind(evening)
     and @has_one_task_at_a_time(evening)
+    and @respects_requests(evening)
     and every visit in @visits {
       visit.has_courses_in_turn()
         and visit.clears_whole_courses()
@@ -34,6 +35,27 @@ pub spec fn Service.has_one_task_at_a_time(self, evening: Evening) -> Bool {
       any sheet in @staff { sheet.person == shift.person }
     })
     and every sheet in @staff { one_at_a_time(sheet.tasks) }
+}
+
+// While the waiter that a party asked for is on a waiting shift, nobody else starts to seat it.
+pub spec fn Service.respects_requests(self, evening: Evening) -> Bool {
+  every sheet in @staff {
+    every task in sheet.tasks {
+      if task.work == :seat {
+        may_start_seating(evening, sheet.person, task.booking, task.start)
+      }
+    }
+  }
+}
+
+spec fn may_start_seating(evening: Evening, person: Text, id: Size, time: Int) -> Bool {
+  if evening.bookings.get(id) is some(booking)
+      and not booking.waiter.is_empty()
+      and any shift in evening.shifts {
+        shift.person == booking.waiter and shift.is_waiting_at(time)
+      } {
+    person == booking.waiter
+  }
 }
 
 // Of any two parties at one table, one has left by the time that the other is seated.
