@@ -196,9 +196,12 @@ fn Kitchen.book_all_early(
   var tried_first = Set<Text>()
   loop {
     invariant every dish in dishes { (old dishes).has(dish) }
+    invariant @has_swapped(old self, [], [])
 
     var plates = List<Plate>()
     for dish in dishes {
+      invariant @has_swapped(old self, [], plates)
+
       plates.push(@book_early(edit crew, booking, dish, now) else break)
     }
 

@@ -110,4 +110,11 @@ pub proof fn losing_courses_saves_nothing(evening: Evening, fed: Service, hungry
   }
 
   claim add_up(evening, hungry).guest_delay >= add_up(evening, fed).guest_delay
+
+  prove every id, visit in hungry.visits {
+    visit.courses.sum(course => course.delay) >= fed.visits[id].courses.sum(course => course.delay)
+  }
+
+  prove guest_delay_of(evening, hungry, evening.bookings.size)
+    >= guest_delay_of(evening, fed, evening.bookings.size)
 }
