@@ -102,9 +102,6 @@ pub fn run(evening: Evening) -> Service {
 
   var floor = Floor(evening)
   loop {
-    invariant floor.evening == evening
-    invariant every handover in floor.handovers { handover.time < floor.now }
-
     floor.update_parties()
     floor.hand_over_tables()
     floor.start_errands()

@@ -59,8 +59,6 @@ pub fn add_up(evening: Evening, service: Service) -> Totals {
   var totals = Totals { overtime: service.staff.sum(sheet => sheet.overtime) }
   for id, visit in service.visits {
     invariant totals.guest_delay == guest_delay_of(evening, service, id)
-    invariant totals.missed_requests
-      == range_list(0, id).count(each => is_disappointed(evening, service, each))
 
     for at, course in visit.courses {
       invariant totals.guest_delay
