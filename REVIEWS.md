@@ -39,3 +39,41 @@ README.md or NOTES.md allows each of these, but each could mislead a manager.
 - **A slip in a name looks like a cut.** Asking for "Ben " with a trailing space is one missed request, with no other sign.
 - **A cook's back-to-back shifts aren't one stretch of work.** One guest at 19:05 orders a dish with 35 minutes hands-on. Marco makes it if he's down for 17:00 to 20:00, but it's "no cook" if that's written as 17:00 to 19:30 and 19:30 to 20:00. Splitting the cooks' shifts changed the totals on 104 of 200 thin Fridays.
 - **Two of the same dish can be "no cook" although they fit.** A steak is 2 minutes hands-on, 1 unattended and then 1 hands-on, and Marco leaves at 19:15. A 19:00 couple have ordered by 19:08:38. Starting both steaks and then finishing both takes 6 minutes, but they get neither. NOTES.md accepts this, though it's the smallest of tickets.
+
+## 2027-01-08, at 47171a6
+Two more bugs, both seen from Go against a release build. The last review was mostly about waiters and requests, so this one looked at the kitchen's timing, gaps in the rota, seating and the Go wrapper. The code hasn't changed, so that review's two bugs are still open.
+
+**Tried,** with nothing else found:
+- 20,000 small random evenings, with breaks, people who both cook and wait, and odd houses. None panicked. Each gave the same report with its menu and stations reversed. Tripling every time and distance tripled its delay and overtime.
+- Giving 3,000 of those a cook with nothing to make, who keeps coming and going. That changed the visits on just one, where a plate came 16 seconds sooner.
+- Cutting each cook's shift from tens of thousands of evenings with one party, to see whether it's fed sooner. That led to both bugs.
+- Ten times the sample with a tenth of the cooks, a tenth of the waiters or no cook (`Play` took under 3 seconds), and banquets of 40 and 120 added to the sample.
+- 1,000 Fridays at each of 40 neighbouring seeds (none repeated), the Go tests with `-race`, README.md's two tables, and calling the library from another module.
+
+The cases below use the default house, a grill with 8 places, and tables 8 metres from the pass.
+
+### Bug 1. An evening cook on the rota makes a lunch party walk out
+**Input:** One table for 2. A pie takes 2 minutes hands-on and 12 unattended. A steak takes 1 minute hands-on and 8 unattended, and then a second step of 1 minute hands-on. Both have a hold limit of 8 minutes. A couple at 14:40 order one of each as their only course, and eat for 25 minutes. Ana waits from 11:00 to 23:00, Marco cooks from 11:00 to 15:00, and Priya cooks from 18:00 to 23:00.
+
+**Right answer:** They're served at 15:04:39 and nobody is lost, which is what `Play` gives without Priya. Marco has nothing else to do, and has time for both dishes if he starts the steak first. A shift that begins hours after they'd have left can't affect them, and rule 7 says that no dish is given up for lack of a cook while it still fits.
+
+**What it did:** Marco is idle from the order at 14:48:38 until 14:58, and then makes only the pie, which is binned at 15:20. The steak is never started, and the couple walk out at 15:45 with nothing. `OneFewer` says that cutting Priya saves a lost party and 81 guest-minutes.
+
+It also changes verdicts. With `Early` and `Late` at 0, `ManyFridays` calls Ana and Marco, the only waiter and the only lunch cook, "safe to cut". Without Priya on the rota, both are "needed", and spoil 97 of 100 Fridays.
+
+The couple are also lost if the evening shift is Marco's own, or if Priya starts at 15:30. It takes an order that only just fits before the gap: a booking at 14:41 fails too, and one at 14:39 is fed. I didn't find it for a lone party ordering from the sample's menu.
+
+### Bug 2. The kitchen makes a plate that's certain to be binned, and the course is later for it
+This is smaller, since it takes a slow dish and a gap between cooks.
+
+**Input:** One table for 2. A steak takes 1 minute hands-on and 8 unattended, with a hold limit of 8. A soufflé takes 1 minute hands-on and 20 unattended, with a hold limit of 3. One guest at 19:00 has the steak and then the soufflé, and eats each for 30 minutes. Ana waits from 18:00 to 23:00, Marco cooks from 17:00 to 19:25, and Priya cooks from 19:40 to 23:00.
+
+**Right answer:** Priya starts the soufflé at 19:40, and it's served at 20:01:53, within the grace and with no remake. That's what `Play` gives if Marco leaves at 19:15. The kitchen is meant to aim for 19:58, when the course is due. A soufflé of Marco's spoils by 19:48, when the guest is still eating the steak, so it could never be served.
+
+**What it did:** Marco starts one at 19:24, and it's binned at 19:48. Priya stands idle until then, and hers is served at 20:09:53. So ten more minutes of Marco add a remake, a late course and 8 minutes' delay.
+
+### For the owner to decide
+NOTES.md allows each of these, but each could mislead a manager.
+- **Adding a small table can turn a couple away from a half-empty room.** There are six tables for 4. Twelve parties of four come every 20 minutes from 18:00, and eat for 25. Couples come at 19:00 and 19:05, and eat for 60. Everyone has bug 2's steak, Ana and Ben wait from 18:00, and Marco cooks from 17:00, all until 23:00. Everyone is seated at once. Add a table for 2, and the second couple are never seated, while three tables for 4 go unused all night. Free tables are kept for every party that's due, although those parties will get tables that are in use now.
+- **A course waits to be complete even when one of its plates can't last that long.** Six guests at 19:00 order the sample's scallops from one cook. The first plate is binned at 19:17:38 with the waiter idle, and only that lets the others go out. That counts as a remake, although the plate could have been served.
+- **If the full rota already loses a party, cutting its only cook or waiter costs nothing.** That's why bug 1 gives "safe to cut", and any evening that the full rota can't serve would too. `go run ./rota -verdicts` doesn't print the full rota's own lost guests, so nothing there gives a warning.
