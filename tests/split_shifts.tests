@@ -1,0 +1,58 @@
+// A cook whose shifts touch.
+
+import ./steakhouse { grilled, ordering, outcome, steakhouse }
+import /friday { one_fewer, play }
+import /service/bistro { clock, cook, minute, time_of_day, waiter }
+import /service/evening { Evening, Shift, Station }
+
+const first = cook("Marco", clock(17), clock(19, 30))
+const second = cook("Marco", clock(19, 30), clock(20))
+
+// One guest at 19:05 has a dish that takes 35 minutes hands-on.
+fn slow_dinner(cooks: [Shift]) -> Evening {
+  shifts = [waiter("Ana", clock(18), clock(23))] + cooks
+  Evening {
+    ..steakhouse([ordering(clock(19, 5), 1, ["risotto"])], shifts),
+    stations: [Station { name: "grill", places: 8 }, Station { name: "larder", places: 1 }],
+    menu: [grilled("risotto", 35 * minute, 0, 8 * minute)],
+  }
+}
+
+test "a step runs across a cook's shifts that touch" {
+  cooks: List<Shift> = each(
+    [first, second],
+    [second, first],
+    [Shift { ..first, stations: ["grill"] }, second],
+    [first, Shift { ..second, stations: ["grill"] }],
+  )
+
+  service = play(slow_dinner(cooks)).service
+  expect outcome(service.visits[0]) == "19:49:39"
+  expect service.staff[1].tasks.map(task => "{time_of_day(task.start)} {time_of_day(task.end)}")
+    == ["19:13:38 19:48:38"]
+}
+
+test "each of a cook's shifts is still cut by itself" {
+  absences = one_fewer(slow_dinner([first, second])).absences
+  expect absences.map(absence => (absence.shift, absence.totals.lost_parties))
+    == [(0, 1), (1, 1), (2, 1)]
+  expect absences.all(absence => absence.added_delay > 0)
+}
+
+test "a step doesn't run across a break, or into another cook's, station's or role's shift" {
+  other = each(
+    Shift { ..second, start: second.start + 1 },
+    Shift { ..second, person: "Priya" },
+    Shift { ..second, stations: ["larder"] },
+    Shift { ..second, role: :waiter },
+  )
+
+  expect outcome(play(slow_dinner([first, other])).service.visits[0]) == "no_cook"
+}
+
+test "a step that runs across shifts doesn't pass through one that lacks its station" {
+  middle = Shift { ..second, end: clock(19, 31), stations: [each("grill", "larder")] }
+  visit =
+    play(slow_dinner([first, middle, Shift { ..second, start: middle.end }])).service.visits[0]
+  expect outcome(visit) == if middle.stations == ["grill"] { "19:49:39" } else { "no_cook" }
+}
