@@ -65,3 +65,19 @@ pub fn bistro(bookings: [Booking], shifts: [Shift]) -> Evening {
     shifts,
   }
 }
+
+// In each second of a step's hands-on time, this person has a cooking shift that covers its
+// station.
+pub fn is_at_station(shifts: [Shift], person: Str, step: Step, start: Int) -> Bool {
+  step.hands_on == shifts.sum(shift => {
+    is_there = shift.role == :cook
+      and shift.person == person
+      and (shift.stations.is_empty() or shift.stations.has(step.station))
+
+    if is_there {
+      max(min(start + step.hands_on, shift.end) - max(start, shift.start), 0)
+    } else {
+      0
+    }
+  })
+}

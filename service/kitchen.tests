@@ -1,5 +1,5 @@
 import random
-import ./bistro { bistro, clock, cook }
+import ./bistro { bistro, clock, cook, is_at_station }
 import ./crew { gather }
 import ./evening { Shift }
 
@@ -147,13 +147,20 @@ test "steps keep their order and fit their stations" (tickets: List<(List<Order>
 const closing = 90
 const station_names: List<Text> = ["grill", "stove", "larder"]
 
-// Shifts are short and hold limits are tight, so a dish often has few timings or none.
+// Shifts are short and hold limits are tight, so a dish often has few timings or none. A cook often
+// changes stations partway through.
 fn random_rig(edit rng: random.Rng, most_steps: Int = 4) -> Rig {
-  shifts = List.filled_by(1 + rng.below(6), at => {
-    start = rng.below(closing - 30)
-    own: List<Text> = if rng.below(2) == 0 { [] } else { [station_names[rng.below(3)]] }
-    Shift { ..cook("cook {at}", u32(start), u32(start + 1 + rng.below(30))), stations: own }
-  })
+  var shifts = List<Shift>()
+  for at in 0..=rng.below(6) {
+    var start = rng.below(closing - 30)
+    last_end = start + 1 + rng.below(30)
+    while start < last_end {
+      end = if rng.below(2) == 0 { last_end } else { rng.between(start + 1, last_end) }
+      own: List<Text> = if rng.below(2) == 0 { [] } else { [station_names[rng.below(3)]] }
+      shifts.push(Shift { ..cook("cook {at}", u32(start), u32(end)), stations: own })
+      start = end
+    }
+  }
 
   var rig = Rig(shifts)
   rig.kitchen.menu = Map.of(List.filled_by(4, at => "dish {at}"), name => {
@@ -177,9 +184,7 @@ fn is_idle(diary: Diary, start: Int, end: Int) -> Bool {
 fn Rig.can_start(self, step: Step, start: Int) -> Bool {
   done = start + step.hands_on
   has_cook = step.hands_on == 0 or @crew.any(person => {
-    is_idle(person.diary, start, done) and person.shifts.any(shift => {
-      shift.can_cook_at(step.station) and shift.start <= start and done <= shift.end
-    })
+    is_idle(person.diary, start, done) and is_at_station(person.shifts, person.name, step, start)
   })
 
   places = @kitchen.station_for(step).places

@@ -5,6 +5,7 @@ import ./evenings {
   at_random_pace, brief_evening, random_evening, with_ample_kitchen, with_ample_places,
   with_requests,
 }
+import /service/bistro { is_at_station }
 import /service/diary { Task, Work }
 import /service/evening { Dish, Evening, House, Spot, Step }
 import /service/floor { Service, run }
@@ -281,12 +282,8 @@ fn Audit.check_kitchen(self) {
 
     if step.hands_on == 0 { continue }
     task = Task { start, end: start + step.hands_on, work: :cook, booking: id }
-    cooks = @evening.shifts.count(shift => {
-      shift.role == :cook
-        and shift.start <= task.start
-        and task.end <= shift.end
-        and (shift.stations.is_empty() or shift.stations.has(step.station))
-        and @service.staff.any(sheet => sheet.person == shift.person and sheet.tasks.has(task))
+    cooks = @service.staff.count(sheet => {
+      sheet.tasks.has(task) and is_at_station(@evening.shifts, sheet.person, step, start)
     })
 
     expect cooks >= steps.count(each => each == (id, start, step))
@@ -338,15 +335,9 @@ fn Audit.could_be_made(self, dish: Dish, from: Int, until: Int) -> Bool {
 
 fn Audit.has_idle_cook(self, step: Step, start: Int) -> Bool {
   end = start + step.hands_on
-  step.hands_on == 0 or @evening.shifts.any(shift => {
-    shift.role == :cook
-      and shift.start <= start
-      and end <= shift.end
-      and (shift.stations.is_empty() or shift.stations.has(step.station))
-      and @service.staff.any(sheet => {
-        sheet.person == shift.person
-          and sheet.tasks.all(task => task.end <= start or end <= task.start)
-      })
+  step.hands_on == 0 or @service.staff.any(sheet => {
+    is_at_station(@evening.shifts, sheet.person, step, start)
+      and sheet.tasks.all(task => task.end <= start or end <= task.start)
   })
 }
 

@@ -1,9 +1,12 @@
 // A cook whose shifts touch.
 
+import random
+import ./evenings { at_random_pace, brief_evening, random_evening, random_settings }
 import ./steakhouse { grilled, ordering, outcome, steakhouse }
-import /friday { one_fewer, play }
+import /friday { many_fridays, one_fewer, play }
 import /service/bistro { clock, cook, minute, time_of_day, waiter }
 import /service/evening { Evening, Shift, Station }
+import /service/floor { run }
 
 const first = cook("Marco", clock(17), clock(19, 30))
 const second = cook("Marco", clock(19, 30), clock(20))
@@ -55,4 +58,46 @@ test "a step that runs across shifts doesn't pass through one that lacks its sta
   visit =
     play(slow_dinner([first, middle, Shift { ..second, start: middle.end }])).service.visits[0]
   expect outcome(visit) == if middle.stations == ["grill"] { "19:49:39" } else { "no_cook" }
+}
+
+// The same evening, with each cook's shift written as up to this many. One piece keeps the shift's
+// place in the list, and the others go at the end.
+fn split_up(evening: Evening, seed: u32, most_pieces: Int) -> Evening {
+  var rng = random.stream(seed, 3), shifts = copy evening.shifts
+  for at, shift in evening.shifts {
+    if shift.role != :cook { continue }
+    cuts = List.filled_by(most_pieces - 1, _ => u32(rng.between(shift.start, shift.end)))
+    times = Set.of(cuts + [shift.start, shift.end]).keys().sorted()
+    var pieces = List.filled_by(times.size - 1, piece => {
+      Shift { ..shift, start: times[piece], end: times[piece + 1] }
+    })
+
+    shifts[at] = pieces.remove(rng.below(pieces.size))
+    shifts.append(pieces)
+  }
+
+  Evening { ..evening, shifts }
+}
+
+// With many pieces, a seam often falls at a moment when nothing else would have happened.
+test "writing a cook's shift as several that touch changes nothing" {
+  set_time_limit(120s)
+  most_pieces = each(2, 20)
+  for seed in 0..1000 {
+    for evening in [
+      random_evening(u32(seed)),
+      at_random_pace(u32(seed)),
+      brief_evening(u32(seed)),
+    ] {
+      expect run(split_up(evening, u32(seed), most_pieces)) == run(evening)
+    }
+  }
+}
+
+test "writing a cook's shift as several that touch changes no Friday" (seed: u32) {
+  evening = brief_evening(seed)
+  settings = random_settings(evening, seed)
+  whole = many_fridays(evening, settings)
+  split = many_fridays(split_up(evening, seed, 3), settings)
+  expect split.full_rota == whole.full_rota and split.needs == whole.needs
 }
