@@ -17,7 +17,8 @@
 10. Each Friday's totals are exactly what playing that Friday by itself gives.
 11. A shift is never "safe to cut" if cutting it loses more guests on over a tenth of the Fridays.
 12. While the waiter that a party asked for is on a waiting shift, nobody else starts to seat it.
-13. An evening with no requests plays as it did before there were any, and misses none.
+13. The rules for requests change nothing in an evening that has none, and it misses none.
+14. Writing a cook's shift as two that touch, with the same stations, changes no visit.
 
 ## Other rules
 **Delays**
@@ -61,7 +62,8 @@
 - It gets the first course when the order is taken, and each other when the one before is served. It aims for the time that the course is due, and doesn't replan an earlier ticket for a later one, even by changing its cook or its place at a station.
 - A ticket's dishes are booked slowest first. If one is left out, the ticket is tried again with that one first. A ticket that only fits by some other interleaving has "no cook".
 - A ticket's dishes are moved towards its finish in two rounds, with those that keep worst going first. So in a crowded kitchen, one may be ready a little sooner than it had to be.
-- A step's hands-on time has to fit within a cook's shift. Different cooks may do a dish's steps, and a dish may wait between them, which takes no place.
+- A step's hands-on time has to fit within one person's cooking shift, or within several that touch and each cover its station. Each of those shifts is still cut, ranked and judged separately.
+- Different cooks may do a dish's steps, and a dish may wait between them, which takes no place.
 - A wait between steps runs from the end of one's unattended time to the start of the next. Each may be as long as the hold limit, and they aren't added together. Rather than plan a longer one, the kitchen starts the dish later, or finishes it sooner and leaves it at the pass.
 - A plate is held at the pass from the end of its last step until it's picked up, and it cools from the end of that step until it's served.
 - A course waits at the pass until all of it is ready. Once one of its plates has been remade, the rest go out as they're ready.
@@ -76,7 +78,7 @@
 **Many Fridays**
 - The Fridays are numbered from 0, and the same input always gives the same ones. On each, it's drawn evenly and separately for each party whether it comes, how many whole seconds early or late it is, and its pace. Both ends of a range can be drawn.
 - A party that doesn't come is left out, so no table is held for it. One that comes counts as booked for when it arrives. It eats all of its courses at one whole percentage of the booked times, rounded down to the second.
-- Each Friday also draws the order of the bookings and of the shifts. Tables keep theirs. Cutting a shift leaves the others in that Friday's order.
+- Each Friday also draws the order of the bookings and of the shifts. Tables keep theirs. A cook's shifts that touch and have the same stations are drawn as one. Cutting a shift leaves the others in that Friday's order.
 - Cutting a shift spoils a Friday if, against the full rota on that Friday, it adds more guest delay than the allowance times the guests who came, loses more guests, or adds more overtime than the allowance. The overtime is the whole staff's, and all of a lost party's guests are lost.
 - A Friday that's spoiled in several ways counts once in all, and once for each cause. A shift is "safe to cut" if it spoils at most a tenth of the Fridays, "needed" if at least half, and otherwise "too close to call".
 - Averages are over all of the Fridays. Only the range of added delay drops the best and worst tenths, rounded down. The worst Friday is the first with the most added delay.

@@ -65,29 +65,37 @@ pub fn waiters_on_shift(crew: [Person], now: Int) -> List<Size> {
   waiters
 }
 
-// No shift starts or ends after `from` and before `until`.
+// No waiting shift starts or ends after `from` and before `until`.
 pub spec fn is_steady(crew: [Person], from: Int, until: Int) -> Bool {
   every person in crew {
     every shift in person.shifts {
-      not from < shift.start < until and not from < shift.end < until
+      if shift.role == :waiter {
+        not from < shift.start < until and not from < shift.end < until
+      }
     }
   }
 }
 
-// Returns the first time after `now` at which a shift starts or ends.
+// Returns the first time after `now` at which a shift starts or ends. A cook who just carries on
+// doesn't count, since the waiters look around again at each such time, and may choose differently.
 pub fn next_shift_change(crew: [Person], now: Int) -> Int? {
   claim if result is some(next) { next > now and is_steady(crew, now, next) }
   claim if result is none {
     every person in crew {
-      every shift in person.shifts { shift.start <= now and shift.end <= now }
+      every shift in person.shifts { shift.role != :waiter or shift.end <= now }
     }
   }
 
   var next: Int? = none
   for person in crew {
     for shift in person.shifts {
-      if shift.start > now { next = min(next else shift.start, shift.start) }
-      if shift.end > now { next = min(next else shift.end, shift.end) }
+      if shift.start > now and not person.shifts.any(other => other.is_continued_by(shift)) {
+        next = min(next else shift.start, shift.start)
+      }
+
+      if shift.end > now and not person.shifts.any(other => shift.is_continued_by(other)) {
+        next = min(next else shift.end, shift.end)
+      }
     }
   }
 

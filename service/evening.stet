@@ -138,6 +138,15 @@ pub fn Shift.can_cook_at(self, station: Str) -> Bool {
   @role == :cook and (@stations.is_empty() or @stations.any(name => name == station))
 }
 
+// The two are one stretch of a cook's work at the same stations, which could have been one shift.
+pub fn Shift.is_continued_by(self, next: Shift) -> Bool {
+  @end == next.start
+    and @role == :cook
+    and next.role == :cook
+    and @person == next.person
+    and @stations.sorted() == next.stations.sorted()
+}
+
 pub spec fn Shift.is_waiting_at(self, time: Int) -> Bool {
   @role == :waiter and @start <= time < @end
 }

@@ -112,7 +112,7 @@ pub fn run(evening: Evening) -> Service {
 }
 
 fn Floor.service(self) -> Service {
-  proved require every shift in @evening.shifts { shift.end <= @now }
+  proved require every shift in @evening.shifts { shift.role != :waiter or shift.end <= @now }
   claim result.keeps_the_rules(@evening)
 
   service = Service {
@@ -244,7 +244,7 @@ fn Floor.advance(edit self, next: Int) {
 fn Floor.next_event(self) -> Int? {
   claim if result is some(next) { next > @now and is_steady(@rota, @now, next) }
   claim if result is none {
-    every shift in @evening.shifts { shift.end <= @now }
+    every shift in @evening.shifts { shift.role != :waiter or shift.end <= @now }
   }
 
   var times = @present.filter_map(id => @parties[id].next_event(@now))

@@ -98,11 +98,26 @@ fn draw_bookings(bookings: [Booking], luck: Luck, number: Int) -> List<Booking> 
 }
 
 // The whole rota is shuffled before one shift is cut, so that ties among the rest go the same way.
+// Shifts that could have been written as one are shuffled as one, so that it changes no Friday.
 fn draw_shifts(shifts: [Shift], seed: Int, number: Int, cut: Size?) -> List<Shift> {
   claim keeps_all_but(cut, shifts, result)
 
   var rng = random.stream(seed, 2 * number + 1)
+  stretch_of = List.filled_by(shifts.size, at => start_of_stretch(shifts, at))
+  var stretches = Set.of(stretch_of).keys()
+  rng.shuffle(edit stretches)
+
   var order: List<Size> = List.filled_by(shifts.size, at => at)
-  rng.shuffle(edit order)
+  order.sort_by(at => stretches.find(stretch_of[at]) else panic("every stretch was shuffled"))
   order.filter(at => at != cut).map(at => shifts[at])
+}
+
+// Returns the position of the earliest shift that runs on into this one, which may be its own.
+fn start_of_stretch(shifts: [Shift], at: Size) -> Size {
+  var first = at
+  while shifts.find_where(shift => shift.is_continued_by(shifts[first])) is some(earlier) {
+    first = earlier
+  }
+
+  first
 }

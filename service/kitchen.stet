@@ -6,7 +6,7 @@
 
 import ./crew { Person, only_adds_cooking }
 import ./diary { Diary }
-import ./evening { Dish, Evening, Step }
+import ./evening { Dish, Evening, Shift, Step }
 
 pub type Kitchen {
   pub readonly evening: ProofOnly<Evening>,
@@ -88,18 +88,26 @@ pub spec fn Kitchen.has_swapped(self, was: Kitchen, dropped: [Plate], made: [Pla
   }
 }
 
-// Cooks with fewer stations come first, which keeps the all-rounders free for other work.
+// Cooks with fewer stations come first, which keeps the all-rounders free for other work. A step
+// may run across a cook's shifts that touch, and then ranks with the broadest of them.
 fn cover_of(station: Str, crew: [Person]) -> List<Cover> {
   var ranked = List<(Int, Cover)>()
   for cook, person in crew {
-    for shift in person.shifts {
-      if not shift.can_cook_at(station) { continue }
-      breadth = if shift.stations.is_empty() { Int.max_value() } else { shift.stations.size }
-      ranked.push((breadth, Cover { cook, start: shift.start, end: shift.end }))
+    shifts = person.shifts.filter(shift => shift.can_cook_at(station))
+    for shift in shifts {
+      joinable = shifts.filter(other => breadth(other) <= breadth(shift))
+      var start = shift.start, end = shift.end
+      while joinable.first_where(other => other.end == start) is some(last) { start = last.start }
+      while joinable.first_where(other => other.start == end) is some(next) { end = next.end }
+      ranked.push_unique((breadth(shift), Cover { cook, start, end }))
     }
   }
 
-  ranked.sorted_by(((breadth, _)) => breadth).map(((_, cover)) => cover)
+  ranked.sorted_by(((rank, _)) => rank).map(((_, cover)) => cover)
+}
+
+fn breadth(shift: Shift) -> Int {
+  if shift.stations.is_empty() { Int.max_value() } else { shift.stations.size }
 }
 
 pub fn Plate.spoils(self) -> Int { @ready + @dish.hold_limit }

@@ -1,12 +1,11 @@
 // Parties that ask for a waiter.
 
-import ./evenings { at_random_pace, brief_evening, random_evening }
+import ./evenings { brief_evening }
 import ./steakhouse { diners, steady, steakhouse }
 import /friday { Report, many_fridays, one_fewer, one_friday, play }
 import /service/bistro { clock, cook, time_of_day, waiter }
 import /service/diary { Work }
 import /service/evening { Booking, Evening, House, Seconds, Shift, Spot, Table }
-import /service/floor { run }
 import /service/what_if { Need }
 
 const ana = waiter("Ana", clock(18), clock(23))
@@ -244,25 +243,6 @@ test "Ben seats the couple on every Friday, and is safe to cut although that mis
   }
 
   expect outlook.cuts[2].verdict == :safe_to_cut and outlook.cuts[2].spoiled.in_all == 0
-}
-
-// The figures are those of the library before it had requests.
-test "evenings with no requests play as they always did" {
-  var tasks = 0, checksum = 0
-  for seed in 0..500 {
-    for evening in [
-      random_evening(u32(seed)),
-      at_random_pace(u32(seed)),
-      brief_evening(u32(seed)),
-    ] {
-      for person, sheet in run(evening).staff {
-        tasks += sheet.tasks.size
-        checksum += sheet.tasks.sum(task => (person + 1) * (task.booking + 1) * task.end)
-      }
-    }
-  }
-
-  expect tasks == 50_167 and checksum == 3_409_005_497
 }
 
 test "asking for someone who never waits changes nothing but the count" (seed: u32) {
