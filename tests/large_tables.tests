@@ -1,0 +1,76 @@
+// When a small party gets a larger table than it needs.
+
+import ./steakhouse { diners, steakhouse }
+import /friday { Report, play }
+import /service/bistro { clock, cook, minute, time_of_day, waiter }
+import /service/evening { Booking, Evening, Spot, Table }
+
+const couples: List<Booking> = [
+  diners(clock(19), 2, 60 * minute),
+  diners(clock(19, 5), 2, 60 * minute),
+]
+
+fn dinner(seats: [u16], bookings: [Booking]) -> Report {
+  shifts = [
+    waiter("Ana", clock(18), clock(23)),
+    waiter("Ben", clock(18), clock(23)),
+    cook("Marco", clock(17), clock(23)),
+  ]
+
+  tables = List.filled_by(seats.size, at => Table {
+    name: "table {at}",
+    seats: seats[at],
+    spot: Spot { x: 8 },
+  })
+
+  play(Evening { ..steakhouse(bookings, shifts), tables })
+}
+
+// Says when a party was seated, and at which table.
+fn seating(report: Report, id: Size) -> Text {
+  seated = report.service.visits[id].seating else return "never"
+  "{time_of_day(seated.time)} at {seated.table}"
+}
+
+test "adding a small table doesn't turn a couple away from a half-empty room" {
+  bookings = List.filled_by(12, at => diners(clock(18, 20 * at), 4)) + couples
+  report = dinner([4, 4, 4, 4, 4, 4, 2], bookings)
+  expect seating(report, 12) == "19:01:08 at 6" and seating(report, 13) == "19:06:00 at 3"
+  expect report.totals.lost_parties == 0 and (report.totals.guest_delay + 30) / minute == 91
+  expect report.totals.guest_delay == dinner([4, 4, 4, 4, 4, 4], bookings).totals.guest_delay
+}
+
+// The table for 2 goes to the first couple, and one of the others to the first four.
+fn with_four_due_at(time: u32, first_four: u32 = clock(18, 30)) -> Report {
+  dinner([2, 4, 4], [diners(first_four, 4)] + couples + [diners(time, 4)])
+}
+
+test "a table isn't kept for a party that can have one that's in use now" {
+  report = with_four_due_at(clock(19, 40))
+  expect seating(report, 0) == "18:31:08 at 1"
+  expect seating(report, 2) == "19:06:00 at 2" and seating(report, 3) == "19:41:00 at 1"
+}
+
+test "a table is kept for a party that would otherwise find none" {
+  report = with_four_due_at(clock(19, 10))
+  expect seating(report, 3) == "19:11:00 at 2" and seating(report, 2) == "19:22:30 at 1"
+}
+
+test "a table is counted on from the second it's due back, and a party waits if it's late" {
+  // The first four are expected to stay for 49 minutes, and take a little longer.
+  report = with_four_due_at(clock(19, 19))
+  expect seating(report, 2) == "19:06:00 at 2"
+  expect report.service.visits[0].left > clock(19, 19)
+  expect report.service.visits[3].seating?.time == report.service.visits[0].left + 60
+
+  expect seating(with_four_due_at(clock(19, 19) - 1), 3).ends_with("at 2")
+}
+
+test "a table that's overdue isn't counted on" {
+  // The first four are due to leave a second after the second couple come, or just as they do.
+  expect seating(with_four_due_at(clock(19, 40), clock(18, 16) + 1), 2).starts_with("19:06:0")
+
+  report = with_four_due_at(clock(19, 40), clock(18, 16))
+  expect report.service.visits[2].seating is some(seated)
+    and seated.time >= report.service.visits[0].left + 60
+}
