@@ -3,7 +3,7 @@
 
 import ./evenings {
   at_random_pace, brief_evening, random_evening, with_ample_kitchen, with_ample_places,
-  with_requests,
+  with_requests, with_two_table_sizes,
 }
 import /service/bistro { is_at_station }
 import /service/diary { Task, Work }
@@ -469,7 +469,7 @@ fn Audit.check_door(self) {
   bookings = @evening.bookings
   tables = @evening.tables
   visits = @service.visits
-  opened = List.filled_by(visits.size, id => @tasks_for(id, :seat).first()?.start)
+  opened = @openings()
   fits = bookings.map(booking => best_fit(tables, booking.guests))
   moments = bookings.map(booking => Int(booking.time))
     + visits.map(visit => visit.left)
@@ -493,39 +493,80 @@ fn Audit.check_door(self) {
         continue
       }
 
-      // A larger table is only kept for parties that are due, or that anyone could seat.
-      stay_ends = time + expected_stay(bookings[id], @evening.house)
-      free = @free_sizes(opened, time)
-      for seats in free.filter(seats => seats >= bookings[id].guests) {
-        kept = unseated.count(other => {
-          fits[other] == seats
-            and bookings[other].time < stay_ends
-            and (time < bookings[other].time or @asked_for(other, time) is none)
-        })
-
-        expect seats > fits[id] and free.count(each => each == seats) <= kept
+      for at, table in tables {
+        if table.seats < bookings[id].guests or @party_at(at, opened, time) is not none { continue }
+        expect table.seats > fits[id] and @would_be_missed(at, id, opened, time)
       }
     }
   }
 }
 
-// The seats at each table that's free, given when a waiter set out to seat each party.
-fn Audit.free_sizes(self, opened: [Int?], time: Int) -> List<u16> {
-  var sizes = List<u16>()
-  for at, table in @evening.tables {
-    is_taken = any id, visit in @service.visits {
-      is_bare = visit.plates.all(plate => visit.courses[plate.course].cleared is not none)
-      freed: Int? = if is_bare { visit.left } else { visit.leftovers_cleared }
-      visit.seating?.table == at
-        and opened[id] is some(start)
-        and start <= time
-        and not (freed is some(end) and end <= time)
+// No party gets a larger table than it needs if another would then find none. This skips one that
+// was seated in the same second as another, since the report doesn't say which went first.
+fn Audit.check_larger_tables(self) {
+  opened = @openings()
+  for id, visit in @service.visits {
+    table = visit.seating?.table else continue
+    time = opened[id] else panic("it was seated")
+    if opened.count(other => other == time) > 1 { continue }
+    expect @evening.tables[table].seats == best_fit(@evening.tables, @evening.bookings[id].guests)
+      or not @would_be_missed(table, id, opened, time)
+  }
+}
+
+// When a waiter set out to seat each party.
+fn Audit.openings(self) -> List<Int?> {
+  List.filled_by(@service.visits.size, id => @tasks_for(id, :seat).first()?.start)
+}
+
+// Whether a party of a table's size would find none, if another had that one from this time on.
+// It seats each party that's due during that meal, or that anyone could seat now, in turn.
+fn Audit.would_be_missed(self, table: Size, id: Size, opened: [Int?], time: Int) -> Bool {
+  bookings = @evening.bookings
+  seats = @evening.tables[table].seats
+  stays = bookings.map(booking => expected_stay(booking, @evening.house))
+
+  var free_from = List<Int>()
+  for at, other in @evening.tables {
+    if at == table or other.seats != seats { continue }
+    holder = @party_at(at, opened, time) else {
+      free_from.push(time)
+      continue
     }
 
-    if not is_taken { sizes.push(table.seats) }
+    due_back = (opened[holder] else panic("it was seated")) + stays[holder]
+    if due_back > time { free_from.push(due_back) }
   }
 
-  sizes
+  due = List.filled_by(bookings.size, other => other).filter(other => {
+    best_fit(@evening.tables, bookings[other].guests) == seats
+      and time < (opened[other] else @service.visits[other].left)
+      and bookings[other].time < time + stays[id]
+      and (time < bookings[other].time or @asked_for(other, time) is none)
+  })
+
+  for other in due.sorted_by(other => bookings[other].time) {
+    comes = max(time, bookings[other].time)
+    found = free_from.find_where(from => from <= comes) else return true
+    free_from[found] = comes + stays[other]
+  }
+
+  false
+}
+
+// Who has a table, or has left plates on it, given when a waiter set out to seat each party.
+fn Audit.party_at(self, table: Size, opened: [Int?], time: Int) -> Size? {
+  for id, visit in @service.visits {
+    if visit.seating?.table != table or not (opened[id] is some(start) and start <= time) {
+      continue
+    }
+
+    is_bare = visit.plates.all(plate => visit.courses[plate.course].cleared is not none)
+    freed: Int? = if is_bare { visit.left } else { visit.leftovers_cleared }
+    if not (freed is some(end) and end <= time) { return id }
+  }
+
+  none
 }
 
 // Every plate that reaches a table is cleared before anyone starts to seat another party there.
@@ -737,6 +778,7 @@ fn check_with_requests(seed: u32) {
     audit = Audit(with_requests(evening, seed))
     audit.check()
     audit.check_door()
+    audit.check_larger_tables()
   }
 }
 
@@ -747,6 +789,17 @@ test "any evening keeps the rules when parties ask for waiters" (seed: u32) {
 test "three thousand evenings with requests keep the rules" {
   set_time_limit(120s)
   for seed in 0..1000 { check_with_requests(u32(seed)) }
+}
+
+test "a larger table is kept just when a party of its size would otherwise find none" {
+  set_time_limit(120s)
+  for seed in 0..1000 {
+    for evening in [random_evening(u32(seed)), brief_evening(u32(seed))] {
+      audit = Audit(with_two_table_sizes(evening))
+      audit.check_door()
+      audit.check_larger_tables()
+    }
+  }
 }
 
 test "a party keeps its table when its waiter's nearer job goes to a colleague" {

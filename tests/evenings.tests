@@ -95,6 +95,15 @@ pub fn with_ample_places(evening: Evening) -> Evening {
   }
 }
 
+// The same evening, with one table for 2 and the rest for 6, which small parties often need too.
+pub fn with_two_table_sizes(evening: Evening) -> Evening {
+  tables = List.filled_by(evening.tables.size, at => {
+    Table { ..evening.tables[at], seats: if at == 1 { 2 } else { 6 } }
+  })
+
+  Evening { ..evening, tables }
+}
+
 // The same evening, with about half of its parties asking for someone, who may be a cook or a
 // stranger.
 pub fn with_requests(evening: Evening, seed: u32) -> Evening {
