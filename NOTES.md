@@ -30,7 +30,8 @@
 
 **Seating**
 - A party is seated at the smallest free table that it fits, and its wait counts from its booked time. One that has no table yet doesn't hold up the others. Tables aren't joined.
-- A party only gets a larger table than it needs if enough of that size stay free for the parties that are due during its meal. One that's waiting for the waiter it asked for isn't counted.
+- A larger table than a party needs is only kept from it if a party whose best fit is that size, at the door or due during its meal, would then find none of that size. One that's waiting for the waiter it asked for isn't counted.
+- For that forecast, each party stays as long as it would with nothing late: the time to its first course, its eating, the pauses, one clearing and the bill. That runs from when a waiter set out to seat it, or else from its booked time, or from now if it's at the door. A table that's still taken when that time is up is overdue, and isn't counted on.
 - A table with no plates on it is free as soon as its party leaves. If there are any, even part of a course, nobody starts to seat another party there until a waiter has finished clearing them.
 
 **Asking for a waiter**

@@ -150,27 +150,45 @@ fn Floor.calls(self, time: Int) -> List<Call> {
 }
 
 fn Floor.table_for(self, id: Size, free_tables: [Size], time: Int) -> Size? {
-  booking = @parties[id].booking
-  choose_table(@tables, free_tables, booking.guests, seats => {
-    @tables_needed(seats, free_tables, time + expected_stay(booking, @house))
+  choose_table(@tables, free_tables, @parties[id].booking.guests, seats => {
+    tables_needed(@parties_due(seats, free_tables, @stay(id, time)), @tables_due_back(seats, time))
   })
 }
 
-// Counts the parties that need one of the free tables of this size before a given time. None is
-// held for a party that's waiting for its waiter.
-fn Floor.tables_needed(self, seats: u16, free_tables: [Size], before: Int) -> Int {
-  var count = @present.count(id => {
+// The stay that's expected of a party, if a waiter can set out to seat it from this time on.
+fn Floor.stay(self, id: Size, time: Int) -> Stay {
+  booking = @parties[id].booking
+  start = max(time, booking.time)
+  Stay { start, end: start + expected_stay(booking, @house) }
+}
+
+// Lists the parties that will need a table of this size during another's meal. None is held for a
+// party that's waiting for its waiter.
+fn Floor.parties_due(self, seats: u16, free_tables: [Size], meal: Stay) -> List<Stay> {
+  var due = @present.filter(id => {
     @best_fits[id] == seats
       and @parties[id].seating is none
       and not @is_waiting_for_waiter(id, free_tables)
   })
 
   for id in @coming {
-    if @parties[id].booking.time >= before { break }
-    if @best_fits[id] == seats { count += 1 }
+    if @parties[id].booking.time >= meal.end { break }
+    if @best_fits[id] == seats { due.push(id) }
   }
 
-  count
+  due.map(id => @stay(id, meal.start))
+}
+
+// When the taken tables of this size should be free. One that's overdue isn't counted on.
+fn Floor.tables_due_back(self, seats: u16, time: Int) -> List<Int> {
+  var times = List<Int>()
+  for table, back in @due_back {
+    if @tables[table].seats == seats and @sections.is_taken[table] and back > time {
+      times.push(back)
+    }
+  }
+
+  times
 }
 
 // A table of the party's own size is free, but the waiter that it asked for can't seat it yet.
@@ -253,6 +271,7 @@ fn Floor.attend(edit self, waiter: Size, call: Call) {
     :seat => {
       time = @send(waiter, :seat, call.id, spot, @house.seating, @now)
       @sections.open(call.table, call.id, waiter)
+      @due_back[call.table] = @stay(call.id, @now).end
       @parties[call.id].seat(Seating { time, table: call.table, waiter }, spot.walk_to(pass))
     }
     :take_order => {

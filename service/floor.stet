@@ -9,7 +9,7 @@ import ./diary { Task, Work, one_at_a_time }
 import ./evening { Evening, House, Spot, Table }
 import ./kitchen { Kitchen }
 import ./party { Errand, Party }
-import ./seating { best_fit, choose_table, expected_stay }
+import ./seating { Stay, best_fit, choose_table, expected_stay, tables_needed }
 import ./sections { Handover, Sections, waiter_at }
 import ./visit { Seating, Visit, load_of }
 
@@ -44,6 +44,8 @@ type Floor {
   parties: List<Party>,
   // The size of table that suits each party best.
   best_fits: List<u16>,
+  // When each table that's taken would be free again, if nothing were late for its party.
+  due_back: List<Int>,
   // The parties that are still to come, and those that are at the door or a table, or whose plates
   // still are. Both are in the order of their booked times.
   coming: Deque<Size>,
@@ -160,6 +162,7 @@ fn Floor.new(evening: Evening) -> Floor {
     crew,
     parties: ids.map(id => Party(evening, id)),
     best_fits: bookings.map(booking => best_fit(evening.tables, booking.guests)),
+    due_back: List.filled(evening.tables.size, 0),
     coming: Deque.of(ids.sorted_by(id => bookings[id].time)),
   }
 }
