@@ -1,0 +1,63 @@
+// Dishes that keep for less time than it takes a waiter to get to the pass.
+
+import ./steakhouse { grilled, ordering, outcome, steakhouse }
+import /friday { play }
+import /service/bistro { clock, cook, minute, waiter }
+import /service/evening { Booking, Evening, House, Shift, Spot, Table }
+
+const ana = waiter("Ana", clock(18), clock(23))
+const ben = waiter("Ben", clock(18), clock(23))
+const marco = cook("Marco", clock(17), clock(23))
+
+// One party at 19:00 has these courses, this far from the pass.
+fn cafe(metres: i16, courses: [Str], shifts: [Shift] = [ana, marco]) -> Evening {
+  Evening {
+    ..steakhouse([ordering(clock(19), 2, courses)], shifts),
+    tables: [Table { name: "only", seats: 2, spot: Spot { x: metres } }],
+    menu: [grilled("espresso", 30, 0, 30), grilled("steak", minute, 8 * minute, minute)],
+  }
+}
+
+fn first_outcome(evening: Evening) -> Text { outcome(play(evening).service.visits[0]) }
+
+test "a waiter waits for a dish that she can fetch once it's ready" {
+  expect first_outcome(cafe(15, ["espresso"])) == "19:20:00"
+  expect first_outcome(cafe(45, ["steak"])) == "19:20:30"
+}
+
+test "a waiter who is further away picks it up just as it's ready" {
+  expect first_outcome(cafe(16, ["espresso"])) == "19:19:29"
+  expect first_outcome(cafe(100, ["espresso"])) == "19:18:05"
+  expect first_outcome(cafe(46, ["steak"])) == "19:19:32"
+}
+
+test "two espressos are picked up in the one second that both are good" {
+  expect first_outcome(cafe(16, ["espresso espresso"])) == "19:19:29"
+}
+
+test "a waiter sets out early to be back in time for the second trayful" {
+  evening = cafe(5, ["steak steak"], [ana, marco, cook("Priya")])
+  expect first_outcome(Evening { ..evening, house: House { tray: 1 } }) == "19:20:35"
+}
+
+test "a waiter sets out early for a plate that's remade" {
+  expect first_outcome(cafe(16, ["espresso espresso espresso"])) == "19:21:00, 2 remade"
+}
+
+test "a waiter sets out early for a party that's about to give up" {
+  // The espresso is ready ten seconds before their patience ends.
+  late_cook = Shift { ..marco, start: clock(20, 4) + 20 }
+  expect first_outcome(cafe(16, ["espresso"], [ana, late_cook])) == "20:05:36"
+}
+
+test "nobody sets out early for a dish that a colleague at the pass will fetch" {
+  expect first_outcome(cafe(16, ["espresso"], [ana, ben, marco])) == "19:19:44"
+}
+
+test "a waiter sets out early if that colleague is about to be called away" {
+  evening = cafe(16, ["espresso"], [ana, ben, marco])
+  newcomers = Booking { ..ordering(clock(19, 18) + 40, 2, ["steak"]), waiter: "Ben" }
+  tables = evening.tables + [Table { name: "other", seats: 2 }]
+  expect first_outcome(Evening { ..evening, tables, bookings: evening.bookings + [newcomers] })
+    == "19:19:29"
+}
