@@ -3,7 +3,7 @@
 
 import ./evenings {
   at_random_pace, brief_evening, random_evening, with_ample_kitchen, with_ample_places,
-  with_requests, with_two_table_sizes,
+  with_requests, with_short_holds, with_two_table_sizes,
 }
 import /service/bistro { is_at_station }
 import /service/diary { Task, Work }
@@ -175,6 +175,41 @@ fn Audit.check_pickups(self, id: Size, visit: Visit) {
     expect cooked.count(other => other.course == plate.course and other.ready <= plate.picked_up)
       == @evening.bookings[id].courses[plate.course].dishes.size
   }
+}
+
+// No plate of a complete course is binned if a waiter stood idle for the whole of a trip that would
+// have fetched it.
+fn Audit.check_spoiling(self, id: Size, visit: Visit) {
+  for remake in visit.remakes {
+    course = remake.course
+    earlier = visit.remakes.filter(other => other.course == course and other.binned < remake.binned)
+    made = cooked_for(visit).count(plate => plate.course == course and plate.ready <= remake.binned)
+    if earlier.is_empty() and made < @evening.bookings[id].courses[course].dishes.size { continue }
+
+    // Nobody can set out until they know when the plate can go.
+    var known = earlier.map(other => other.binned).max() else @ordered(id, course)
+    if course > 0 {
+      clearing = @meal_clearings(id).get(course - 1) else continue
+      if clearing.end > remake.binned { continue }
+      known = max(known, clearing.start)
+    }
+
+    for person, sheet in @service.staff {
+      trip = metres(@spot_of(person, remake.binned), Spot {}) + @evening.house.picking_up
+      set_out = remake.binned - trip
+      expect set_out < known
+        or not @is_idle_waiter(person, set_out)
+        or sheet.tasks.any(task => set_out <= task.start < remake.binned)
+    }
+  }
+}
+
+// Where the last errand that a person began before this time took them.
+fn Audit.spot_of(self, person: Size, time: Int) -> Spot {
+  errand = @service.staff[person].tasks.last_where(task => task.work != :cook and task.start < time)
+    else return Spot {}
+  if errand.work is :pick_up | :drop_off { return Spot {} }
+  @evening.tables[@service.visits[errand.booking].seating?.table else panic("it was seated")].spot
 }
 
 // A waiter only leaves behind a ready plate that spoils sooner if a colleague set out for it first.
@@ -732,6 +767,7 @@ fn Audit.check(self) {
     @check_courses(id, visit)
     @check_plates(id, visit)
     @check_pickups(id, visit)
+    @check_spoiling(id, visit)
     @check_soonest_first(id, visit)
     @check_cooking(id, visit)
     @check_table(id, visit)
@@ -814,6 +850,11 @@ test "no plate is passed over when dishes are quicker to make than to fetch" {
     house = House { ..evening.house, picking_up: u32(4 + seed % 8), patience: 120 }
     Audit(Evening { ..evening, house }).check()
   }
+}
+
+test "evenings keep the rules when dishes keep for about as long as a walk to the pass" {
+  set_time_limit(120s)
+  for seed in 0..1000 { Audit(with_short_holds(random_evening(u32(seed)))).check() }
 }
 
 test "a ticket's dishes finish together in a kitchen that has room" (seed: u32) {

@@ -95,6 +95,14 @@ pub fn with_ample_places(evening: Evening) -> Evening {
   }
 }
 
+// The same evening, with dishes that keep for 6 to 90 seconds.
+pub fn with_short_holds(evening: Evening) -> Evening {
+  Evening {
+    ..evening,
+    menu: evening.menu.map(dish => Dish { ..dish, hold_limit: dish.hold_limit / 10 }),
+  }
+}
+
 // The same evening, with one table for 2 and the rest for 6, which small parties often need too.
 pub fn with_two_table_sizes(evening: Evening) -> Evening {
   tables = List.filled_by(evening.tables.size, at => {
