@@ -19,6 +19,7 @@
 12. While the waiter that a party asked for is on a waiting shift, nobody else starts to seat it.
 13. The rules for requests change nothing in an evening that has none, and it misses none.
 14. Writing a cook's shift as two that touch, with the same stations, changes no visit.
+15. A waiter with nothing else to do never lets a complete course spoil just because of the walk to the pass.
 
 ## Other rules
 **Delays**
@@ -54,6 +55,8 @@
 - A departing waiter with no colleague stays on until their tables finish or a colleague arrives, seats nobody new, and is reported as working overtime. Cooks always leave on time.
 - Only a table's own waiter takes its order and its bill. Anyone on shift may serve or clear it, if their own tables need nothing or if it fits on a tray that they're already carrying.
 - Food comes first, and then whoever has waited longest, allowing for the walk. A waiter with dirty plates may only clear another table before dropping them off.
+- A waiter with no errand to start sets out before a course is ready, if a plate would otherwise spoil before it's picked up, even one for a second trayful. They time it to pick up as soon as the course can go. The table's own waiter goes if there's a choice.
+- Nobody sets out early if every such plate is going to be fetched anyway, as by a colleague who is nearer. Nor do they for a dish that keeps for less time than picking up takes, for a course that's only ready once its party has given up, or before someone has set out to clear the last one.
 - When more of a course can go than the tray has room for, the plates that spoil soonest go first. Ties go in the kitchen's order.
 - How many plates a waiter brings is settled as they set out. A plate that's remade before they pick up takes the place of one of its course that keeps longer, and otherwise waits for the next trip.
 - Nobody takes on an errand that their own cooking would interrupt, even for their own table. It waits for a colleague, or for a gap between their dishes. Only dropping off dirty plates may be put off, and holding them outside a shift is overtime.

@@ -306,9 +306,14 @@ fn Floor.drop_off(edit self, waiter: Size) {
   @waiters[waiter].dirty_plates = 0
 }
 
+// How long it takes a waiter to walk to the pass and pick up.
+fn Floor.trip_to_pass(self, waiter: Size) -> Int {
+  @waiters[waiter].spot.walk_to(pass) + @house.picking_up
+}
+
 // When a waiter who set out for the pass now would have picked up.
 fn Floor.pick_up_time(self, waiter: Size) -> Int {
-  length = @waiters[waiter].spot.walk_to(pass) + @house.picking_up
+  length = @trip_to_pass(waiter)
   @crew[waiter].diary.opening_after(@now, length) + length
 }
 

@@ -1,6 +1,6 @@
 // Plays a service, by jumping from each moment at which something changes to the next.
 
-part errands, invariants, rules
+part errands, invariants, rescues, rules
 
 import ./crew {
   Person, are_same_people, gather, is_crew_for, is_steady, next_shift_change, waiters_on_shift,
@@ -104,13 +104,21 @@ pub fn run(evening: Evening) -> Service {
 
   var floor = Floor(evening)
   loop {
-    floor.update_parties()
-    floor.hand_over_tables()
-    floor.start_errands()
+    floor.start_work()
+    floor.rescue_plates()
     floor.advance(floor.next_event() else break)
   }
 
   floor.service()
+}
+
+fn Floor.start_work(edit self) {
+  proved require every handover in @handovers { handover.time < @now }
+  claim @is_staffed()
+
+  @update_parties()
+  @hand_over_tables()
+  @start_errands()
 }
 
 fn Floor.service(self) -> Service {
@@ -262,5 +270,10 @@ fn Floor.next_event(self) -> Int? {
     }
   }
 
-  times.filter(time => time > @now).min()
+  var next = try times.filter(time => time > @now).min()
+  for rescue in @rescues(next) {
+    if rescue.set_out > @now { next = min(next, rescue.set_out) }
+  }
+
+  next
 }

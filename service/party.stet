@@ -18,7 +18,8 @@ pub type Party {
   pub readonly seating: Seating? = none,
   pub readonly house: House,
   stage: Stage = :expected,
-  // How long before a course is due the kitchen aims to have it ready.
+  // How long a waiter at its table takes to fetch a tray. The kitchen aims to have a course ready
+  // this long before it's due.
   lead: Int = 0,
   // When the last errand that a waiter has begun for it ends.
   attended_until: Int = 0,
@@ -127,6 +128,9 @@ pub type Errand = seat | take_order | serve | clear | bill
 
 // What a party needs from a waiter next, and from when.
 pub data Want { errand: Errand, since: Int }
+
+// The times between which a pick-up saves a plate, and when that plate spoils.
+pub data PickUpWindow { from: Int, until: Int, spoils: Int }
 
 pub fn Party.new(evening: Evening, id: Size) -> Party {
   booking = evening.bookings[id]
@@ -313,6 +317,35 @@ pub fn Party.plates_to_go(self, time: Int) -> Int {
 
 fn Party.can_be_served(self, time: Int) -> Bool {
   @want() is some(want) and want.errand == :serve and want.since <= time
+}
+
+// Each plate that can go before it spoils or the party gives up has a window. One that won't fit on
+// the first tray has another too, for that first pick-up, if one waiter is to come back for it.
+pub fn Party.pick_up_windows(self) -> List<PickUpWindow> {
+  :awaiting_food(since) = @stage else return []
+
+  var windows = List<PickUpWindow>(), plates_ahead = 0
+  for (spoils, ready) in @ticket.plates.map(plate => (plate.spoils(), plate.ready)).sorted() {
+    from = max(since, if @ticket.is_split { ready } else { @ticket.all_ready })
+    if spoils < from or @is_giving_up(from) { continue }
+
+    // It isn't the walk that spoils a dish which keeps for less time than picking it up takes.
+    if spoils - ready < @house.picking_up { continue }
+    windows.push(PickUpWindow { from, until: spoils, spoils })
+
+    trips = plates_ahead / @house.tray
+    if trips > 0 {
+      windows.push(PickUpWindow { from, until: spoils - trips * @lead, spoils })
+    }
+
+    plates_ahead += 1
+  }
+
+  windows
+}
+
+pub fn Party.has_plate_that_spoils_at(self, time: Int) -> Bool {
+  @ticket.plates.any(plate => plate.spoils() == time)
 }
 
 fn can_go(plate: Plate, time: Int) -> Bool { plate.ready <= time <= plate.spoils() }

@@ -178,9 +178,10 @@ fn Audit.check_pickups(self, id: Size, visit: Visit) {
 }
 
 // No plate of a complete course is binned if a waiter stood idle for the whole of a trip that would
-// have fetched it.
+// have fetched it, unless it keeps for less time than picking up takes.
 fn Audit.check_spoiling(self, id: Size, visit: Visit) {
   for remake in visit.remakes {
+    if @dish(remake.dish).hold_limit < @evening.house.picking_up { continue }
     course = remake.course
     earlier = visit.remakes.filter(other => other.course == course and other.binned < remake.binned)
     made = cooked_for(visit).count(plate => plate.course == course and plate.ready <= remake.binned)

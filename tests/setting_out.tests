@@ -50,6 +50,12 @@ test "a waiter sets out early for a party that's about to give up" {
   expect first_outcome(cafe(16, ["espresso"], [ana, late_cook])) == "20:05:36"
 }
 
+test "nobody sets out early for a dish that keeps for less time than picking up takes" {
+  house = House { picking_up: each(30, 31) }
+  visit = play(Evening { ..cafe(16, ["espresso"]), house }).service.visits[0]
+  expect visit.ending == if house.picking_up == 30 { :finished } else { :walked_out }
+}
+
 test "nobody sets out early for a dish that a colleague at the pass will fetch" {
   expect first_outcome(cafe(16, ["espresso"], [ana, ben, marco])) == "19:19:44"
 }

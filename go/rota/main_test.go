@@ -101,19 +101,19 @@ func TestTheSamplesVerdicts(t *testing.T) {
 // README.md shows this output, so this also fails if the same seed starts to give other Fridays.
 func TestTheVerdictsAndTopThreeNeedsArePrinted(t *testing.T) {
 	want := `Without                    Verdict            Fridays spoiled  By delay  Lost guests  Overtime  Guest-minutes added
-Priya, cook 17:00-23:00    needed             87 of 100        87        0            0         265 (133 to 384)
-Ben, waiter 18:00-23:30    needed             82 of 100        82        0            0         255 (120 to 389)
-Chloe, waiter 19:00-23:00  needed             83 of 100        83        0            0         241 (125 to 368)
-Marco, cook 17:00-23:30    needed             81 of 100        81        0            0         223 (118 to 320)
-Jonas, cook 18:30-22:00    needed             77 of 100        77        0            0         218 (92 to 337)
-Ana, waiter 17:00-21:00    too close to call  31 of 100        31        0            0         122 (53 to 204)
-Lena, cook 17:30-23:00     safe to cut        10 of 100        10        0            0         76 (16 to 152)
-Dev, waiter 17:00-19:00    safe to cut        0 of 100         0         0            0         5 (-21 to 33)
+Priya, cook 17:00-23:00    needed             86 of 100        86        0            0         263 (125 to 394)
+Ben, waiter 18:00-23:30    needed             82 of 100        82        0            0         255 (120 to 405)
+Chloe, waiter 19:00-23:00  needed             84 of 100        84        0            0         241 (125 to 368)
+Marco, cook 17:00-23:30    needed             83 of 100        83        0            0         223 (114 to 320)
+Jonas, cook 18:30-22:00    needed             77 of 100        77        0            0         214 (85 to 330)
+Ana, waiter 17:00-21:00    too close to call  31 of 100        31        0            0         123 (53 to 210)
+Lena, cook 17:30-23:00     safe to cut        7 of 100         7         0            0         71 (16 to 148)
+Dev, waiter 17:00-19:00    safe to cut        0 of 100         0         0            0         4 (-21 to 29)
 
 Each verdict is for cutting that shift alone.
-Another cook from 19:30 to 20:00 would save 16 guest-minutes on average, and help on 72 of 100 Fridays.
-Another cook from 20:00 to 20:30 would save 6 guest-minutes on average, and help on 58 of 100 Fridays.
-Another waiter from 20:00 to 20:30 would save 6 guest-minutes on average, and help on 76 of 100 Fridays.`
+Another cook from 19:30 to 20:00 would save 15 guest-minutes on average, and help on 72 of 100 Fridays.
+Another cook from 20:00 to 20:30 would save 6 guest-minutes on average, and help on 57 of 100 Fridays.
+Another waiter from 19:30 to 20:00 would save 6 guest-minutes on average, and help on 64 of 100 Fridays.`
 	if got := strings.Join(output(t, "-verdicts"), "\n"); got != want {
 		t.Error(got)
 	}
