@@ -1,9 +1,12 @@
 // Tickets that come in when one cook is about to leave, and another is yet to start.
 
+import random
+import ./evenings { brief_evening }
 import ./steakhouse { grilled, ordering, outcome, steakhouse }
 import /friday { many_fridays, play }
 import /service/bistro { clock, cook, minute, waiter }
-import /service/evening { Dish, Evening, Seconds, Shift, Step }
+import /service/evening { Booking, Dish, Evening, House, Seconds, Shift, Step, Table }
+import /service/floor { run }
 import /service/fridays { Luck, Settings }
 
 const priya = cook("Priya", clock(18), clock(23))
@@ -54,4 +57,52 @@ test "the only waiter and the only lunch cook are needed" {
   cuts = many_fridays(lunch(clock(14, 40), [priya]), settings).cuts
   expect cuts.map(cut => (cut.shift, cut.verdict, cut.spoiled.in_all))
     == [(0, :needed, 97), (1, :needed, 97), (2, :safe_to_cut, 0)]
+}
+
+// One party has the restaurant to itself, with a waiter who is never far from the pass. Its one or
+// two cooks leave at any second, so an order often only just fits.
+fn lone_party(seed: u32, most_courses: Int) -> Evening? {
+  var rng = random.stream(seed, 4)
+  evening = brief_evening(seed)
+  booking = try evening.bookings.first()
+  cooks = List.filled_by(1 + rng.below(2), at => cook("cook {at}", 0, u32(10 + rng.below(50))))
+  Evening {
+    ..evening,
+    tables: [Table { name: "only", seats: 3 }],
+    bookings: [Booking { ..booking, time: 0, courses: booking.courses.first_items(most_courses) }],
+    shifts: [waiter("Ana", 0, 1000)] + cooks,
+    house: House { ..evening.house, picking_up: 1, tray: 3 },
+  }
+}
+
+fn with_cook_from(evening: Evening, start: Int) -> Evening {
+  Evening { ..evening, shifts: evening.shifts + [cook("from {start}", u32(start), 1000)] }
+}
+
+test "a cook who starts once a party would have walked out changes no course that it gets" {
+  set_time_limit(120s)
+  for seed in 0..20_000 {
+    evening = lone_party(u32(seed), 3) else continue
+    for at, course in run(evening).visits[0].courses {
+      if course.served is none { break }
+      walk_out = (course.due else panic("it came")) + evening.house.patience
+      expect run(with_cook_from(evening, walk_out + seed % 20)).visits[0].courses[at] == course
+    }
+  }
+}
+
+test "a course that's served with no remake still is, whenever more cooks come in" {
+  set_time_limit(120s)
+  for seed in 0..20_000 {
+    var evening = lone_party(u32(seed), 1) else continue
+    visit = run(evening).visits[0]
+    if visit.ending != :finished or not visit.remakes.is_empty() { continue }
+
+    // The order has been taken by the tenth second.
+    for start in [10 + seed % 40, 50 + seed % 30] {
+      evening = with_cook_from(evening, start)
+      helped = run(evening).visits[0]
+      expect helped.ending == :finished and helped.remakes.is_empty()
+    }
+  }
 }
