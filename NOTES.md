@@ -20,6 +20,7 @@
 13. The rules for requests change nothing in an evening that has none, and it misses none.
 14. Writing a cook's shift as two that touch, with the same stations, changes no visit.
 15. A waiter with nothing else to do never lets a complete course spoil just because of the walk to the pass.
+16. A party that has the kitchen to itself never loses its dinner to a cook who only starts after it would have walked out.
 
 ## Other rules
 **Delays**
@@ -65,6 +66,8 @@
 **The kitchen**
 - It gets the first course when the order is taken, and each other when the one before is served. It aims for the time that the course is due, and doesn't replan an earlier ticket for a later one, even by changing its cook or its place at a station.
 - A ticket's dishes are booked slowest first. If one is left out, the ticket is tried again with that one first. A ticket that only fits by some other interleaving has "no cook".
+- A ticket is planned without the cooks who start once its party would have walked out. If it wouldn't be ready by then, or a plate would spoil waiting for the rest, it's tried without each cook who is still to come, from the latest back. The first plan with neither fault is used, and otherwise the original one.
+- If that can't feed the party at all, the ticket is booked for any cook, however late. The party has then "walked out", and only has "no cook" if even that fails.
 - A ticket's dishes are moved towards its finish in two rounds, with those that keep worst going first. So in a crowded kitchen, one may be ready a little sooner than it had to be.
 - A step's hands-on time has to fit within one person's cooking shift, or within several that touch and each cover its station. Each of those shifts is still cut, ranked and judged separately.
 - Different cooks may do a dish's steps, and a dish may wait between them, which takes no place.

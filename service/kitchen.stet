@@ -2,7 +2,8 @@
 //
 // Each dish is first booked as early as the cooks, the places and its hold limit allow, which shows
 // how soon the whole ticket can be ready. Then each is moved as late as it can go without making
-// the ticket later. Tickets that are already planned are never moved for a new one.
+// the ticket later. Tickets that are already planned are never moved for a new one. If that plan
+// can't be served, others are tried.
 
 import ./crew { Person, only_adds_cooking }
 import ./diary { Diary }
@@ -12,6 +13,8 @@ pub type Kitchen {
   pub readonly evening: ProofOnly<Evening>,
   menu: Map<Text, Dish>,
   stations: Map<Text, Station>,
+  // The times at which a cook comes to a station, latest first.
+  arrivals: List<Int>,
 }
   claim every _, dish in @menu { @evening.menu.has(dish) }
   claim @evening.menu.all_distinct(dish => dish.name)
@@ -45,6 +48,19 @@ type Slot { start: Int, place: Size, cook: Size? }
 
 type Direction = later | earlier
 
+// What decides whether a ticket's plates can be served.
+pub data Limits {
+  // When the party's patience ends.
+  walk_out: Int = Int.max_value(),
+  // A waiter who has set out by then will have picked up by this time.
+  last_pick_up: Int = Int.max_value(),
+  // The plates wait at the pass until all of them are ready.
+  go_together: Bool = true,
+}
+
+// One way of planning a ticket, which leaves out the cooks who come in from `cutoff` on.
+data Attempt { now: Int, aim: Int, cutoff: Int = Int.max_value() }
+
 pub fn Kitchen.new(evening: Evening, crew: [Person]) -> Kitchen {
   claim result.evening == evening
 
@@ -58,7 +74,9 @@ pub fn Kitchen.new(evening: Evening, crew: [Person]) -> Kitchen {
     stations[station.name] = Station { places, cover: cover_of(station.name, crew) }
   }
 
-  Kitchen { evening: proof_only(evening), menu, stations }
+  starts = stations.values().flat_map(station => station.cover.map(cover => cover.start))
+  arrivals = Set.of(starts).keys().sorted_by(start => -start)
+  Kitchen { evening: proof_only(evening), menu, stations, arrivals }
 }
 
 // How many of a station's places are booked at a time.
@@ -130,6 +148,7 @@ pub fn Kitchen.plan(
   names: [Text],
   now: Int,
   aim: Int,
+  limits: Limits = Limits {},
 ) -> List<Plate>? {
   require names.all(name => @menu.has(name))
   claim only_adds_cooking(old crew, crew)
@@ -142,17 +161,92 @@ pub fn Kitchen.plan(
   var dishes = names.map(name => copy @menu.get(name) else panic("it's on the menu"))
   dishes.sort_by(dish => -dish.cooking_time())
 
-  var plates = try @book_all_early(edit crew, booking, dishes, now), finish = aim
-  for plate in plates { finish = max(finish, plate.ready) }
+  // A dish that's booked for a later cook isn't left out, so it doesn't get its turn to go first.
+  // Cooks who come in after the party has gone are therefore never counted on. Nor are the others
+  // who are still to come, from the latest back, if the ticket can only be served without them.
+  cutoffs = [limits.walk_out] + @arrivals.filter(time => now < time < limits.walk_out)
+  var usual: List<Plate>? = none
+  for cutoff in cutoffs {
+    var plates = @try_plan(edit crew, booking, dishes, Attempt { now, aim, cutoff }) else continue
+    if limits.can_serve(plates) {
+      // Once the finish is settled, those cooks can only bring a plate nearer to it.
+      if cutoff < limits.walk_out {
+        @postpone_all(edit crew, booking, edit plates, Attempt {
+          now,
+          aim,
+          cutoff: limits.walk_out,
+        })
+      }
+
+      return plates
+    }
+
+    @cancel_all(edit crew, plates, now)
+    if cutoff == limits.walk_out { usual = plates }
+  }
+
+  // A remake may yet feed the party. If nothing can, its ticket waits for any cook at all.
+  has_hope = usual is some(plates) and finish_of(plates) <= limits.last_pick_up
+  if not has_hope and @arrivals.any(time => time >= limits.walk_out) {
+    return @try_plan(edit crew, booking, dishes, Attempt { now, aim })
+  }
+
+  plates = try usual
+  for plate in plates { @reserve(edit crew, booking, plate) }
+  plates
+}
+
+// No plate spoils before it can go, and the party is still there.
+fn Limits.can_serve(self, plates: [Plate]) -> Bool {
+  finish = finish_of(plates)
+  finish < @walk_out and (not @go_together or plates.all(plate => plate.spoils() >= finish))
+}
+
+fn finish_of(plates: [Plate]) -> Int { plates.map(plate => plate.ready).max() else 0 }
+
+fn Kitchen.try_plan(
+  edit self,
+  edit crew: [Person],
+  booking: Size,
+  dishes: [Dish],
+  attempt: Attempt,
+) -> List<Plate>? {
+  claim only_adds_cooking(old crew, crew)
+  claim if result is some(plates) {
+    every plate in plates { dishes.has(plate.dish) }
+  }
+
+  claim @has_swapped(old self, [], result else [])
+
+  var plates = try @book_all_early(edit crew, booking, dishes, attempt)
+  @postpone_all(edit crew, booking, edit plates, attempt)
+  plates
+}
+
+fn Kitchen.postpone_all(
+  edit self,
+  edit crew: [Person],
+  booking: Size,
+  edit plates: List<Plate>,
+  attempt: Attempt,
+) {
+  claim only_adds_cooking(old crew, crew)
+  claim every plate in plates {
+    any was in old plates { was.dish == plate.dish }
+  }
+
+  claim @has_swapped(old self, old plates, plates)
+
+  finish = max(attempt.aim, finish_of(plates))
 
   // The dishes that keep worst get the last slots. The second round lets a step move into a slot
   // that another left in the first.
   plates.sort_by(plate => plate.dish.hold_limit)
   for _ in 0..2 {
-    for edit plate in plates { @postpone(edit crew, booking, edit plate, finish) }
+    for edit plate in plates {
+      @postpone(edit crew, booking, edit plate, finish, attempt.cutoff)
+    }
   }
-
-  plates
 }
 
 // Frees the cooks and places for each of a plate's steps that hasn't begun before `now`.
@@ -192,7 +286,7 @@ fn Kitchen.book_all_early(
   edit crew: [Person],
   booking: Size,
   take dishes: List<Dish>,
-  now: Int,
+  attempt: Attempt,
 ) -> List<Plate>? {
   claim only_adds_cooking(old crew, crew)
   claim if result is some(plates) {
@@ -210,11 +304,11 @@ fn Kitchen.book_all_early(
     for dish in dishes {
       invariant @has_swapped(old self, [], plates)
 
-      plates.push(@book_early(edit crew, booking, dish, now) else break)
+      plates.push(@book_early(edit crew, booking, dish, attempt) else break)
     }
 
     if plates.size == dishes.size { return plates }
-    @cancel_all(edit crew, plates, now)
+    @cancel_all(edit crew, plates, attempt.now)
 
     left_out = dishes[plates.size].name
     tried_first.add(dishes[0].name)
@@ -228,24 +322,32 @@ fn Kitchen.book_early(
   edit crew: [Person],
   booking: Size,
   take dish: Dish,
-  now: Int,
+  attempt: Attempt,
 ) -> Plate? {
   claim only_adds_cooking(old crew, crew)
   claim @has_swapped(old self, [], if result is some(plate) { [plate] } else { [] })
 
-  slots = try @nearest_timing(crew, dish, now, :later)
+  slots = try @nearest_timing(crew, dish, attempt.now, :later, attempt.cutoff)
   plate = Plate { ready: ready_time(dish, slots), dish, slots }
   @reserve(edit crew, booking, plate)
   plate
 }
 
-fn Kitchen.postpone(edit self, edit crew: [Person], booking: Size, edit plate: Plate, finish: Int) {
+fn Kitchen.postpone(
+  edit self,
+  edit crew: [Person],
+  booking: Size,
+  edit plate: Plate,
+  finish: Int,
+  cutoff: Int,
+) {
   claim only_adds_cooking(old crew, crew)
   claim plate.dish == old plate.dish
   claim @has_swapped(old self, [old plate], [plate])
 
   @cancel(edit crew, plate, plate.slots[0].start)
-  plate.slots = @nearest_timing(crew, plate.dish, finish - plate.dish.cooking_time(), :earlier)
+  from = finish - plate.dish.cooking_time()
+  plate.slots = @nearest_timing(crew, plate.dish, from, :earlier, cutoff)
     else panic("the slots that were just released still fit")
 
   plate.ready = ready_time(plate.dish, plate.slots)
@@ -268,12 +370,13 @@ fn Kitchen.nearest_timing(
   dish: Dish,
   from: Int,
   direction: Direction,
+  cutoff: Int,
 ) -> List<Slot>? {
   claim if result is some(timing) { is_never_left_standing(dish, timing) }
 
   var slots = List<Slot>(), start = from
   for step in dish.steps {
-    slots.push(try @station_for(step).nearest_slot(crew, step, start, direction))
+    slots.push(try @station_for(step).nearest_slot(crew, step, start, direction, cutoff))
     start += step.length()
   }
 
@@ -296,7 +399,7 @@ fn Kitchen.nearest_timing(
 
     step = dish.steps[moved]
     slots[moved] =
-      try @station_for(step).nearest_slot(crew, step, slots[moved].start + shift, direction)
+      try @station_for(step).nearest_slot(crew, step, slots[moved].start + shift, direction, cutoff)
     at = max(moved, 1)
   }
 
@@ -356,12 +459,14 @@ fn Kitchen.station_for(self, step: Step) -> edit Station {
 }
 
 // Returns the slot nearest to `from`, in one direction, that has both a place and a cook free.
+// That cook has to have come in before `cutoff`.
 fn Station.nearest_slot(
   self,
   crew: [Person],
   step: Step,
   from: Int,
   direction: Direction,
+  cutoff: Int,
 ) -> Slot? {
   var start = from
   loop {
@@ -371,6 +476,7 @@ fn Station.nearest_slot(
 
     if step.hands_on == 0 { return Slot { start: place_free, place, cook: none } }
     (cover, cook_free) = try nearest(@cover.size, place_free, at => {
+      if @cover[at].start >= cutoff { return none }
       @cover[at].opening(crew, place_free, step.hands_on, direction)
     })
 

@@ -242,7 +242,7 @@ test "a dish is made if any timing keeps it fresh, and is as near on time as any
 // Whether the model finds a timing for the second dish once the first has been booked.
 fn Rig.fits_in_turn(self, first: Dish, second: Dish, now: Int) -> Bool {
   var rig = copy self
-  rig.kitchen.book_early(edit rig.crew, 0, first, now) is not none
+  rig.kitchen.book_early(edit rig.crew, 0, first, Attempt { now, aim: now }) is not none
     and not rig.ready_times(second, now).is_empty()
 }
 

@@ -5,7 +5,7 @@
 
 import ./crew { Person, only_adds_cooking }
 import ./evening { Booking, Evening, House }
-import ./kitchen { Kitchen, Plate }
+import ./kitchen { Kitchen, Limits, Plate }
 import ./visit {
   CourseResult, Ending, Remake, Seating, ServedPlate, Visit, course_delay, load_by_name, load_of,
 }
@@ -250,7 +250,10 @@ fn Party.send_to_kitchen(
   claim only_adds_cooking(old crew, crew)
   claim keeps_to_its_places(old self, old kitchen, self, kitchen)
 
-  match kitchen.plan(edit crew, @id, dishes, now, @due[@served.size] - @lead) {
+  due = @due[@served.size]
+  walk_out = due + @house.patience
+  limits = Limits { walk_out, last_pick_up: walk_out + @lead, go_together: not @ticket.is_split }
+  match kitchen.plan(edit crew, @id, dishes, now, due - @lead, limits) {
     some(plates) => {
       for at, plate in plates {
         invariant every station: Text {
