@@ -59,6 +59,43 @@ test "the only waiter and the only lunch cook are needed" {
     == [(0, :needed, 97), (1, :needed, 97), (2, :safe_to_cut, 0)]
 }
 
+// One guest at 19:00 has a steak and then a soufflé, and eats each for half an hour.
+fn dinner(marco_leaves: Int, later: [Shift], second_course: Str = "soufflé") -> Evening {
+  shifts = [waiter("Ana", clock(18), clock(23)), cook("Marco", clock(17), clock(19, marco_leaves))]
+  evening =
+    steakhouse([ordering(clock(19), 1, ["steak", second_course], 30 * minute)], shifts + later)
+  souffle = grilled("soufflé", minute, 20 * minute, 3 * minute)
+  Evening { ..evening, menu: evening.menu + [souffle] }
+}
+
+const late_priya = Shift { ..priya, start: clock(19, 40) }
+
+test "a soufflé is left to a later cook, if it would spoil before the steak could be cleared" {
+  later = each(late_priya, Shift { ..late_priya, person: "Marco" })
+  visit = play(dinner(each(15, 21, 25, 27), [later])).service.visits[0]
+  expect outcome(visit) == "20:01:53" and visit.plates[1].step_starts == [Int(clock(19, 40))]
+}
+
+test "the rest of the course is timed for that soufflé" {
+  visit = play(dinner(25, [late_priya], "soufflé steak soufflé")).service.visits[0]
+  expect outcome(visit) == "20:02:53"
+}
+
+test "a soufflé that will keep until then is made by the cook who is leaving" {
+  expect first_outcome(dinner(30, [late_priya])) == "19:52:16"
+}
+
+test "it's made as before if no later cook could make one in time" {
+  expect first_outcome(dinner(25, [])) == "no_cook, 1 remade"
+  too_late = Shift { ..priya, start: clock(20, 22) }
+  expect first_outcome(dinner(25, [too_late])) == "walked_out, 1 remade"
+}
+
+test "a soufflé is left to a later cook if the clearing is what takes too long" {
+  evening = Evening { ..dinner(38, [late_priya]), house: House { clearing: 13 * minute } }
+  expect first_outcome(evening) == "20:04:16"
+}
+
 // One party has the restaurant to itself, with a waiter who is never far from the pass. Its one or
 // two cooks leave at any second, so an order often only just fits.
 fn lone_party(seed: u32, most_courses: Int) -> Evening? {
