@@ -5,7 +5,7 @@ import ./evenings { brief_evening }
 import ./steakhouse { grilled, ordering, outcome, steakhouse }
 import /friday { many_fridays, play }
 import /service/bistro { clock, cook, minute, waiter }
-import /service/evening { Booking, Dish, Evening, House, Seconds, Shift, Step, Table }
+import /service/evening { Booking, Course, Dish, Evening, House, Seconds, Shift, Step, Table }
 import /service/floor { run }
 import /service/fridays { Luck, Settings }
 
@@ -141,5 +141,28 @@ test "a course that's served with no remake still is, whenever more cooks come i
       helped = run(evening).visits[0]
       expect helped.ending == :finished and helped.remakes.is_empty()
     }
+  }
+}
+
+test "no plate is made for the bin by one cook, if the next could make one that's served" {
+  set_time_limit(120s)
+  for seed in 0..20_000 {
+    var evening = lone_party(u32(seed), 2) else continue
+    [starter, main] = evening.bookings[0].courses else continue
+    evening.bookings[0].courses = [Course { ..starter, eating: u32(seed % 50) }, main]
+    ana = evening.shifts[0]
+
+    // Marco leaves as the first course is served, and Priya makes the second.
+    evening.shifts = [ana, cook("Marco", 0, 1000)]
+    ordered = run(evening).visits[0].courses[0].served else continue
+    evening.shifts = [ana, cook("Marco", 0, u32(ordered))]
+    evening = with_cook_from(evening, ordered + 1 + seed % 47)
+    visit = run(evening).visits[0]
+    if visit.ending != :finished or not visit.remakes.is_empty() { continue }
+
+    evening.shifts[1].end += u32(1 + seed % 43)
+    stayed_on = run(evening).visits[0]
+    cleared = stayed_on.courses[0].cleared else panic("the first course was served")
+    expect stayed_on.remakes.all(remake => remake.course == 0 or remake.binned >= cleared)
   }
 }
