@@ -124,7 +124,7 @@ fn Floor.has_time_for(self, waiter: Size, call: Call) -> Bool {
     :seat => state.spot.walk_to(spot) + @house.seating
     :take_order => state.spot.walk_to(spot) + @house.ordering
     :serve => state.spot.walk_to(pass) + @house.picking_up + pass.walk_to(spot) + @house.serving
-    :clear => state.spot.walk_to(spot) + @clearing_time(call.id, spot)
+    :clear => state.spot.walk_to(spot) + @parties[call.id].clearing_time()
     :bill => state.spot.walk_to(spot) + @house.billing
   }
 
@@ -288,18 +288,11 @@ fn Floor.attend(edit self, waiter: Size, call: Call) {
 }
 
 fn Floor.clear(edit self, waiter: Size, id: Size, spot: Spot) {
-  time = @send(waiter, :clear, id, spot, @clearing_time(id, spot), @now)
-  @waiters[waiter].dirty_plates += @parties[id].plates_to_clear() - @extra_trips(id) * @house.tray
+  time = @send(waiter, :clear, id, spot, @parties[id].clearing_time(), @now)
+  @waiters[waiter].dirty_plates += @parties[id].plates_to_clear()
+    - @parties[id].extra_trips() * @house.tray
   @parties[id].clear(time)
 }
-
-fn Floor.clearing_time(self, id: Size, spot: Spot) -> Int {
-  trip = 2 * spot.walk_to(pass) + @house.dropping_off + @house.clearing
-  @house.clearing + @extra_trips(id) * trip
-}
-
-// A table with more plates than a tray holds takes extra trips to the pass and back.
-fn Floor.extra_trips(self, id: Size) -> Int { (@parties[id].plates_to_clear() - 1) / @house.tray }
 
 fn Floor.drop_off(edit self, waiter: Size) {
   _ = @send(waiter, :drop_off, @waiters[waiter].last_booking, pass, @house.dropping_off, @now)

@@ -13,7 +13,7 @@ pub type Kitchen {
   pub readonly evening: ProofOnly<Evening>,
   menu: Map<Text, Dish>,
   stations: Map<Text, Station>,
-  // The times at which a cook comes to a station, latest first.
+  // The times at which a cook comes to a station, in order.
   arrivals: List<Int>,
 }
   claim every _, dish in @menu { @evening.menu.has(dish) }
@@ -50,6 +50,10 @@ type Direction = later | earlier
 
 // What decides whether a ticket's plates can be served.
 pub data Limits {
+  // The soonest that the course before could be cleared, and that the waiter who does so could
+  // then pick up.
+  cleared: Int = 0,
+  back_at_pass: Int = 0,
   // When the party's patience ends.
   walk_out: Int = Int.max_value(),
   // A waiter who has set out by then will have picked up by this time.
@@ -58,8 +62,17 @@ pub data Limits {
   go_together: Bool = true,
 }
 
-// One way of planning a ticket, which leaves out the cooks who come in from `cutoff` on.
-data Attempt { now: Int, aim: Int, cutoff: Int = Int.max_value() }
+// One way of planning a ticket.
+data Attempt {
+  now: Int,
+  aim: Int,
+  // No hands-on work starts before this time.
+  cooks_from: Int = 0,
+  // The cooks who come in from this time on are left out.
+  cutoff: Int = Int.max_value(),
+  // No plate may spoil before this time.
+  keeps_until: Int = 0,
+}
 
 pub fn Kitchen.new(evening: Evening, crew: [Person]) -> Kitchen {
   claim result.evening == evening
@@ -75,7 +88,7 @@ pub fn Kitchen.new(evening: Evening, crew: [Person]) -> Kitchen {
   }
 
   starts = stations.values().flat_map(station => station.cover.map(cover => cover.start))
-  arrivals = Set.of(starts).keys().sorted_by(start => -start)
+  arrivals = Set.of(starts).keys().sorted()
   Kitchen { evening: proof_only(evening), menu, stations, arrivals }
 }
 
@@ -161,28 +174,28 @@ pub fn Kitchen.plan(
   var dishes = names.map(name => copy @menu.get(name) else panic("it's on the menu"))
   dishes.sort_by(dish => -dish.cooking_time())
 
-  // A dish that's booked for a later cook isn't left out, so it doesn't get its turn to go first.
-  // Cooks who come in after the party has gone are therefore never counted on. Nor are the others
-  // who are still to come, from the latest back, if the ticket can only be served without them.
-  cutoffs = [limits.walk_out] + @arrivals.filter(time => now < time < limits.walk_out)
-  var usual: List<Plate>? = none
-  for cutoff in cutoffs {
-    var plates = @try_plan(edit crew, booking, dishes, Attempt { now, aim, cutoff }) else continue
-    if limits.can_serve(plates) {
-      // Once the finish is settled, those cooks can only bring a plate nearer to it.
-      if cutoff < limits.walk_out {
-        @postpone_all(edit crew, booking, edit plates, Attempt {
-          now,
-          aim,
-          cutoff: limits.walk_out,
-        })
-      }
+  // A cook who comes in once the party has gone can't help it.
+  first = Attempt { now, aim, cutoff: limits.walk_out }
+  usual = @try_plan(edit crew, booking, dishes, first)
+  if usual is some(plates) {
+    if limits.can_serve(plates) { return plates }
+    @cancel_all(edit crew, plates, now)
+  }
 
+  var last_finish = now
+  for attempt in @other_attempts(first, usual else [], limits) {
+    // A remake is quicker than waiting for a cook whom the last plan didn't need.
+    if attempt.cooks_from > last_finish { break }
+
+    var plates = @try_plan(edit crew, booking, dishes, attempt) else continue
+    if limits.can_serve(plates) {
+      // Once the finish is settled, a cook who was left out can only bring a plate nearer to it.
+      if attempt.cutoff < first.cutoff { @postpone_all(edit crew, booking, edit plates, first) }
       return plates
     }
 
     @cancel_all(edit crew, plates, now)
-    if cutoff == limits.walk_out { usual = plates }
+    last_finish = finish_of(plates)
   }
 
   // A remake may yet feed the party. If nothing can, its ticket waits for any cook at all.
@@ -199,7 +212,33 @@ pub fn Kitchen.plan(
 // No plate spoils before it can go, and the party is still there.
 fn Limits.can_serve(self, plates: [Plate]) -> Bool {
   finish = finish_of(plates)
-  finish < @walk_out and (not @go_together or plates.all(plate => plate.spoils() >= finish))
+  can_go = if @go_together { max(@cleared, finish) } else { @cleared }
+  finish < @walk_out and plates.all(plate => plate.spoils() >= can_go)
+}
+
+// Lists what else to try, if the first attempt gave no plates or gave these that can't be served.
+fn Kitchen.other_attempts(self, first: Attempt, plates: [Plate], limits: Limits) -> List<Attempt> {
+  // A dish that's booked for a later cook isn't left out, and so never gets its turn to go first.
+  // So the ticket is tried without the cooks who are still to come, from the latest back.
+  coming = @arrivals.filter(time => first.now < time < first.cutoff)
+  var attempts = coming.reversed().map(cutoff => Attempt { ..first, cutoff })
+
+  // A plate that would spoil before the table is cleared is put back, if a later cook might do
+  // better: one is still to come, or it would have kept had anyone been free at the right time.
+  is_too_soon = plates.any(plate => {
+    plate.spoils() < limits.cleared
+      and (not coming.is_empty() or first.aim + plate.dish.hold_limit >= limits.cleared)
+  })
+
+  if is_too_soon {
+    // If only some plates went to a later cook, the rest could spoil while they waited.
+    for cooks_from in [first.now] + coming {
+      aim = max(first.aim, limits.cleared)
+      attempts.push(Attempt { ..first, aim, cooks_from, keeps_until: limits.back_at_pass })
+    }
+  }
+
+  attempts
 }
 
 fn finish_of(plates: [Plate]) -> Int { plates.map(plate => plate.ready).max() else 0 }
@@ -243,9 +282,7 @@ fn Kitchen.postpone_all(
   // that another left in the first.
   plates.sort_by(plate => plate.dish.hold_limit)
   for _ in 0..2 {
-    for edit plate in plates {
-      @postpone(edit crew, booking, edit plate, finish, attempt.cutoff)
-    }
+    for edit plate in plates { @postpone(edit crew, booking, edit plate, finish, attempt) }
   }
 }
 
@@ -327,7 +364,7 @@ fn Kitchen.book_early(
   claim only_adds_cooking(old crew, crew)
   claim @has_swapped(old self, [], if result is some(plate) { [plate] } else { [] })
 
-  slots = try @nearest_timing(crew, dish, attempt.now, :later, attempt.cutoff)
+  slots = try @nearest_timing(crew, dish, attempt.now, :later, attempt)
   plate = Plate { ready: ready_time(dish, slots), dish, slots }
   @reserve(edit crew, booking, plate)
   plate
@@ -339,7 +376,7 @@ fn Kitchen.postpone(
   booking: Size,
   edit plate: Plate,
   finish: Int,
-  cutoff: Int,
+  attempt: Attempt,
 ) {
   claim only_adds_cooking(old crew, crew)
   claim plate.dish == old plate.dish
@@ -347,7 +384,7 @@ fn Kitchen.postpone(
 
   @cancel(edit crew, plate, plate.slots[0].start)
   from = finish - plate.dish.cooking_time()
-  plate.slots = @nearest_timing(crew, plate.dish, from, :earlier, cutoff)
+  plate.slots = @nearest_timing(crew, plate.dish, from, :earlier, attempt)
     else panic("the slots that were just released still fit")
 
   plate.ready = ready_time(plate.dish, plate.slots)
@@ -370,13 +407,15 @@ fn Kitchen.nearest_timing(
   dish: Dish,
   from: Int,
   direction: Direction,
-  cutoff: Int,
+  attempt: Attempt,
 ) -> List<Slot>? {
   claim if result is some(timing) { is_never_left_standing(dish, timing) }
 
+  ready_from = attempt.keeps_until - dish.hold_limit
   var slots = List<Slot>(), start = from
-  for step in dish.steps {
-    slots.push(try @station_for(step).nearest_slot(crew, step, start, direction, cutoff))
+  for at, step in dish.steps {
+    if at == dish.steps.size - 1 { start = max(start, ready_from - step.length()) }
+    slots.push(try @station_for(step).nearest_slot(crew, step, start, direction, attempt))
     start += step.length()
   }
 
@@ -398,8 +437,8 @@ fn Kitchen.nearest_timing(
     }
 
     step = dish.steps[moved]
-    slots[moved] =
-      try @station_for(step).nearest_slot(crew, step, slots[moved].start + shift, direction, cutoff)
+    slots[moved] = try @station_for(step)
+      .nearest_slot(crew, step, slots[moved].start + shift, direction, attempt)
     at = max(moved, 1)
   }
 
@@ -459,14 +498,13 @@ fn Kitchen.station_for(self, step: Step) -> edit Station {
 }
 
 // Returns the slot nearest to `from`, in one direction, that has both a place and a cook free.
-// That cook has to have come in before `cutoff`.
 fn Station.nearest_slot(
   self,
   crew: [Person],
   step: Step,
   from: Int,
   direction: Direction,
-  cutoff: Int,
+  attempt: Attempt,
 ) -> Slot? {
   var start = from
   loop {
@@ -476,8 +514,7 @@ fn Station.nearest_slot(
 
     if step.hands_on == 0 { return Slot { start: place_free, place, cook: none } }
     (cover, cook_free) = try nearest(@cover.size, place_free, at => {
-      if @cover[at].start >= cutoff { return none }
-      @cover[at].opening(crew, place_free, step.hands_on, direction)
+      (try attempt.allows(@cover[at])).opening(crew, place_free, step.hands_on, direction)
     })
 
     if cook_free == place_free {
@@ -499,6 +536,11 @@ fn nearest(count: Size, from: Int, opening_of: fn(Size) -> Int?) -> (Size, Int)?
   }
 
   best
+}
+
+// Returns the part of a cook's time that this attempt may use.
+fn Attempt.allows(self, cover: Cover) -> Cover? {
+  if cover.start < @cutoff { Cover { ..cover, start: max(cover.start, @cooks_from) } } else { none }
 }
 
 fn Cover.opening(self, crew: [Person], from: Int, length: Int, direction: Direction) -> Int? {

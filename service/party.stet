@@ -18,9 +18,8 @@ pub type Party {
   pub readonly seating: Seating? = none,
   pub readonly house: House,
   stage: Stage = :expected,
-  // How long a waiter at its table takes to fetch a tray. The kitchen aims to have a course ready
-  // this long before it's due.
-  lead: Int = 0,
+  // How far its table is from the pass.
+  walk: Size = 0,
   // When the last errand that a waiter has begun for it ends.
   attended_until: Int = 0,
   // These have a time for each course that has got so far.
@@ -223,10 +222,12 @@ pub fn Party.seat(edit self, seating: Seating, walk: Size) {
   @seating = seating
   @attended_until = seating.time
   @stage = :choosing(seating.time + @house.choosing)
-
-  // A waiter may have to come from the table to fetch the food.
-  @lead = 2 * walk + @house.picking_up + @house.serving
+  @walk = walk
 }
+
+// How long a waiter at its table takes to fetch a tray. The kitchen aims to have a course ready
+// this long before it's due.
+fn Party.lead(self) -> Int { 2 * @walk + @house.picking_up + @house.serving }
 
 pub fn Party.order(edit self, edit kitchen: Kitchen, edit crew: [Person], time: Int) {
   require @stage is :choosing(until) and until <= time
@@ -250,10 +251,7 @@ fn Party.send_to_kitchen(
   claim only_adds_cooking(old crew, crew)
   claim keeps_to_its_places(old self, old kitchen, self, kitchen)
 
-  due = @due[@served.size]
-  walk_out = due + @house.patience
-  limits = Limits { walk_out, last_pick_up: walk_out + @lead, go_together: not @ticket.is_split }
-  match kitchen.plan(edit crew, @id, dishes, now, due - @lead, limits) {
+  match kitchen.plan(edit crew, @id, dishes, now, @due[@served.size] - @lead(), @limits(now)) {
     some(plates) => {
       for at, plate in plates {
         invariant every station: Text {
@@ -271,6 +269,20 @@ fn Party.send_to_kitchen(
       @ticket.asked = now
     }
   }
+}
+
+// What the kitchen has to allow for, if it's asked for plates of the next course at this time.
+fn Party.limits(self, now: Int) -> Limits {
+  walk_out = @due[@served.size] + @house.patience
+  limits = Limits { walk_out, last_pick_up: walk_out + @lead(), go_together: not @ticket.is_split }
+  cleared = match @stage {
+    :eating(until) => max(until, now) + @clearing_time()
+    :awaiting_food(since) if not @cleared.is_empty() => since
+    else => return limits
+  }
+
+  back_at_pass = cleared + @walk + @house.dropping_off + @house.picking_up
+  Limits { ..limits, cleared, back_at_pass }
 }
 
 // A waiter's tray is chosen as they set out, but a plate may be remade before they reach the pass.
@@ -338,7 +350,7 @@ pub fn Party.pick_up_windows(self) -> List<PickUpWindow> {
 
     trips = plates_ahead / @house.tray
     if trips > 0 {
-      windows.push(PickUpWindow { from, until: spoils - trips * @lead, spoils })
+      windows.push(PickUpWindow { from, until: spoils - trips * @lead(), spoils })
     }
 
     plates_ahead += 1
@@ -442,6 +454,14 @@ fn Delivery.served_plate(self) -> ServedPlate {
 // A party that has walked out may have had only part of the course.
 pub fn Party.plates_to_clear(self) -> Size {
   @deliveries.count(delivery => delivery.course == @cleared.size)
+}
+
+// A table with more plates than a tray holds takes extra trips to the pass and back.
+pub fn Party.extra_trips(self) -> Int { (@plates_to_clear() - 1) / @house.tray }
+
+pub fn Party.clearing_time(self) -> Int {
+  trip = 2 * @walk + @house.dropping_off + @house.clearing
+  @house.clearing + @extra_trips() * trip
 }
 
 pub fn Party.clear(edit self, time: Int) {

@@ -81,6 +81,18 @@ test "the rest of the course is timed for that soufflé" {
   expect outcome(visit) == "20:02:53"
 }
 
+test "soufflés are all left to the later cook, if the first could only make some in time" {
+  expect first_outcome(dinner(29, [late_priya], "soufflé soufflé soufflé")) == "20:03:53"
+}
+
+test "soufflés don't wait for a cook who comes long after they could be remade" {
+  // Priya can't make five that all keep until the last is ready, but could with Jonas.
+  jonas = cook("Jonas", clock(20, 15))
+  five = "soufflé ".repeat(5)
+  expect first_outcome(dinner(25, [late_priya, jonas], five))
+    == first_outcome(dinner(25, [late_priya], five))
+}
+
 test "a soufflé that will keep until then is made by the cook who is leaving" {
   expect first_outcome(dinner(30, [late_priya])) == "19:52:16"
 }
