@@ -67,3 +67,22 @@ test "a waiter sets out early if that colleague is about to be called away" {
   expect first_outcome(Evening { ..evening, tables, bookings: evening.bookings + [newcomers] })
     == "19:19:29"
 }
+
+// The order is taken at 19:08:30 plus the walk, and the course is already overdue.
+fn in_a_hurry(metres: i16, dishes: Str, shifts: [Shift] = [ana, marco]) -> Evening {
+  Evening { ..cafe(metres, [dishes], shifts), house: House { first_course: 0 } }
+}
+
+test "a dish that's quicker to make than to fetch is timed for the waiter" {
+  expect first_outcome(in_a_hurry(45, "espresso")) == "19:11:30"
+  expect first_outcome(in_a_hurry(46, "espresso")) == "19:11:33"
+  expect first_outcome(in_a_hurry(100, "espresso")) == "19:14:15"
+}
+
+test "so is one that's remade" {
+  expect first_outcome(cafe(100, ["espresso espresso espresso"])).starts_with("19:2")
+}
+
+test "it isn't put back if a colleague is at the pass" {
+  expect first_outcome(in_a_hurry(100, "espresso", [ana, ben, marco])) == "19:13:05"
+}
