@@ -1,9 +1,11 @@
 // Dishes that keep for less time than it takes a waiter to get to the pass.
 
+import random
 import ./steakhouse { grilled, ordering, outcome, steakhouse }
 import /friday { play }
 import /service/bistro { clock, cook, minute, waiter }
 import /service/evening { Booking, Evening, House, Shift, Spot, Table }
+import /service/floor { run }
 
 const ana = waiter("Ana", clock(18), clock(23))
 const ben = waiter("Ben", clock(18), clock(23))
@@ -85,4 +87,22 @@ test "so is one that's remade" {
 
 test "it isn't put back if a colleague is at the pass" {
   expect first_outcome(in_a_hurry(100, "espresso", [ana, ben, marco])) == "19:13:05"
+}
+
+test "a party that has a waiter to itself is fed at any distance, and a lone dish isn't remade" {
+  set_time_limit(120s)
+  for seed in 0..2000 {
+    var rng = random.new(seed)
+    house = House { first_course: u32(rng.below(1500)), patience: 36_000 }
+    hold_limit = house.picking_up + u32(rng.below(90))
+    plates = 1 + rng.below(4)
+    evening = Evening {
+      ..cafe(i16(rng.below(300)), ["dish ".repeat(plates)]),
+      menu: [grilled("dish", u32(1 + rng.below(60)), u32(rng.below(60)), hold_limit)],
+      house,
+    }
+
+    visit = run(evening).visits[0]
+    expect visit.ending == :finished and (plates > 1 or visit.remakes.is_empty())
+  }
 }
