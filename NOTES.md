@@ -68,6 +68,7 @@
 - A ticket's dishes are booked slowest first. If one is left out, the ticket is tried again with that one first. A ticket that only fits by some other interleaving has "no cook".
 - A ticket is planned without the cooks who start once its party would have walked out. If it wouldn't be ready by then, or a plate would spoil waiting for the rest or before the last course could be cleared, it's tried without each cook who is still to come, from the latest back.
 - If a plate would spoil before that clearing, the whole ticket is then put back, so that each plate keeps until the waiter who clears could fetch it. That's tried with every cook, and then with nothing hands-on until each later cook is in, for those who come before the last try would have been ready. It's only done if a cook is still to come, or the plate would have kept had a cook been free at the right time.
+- A first course or a remake is put back in the same way if a waiter is free as it's ordered, but a plate would spoil before anyone could walk to the pass and pick it up.
 - The first of those plans with none of these faults is used, and otherwise the original one. The soonest that a course could be cleared is when it's eaten, plus the time that clearing takes.
 - If that can't feed the party at all, the ticket is booked for any cook, however late. The party has then "walked out", and only has "no cook" if even that fails.
 - A ticket's dishes are moved towards its finish in two rounds, with those that keep worst going first. So in a crowded kitchen, one may be ready a little sooner than it had to be.

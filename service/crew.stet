@@ -50,6 +50,14 @@ pub fn Person.is_on_shift(self, role: Role, now: Int) -> Bool {
   @shifts.any(shift => shift.role == role and shift.start <= now < shift.end)
 }
 
+// Returns the first moment, from `now` on, at which they're on a waiting shift.
+pub fn Person.next_waiting_time(self, now: Int) -> Int? {
+  @shifts
+    .filter(shift => shift.role == :waiter and shift.end > now)
+    .map(shift => max(now, shift.start))
+    .min()
+}
+
 pub fn waiters_on_shift(crew: [Person], now: Int) -> List<Size> {
   claim every waiter in result {
     waiter < crew.size and crew[waiter].is_on_shift(:waiter, now)

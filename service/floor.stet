@@ -186,7 +186,11 @@ fn Floor.update_parties(edit self) {
 
   // A party that gives up has its cooking canceled, and nothing else ever frees a cook.
   may_free_a_cook = @present.any(id => @parties[id].is_giving_up(@now))
-  for id in @present { @parties[id].pass_time(edit @kitchen, edit @crew, @now) }
+  for id in @present {
+    reached = if @parties[id].has_plate_that_spoils_at(@now) { @reach(id, @now) } else { 0 }
+    @parties[id].pass_time(edit @kitchen, edit @crew, @now, reached)
+  }
+
   if may_free_a_cook {
     for id in @present { @parties[id].ask_again(edit @kitchen, edit @crew, @now) }
   }

@@ -54,6 +54,8 @@ pub data Limits {
   // then pick up.
   cleared: Int = 0,
   back_at_pass: Int = 0,
+  // The soonest that anyone could walk to the pass and pick up.
+  reached: Int = 0,
   // When the party's patience ends.
   walk_out: Int = Int.max_value(),
   // A waiter who has set out by then will have picked up by this time.
@@ -209,10 +211,12 @@ pub fn Kitchen.plan(
   plates
 }
 
+fn Limits.soonest(self) -> Int { max(@cleared, @reached) }
+
 // No plate spoils before it can go, and the party is still there.
 fn Limits.can_serve(self, plates: [Plate]) -> Bool {
   finish = finish_of(plates)
-  can_go = if @go_together { max(@cleared, finish) } else { @cleared }
+  can_go = max(@soonest(), if @go_together { finish } else { 0 })
   finish < @walk_out and plates.all(plate => plate.spoils() >= can_go)
 }
 
@@ -223,18 +227,22 @@ fn Kitchen.other_attempts(self, first: Attempt, plates: [Plate], limits: Limits)
   coming = @arrivals.filter(time => first.now < time < first.cutoff)
   var attempts = coming.reversed().map(cutoff => Attempt { ..first, cutoff })
 
-  // A plate that would spoil before the table is cleared is put back, if a later cook might do
-  // better: one is still to come, or it would have kept had anyone been free at the right time.
+  // A plate is put back if it would spoil before anyone could get to it. So is one that would spoil
+  // before the table is cleared, if a later cook might do better: one is still to come, or it would
+  // have kept had anyone been free at the right time.
   is_too_soon = plates.any(plate => {
-    plate.spoils() < limits.cleared
-      and (not coming.is_empty() or first.aim + plate.dish.hold_limit >= limits.cleared)
+    would_have_kept = first.aim + plate.dish.hold_limit >= limits.cleared
+    plate.spoils() < limits.reached
+      or (plate.spoils() < limits.cleared and (would_have_kept or not coming.is_empty()))
   })
 
   if is_too_soon {
+    aim = max(first.aim, limits.soonest())
+    keeps_until = max(limits.back_at_pass, limits.reached)
+
     // If only some plates went to a later cook, the rest could spoil while they waited.
     for cooks_from in [first.now] + coming {
-      aim = max(first.aim, limits.cleared)
-      attempts.push(Attempt { ..first, aim, cooks_from, keeps_until: limits.back_at_pass })
+      attempts.push(Attempt { ..first, aim, cooks_from, keeps_until })
     }
   }
 

@@ -229,7 +229,14 @@ pub fn Party.seat(edit self, seating: Seating, walk: Size) {
 // this long before it's due.
 fn Party.lead(self) -> Int { 2 * @walk + @house.picking_up + @house.serving }
 
-pub fn Party.order(edit self, edit kitchen: Kitchen, edit crew: [Person], time: Int) {
+// `reached` is the soonest that a waiter could then pick up a plate, if that's known.
+pub fn Party.order(
+  edit self,
+  edit kitchen: Kitchen,
+  edit crew: [Person],
+  time: Int,
+  reached: Int = 0,
+) {
   require @stage is :choosing(until) and until <= time
   proved require kitchen.evening == @evening
   claim only_adds_cooking(old crew, crew)
@@ -237,7 +244,7 @@ pub fn Party.order(edit self, edit kitchen: Kitchen, edit crew: [Person], time: 
 
   @attended_until = time
   @stage = :awaiting_food(time)
-  @send_to_kitchen(edit kitchen, edit crew, @booking.courses[0].dishes, time)
+  @send_to_kitchen(edit kitchen, edit crew, @booking.courses[0].dishes, time, reached)
 }
 
 fn Party.send_to_kitchen(
@@ -246,12 +253,14 @@ fn Party.send_to_kitchen(
   edit crew: [Person],
   dishes: [Text],
   now: Int,
+  reached: Int = 0,
 ) {
   proved require kitchen.evening == @evening
   claim only_adds_cooking(old crew, crew)
   claim keeps_to_its_places(old self, old kitchen, self, kitchen)
 
-  match kitchen.plan(edit crew, @id, dishes, now, @due[@served.size] - @lead(), @limits(now)) {
+  limits = Limits { ..@limits(now), reached }
+  match kitchen.plan(edit crew, @id, dishes, now, @due[@served.size] - @lead(), limits) {
     some(plates) => {
       for at, plate in plates {
         invariant every station: Text {
@@ -489,7 +498,14 @@ pub fn Party.pay(edit self, time: Int) {
 }
 
 // Does what happens with no waiter: the party gives up, or a plate spoils and is ordered again.
-pub fn Party.pass_time(edit self, edit kitchen: Kitchen, edit crew: [Person], now: Int) {
+// `reached` is the soonest that a waiter could pick up the new one, if that's known.
+pub fn Party.pass_time(
+  edit self,
+  edit kitchen: Kitchen,
+  edit crew: [Person],
+  now: Int,
+  reached: Int = 0,
+) {
   proved require kitchen.evening == @evening
   claim only_adds_cooking(old crew, crew)
   claim keeps_to_its_places(old self, old kitchen, self, kitchen)
@@ -525,7 +541,7 @@ pub fn Party.pass_time(edit self, edit kitchen: Kitchen, edit crew: [Person], no
     @remakes.push(binned_plate(plate, @served.size, now))
   }
 
-  @send_to_kitchen(edit kitchen, edit crew, spoiled.map(plate => plate.dish.name), now)
+  @send_to_kitchen(edit kitchen, edit crew, spoiled.map(plate => plate.dish.name), now, reached)
 }
 
 fn binned_plate(plate: Plate, course: Size, binned: Int) -> Remake {

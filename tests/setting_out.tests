@@ -82,7 +82,7 @@ test "a dish that's quicker to make than to fetch is timed for the waiter" {
 }
 
 test "so is one that's remade" {
-  expect first_outcome(cafe(100, ["espresso espresso espresso"])).starts_with("19:2")
+  expect first_outcome(cafe(100, ["espresso espresso espresso"])) == "19:23:00, 4 remade"
 }
 
 test "it isn't put back if a colleague is at the pass" {

@@ -25,7 +25,7 @@ fn figures(change: fn(Evening) -> Evening) -> (Int, Int) {
 
 // These figures should only move when a rule does.
 test "random evenings play as they did" {
-  expect figures(evening => evening) == (50_113, 3_405_708_304)
+  expect figures(evening => evening) == (50_115, 3_405_705_610)
 }
 
 // The tables are all one size, nothing spoils, and each cook is in from the start, for one shift.
