@@ -90,13 +90,22 @@ pub fn next_shift_change(crew: [Person], now: Int) -> Int? {
   claim if result is some(next) { next > now and is_steady(crew, now, next) }
   claim if result is none {
     every person in crew {
-      every shift in person.shifts { shift.role != :waiter or shift.end <= now }
+      every shift in person.shifts {
+        shift.role != :waiter or (shift.start <= now and shift.end <= now)
+      }
     }
   }
 
   var next: Int? = none
-  for person in crew {
-    for shift in person.shifts {
+  for at, person in crew {
+    invariant if next is some(time) { time > now }
+    invariant every done in crew[..at] { change_no_sooner(done.shifts, now, next) }
+
+    for count, shift in person.shifts {
+      invariant if next is some(time) { time > now }
+      invariant every done in crew[..at] { change_no_sooner(done.shifts, now, next) }
+      invariant change_no_sooner(person.shifts[..count], now, next)
+
       if shift.start > now and not person.shifts.any(other => other.is_continued_by(shift)) {
         next = min(next else shift.start, shift.start)
       }
@@ -108,4 +117,14 @@ pub fn next_shift_change(crew: [Person], now: Int) -> Int? {
   }
 
   next
+}
+
+// After `now`, none of these waiting shifts starts or ends before `next`, or at all if that's none.
+spec fn change_no_sooner(shifts: [Shift], now: Int, next: Int?) -> Bool {
+  every shift in shifts {
+    if shift.role == :waiter {
+      (shift.start <= now or (next is some(time) and time <= shift.start))
+        and (shift.end <= now or (next is some(time) and time <= shift.end))
+    }
+  }
 }

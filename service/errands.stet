@@ -269,9 +269,9 @@ fn Floor.attend(edit self, waiter: Size, call: Call) {
   spot = @tables[call.table].spot
   match call.errand {
     :seat => {
+      @due_back[call.table] = @stay(call.id, @now).end
       time = @send(waiter, :seat, call.id, spot, @house.seating, @now)
       @sections.open(call.table, call.id, waiter)
-      @due_back[call.table] = @stay(call.id, @now).end
       @parties[call.id].seat(Seating { time, table: call.table, waiter }, spot.walk_to(pass))
     }
     :take_order => {

@@ -9,7 +9,7 @@ type Rescue { waiter: Size, call: Call, set_out: Int, spoils: Int }
 // happen. So the service is played on without the rescue, which is only made if the plate is lost.
 fn Floor.rescue_plates(edit self) {
   proved require @is_staffed()
-  claim @is_staffed()
+  claim @is_staffed() and @evening == old @evening
 
   loop {
     rescues = @rescues(@now)
@@ -31,7 +31,7 @@ fn Floor.rescue_plates(edit self) {
 // risk meanwhile. If one is about to be lost instead, it stops, and returns that plate's party.
 fn Floor.play_until_loss(edit self, take at_risk: List<Rescue>) -> Size? {
   proved require @is_staffed()
-  claim if result is none { @is_staffed() }
+  claim @evening == old @evening and if result is none { @is_staffed() }
 
   while not at_risk.is_empty() {
     @advance(@next_event() else panic("a plate at the pass has yet to spoil"))
