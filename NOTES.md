@@ -1,8 +1,8 @@
 # Notes
 
 ## Open questions
-- **Should a waiter stay on for a party that asked for them?** The ticket says that they keep its table, but rule 3 passes on a departing waiter's tables. Rule 3 stands, so the table is handed over, and the request counts as missed unless they'd already set out with the bill.
-- **Should a large table still be kept back for a party that's waiting for its waiter?** The ticket says that no table is held, so it isn't. A smaller party may then take the last table that it fits, even one that was kept for it until it came.
+- **Should a plate be put back when it's the house's own timing that spoils it?** With little pause or a slow clearing, a plate that's ready just when the kitchen aims can spoil before the table is cleared. The ticket only asks to avoid that if a later cook can make one. So with no cook still to come, it's binned and remade, and an extra cook gets the credit for saving it.
+- **Should a waiter set out early for a dish that keeps for less time than picking it up takes?** The ticket's rule is about the walk to the pass, so nobody does, and such a dish is usually binned until its party leaves.
 
 ## Rules that must always hold
 1. A table's next course is never served before the last is cleared, even when the last was another party's.
@@ -38,7 +38,7 @@
 
 **Asking for a waiter**
 - A booking may ask for one waiter, by their exact name on the rota. An empty name is no request. A cook's name, or one that isn't on the rota, isn't refused.
-- While that person is on a waiting shift, the party waits for them, and takes its usual turn among their errands. Its delay and patience count as usual. While they're busy, no table is held for it, and later parties may go ahead.
+- While that person is on a waiting shift, the party waits for them, and takes its usual turn among their errands. Its delay and patience count as usual. While they're busy, no table is held for it, and later parties may go ahead, even to a large table that was kept for it until it came.
 - If they're free and seating it is their next errand, they set out before any colleague chooses one, so it doesn't lose its table to a later party. If a colleague is about to give that table away, it also goes ahead of a job at a table that's nobody's.
 - What counts is who is on shift as someone sets out to seat it. So a party that's still at the door becomes its waiter's when their shift starts, and anyone's when it ends, even if they stay on.
 - Once the party is seated, the request has no effect on the service. Its table is handed over like any other, and never moves to the waiter because it asked for them.

@@ -256,3 +256,16 @@ test "asking for someone who never waits changes nothing but the count" (seed: u
   expected.totals.missed_requests = bookings.size
   expect play(Evening { ..evening, bookings }) == expected
 }
+
+test "a table is kept for a party whose waiter comes free in that very second" {
+  bookings = [
+    asking("Ben"),
+    Booking { ..diners(clock(19), 2, 27 * 60), waiter: "Ana" },
+    asking("", clock(19, 40)),
+    asking("Ben", clock(19, 48) + 10, 4),
+  ]
+
+  var evening = room(bookings, seats: [2, 2, 4])
+  evening.tables[1].spot = evening.tables[0].spot
+  expect seatings(play(evening))[2..] == ["Ana 0 19:52:31", "Ben 2 19:52:35"]
+}

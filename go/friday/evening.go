@@ -79,7 +79,8 @@ const (
 	Waiter Role = "waiter"
 )
 
-// Shift is one line of the rota. Shifts with the same Person are the same person's.
+// Shift is one line of the rota. Shifts with the same Person are the same person's. A step can
+// run across a cook's shifts, if they touch and each covers its station.
 type Shift struct {
 	Person     string
 	Role       Role
