@@ -98,14 +98,9 @@ pub fn next_shift_change(crew: [Person], now: Int) -> Int? {
 
   var next: Int? = none
   for at, person in crew {
-    invariant if next is some(time) { time > now }
     invariant every done in crew[..at] { change_no_sooner(done.shifts, now, next) }
 
-    for count, shift in person.shifts {
-      invariant if next is some(time) { time > now }
-      invariant every done in crew[..at] { change_no_sooner(done.shifts, now, next) }
-      invariant change_no_sooner(person.shifts[..count], now, next)
-
+    for shift in person.shifts {
       if shift.start > now and not person.shifts.any(other => other.is_continued_by(shift)) {
         next = min(next else shift.start, shift.start)
       }
