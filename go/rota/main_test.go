@@ -62,6 +62,7 @@ func TestAnUnknownNameIsAnError(t *testing.T) {
 }
 
 func TestTheSamplesVerdicts(t *testing.T) {
+	t.Parallel()
 	evening, settings := sampleFriday(), friday.DefaultSettings()
 	outlook, err := friday.ManyFridays(evening, settings)
 	if err != nil {
@@ -100,6 +101,7 @@ func TestTheSamplesVerdicts(t *testing.T) {
 
 // README.md shows this output, so this also fails if the same seed starts to give other Fridays.
 func TestTheVerdictsAndTopThreeNeedsArePrinted(t *testing.T) {
+	t.Parallel()
 	want := `Without                    Verdict            Fridays spoiled  By delay  Lost guests  Overtime  Guest-minutes added
 Priya, cook 17:00-23:00    needed             86 of 100        86        0            0         263 (125 to 394)
 Ben, waiter 18:00-23:30    needed             82 of 100        82        0            0         255 (120 to 405)
@@ -174,6 +176,7 @@ func enlarged(times int) friday.Evening {
 }
 
 func TestAVeryLargeRestaurant(t *testing.T) {
+	t.Parallel()
 	evening := enlarged(10)
 	start := time.Now()
 	report, err := friday.Play(evening)
@@ -191,6 +194,7 @@ func TestAVeryLargeRestaurant(t *testing.T) {
 }
 
 func TestAVeryLargeRestaurantWithTheStaffOfASmallOne(t *testing.T) {
+	t.Parallel()
 	evening := enlarged(10)
 	evening.Shifts = sampleFriday().Shifts
 	start := time.Now()
