@@ -74,3 +74,12 @@ test "a table that's overdue isn't counted on" {
   expect report.service.visits[2].seating is some(seated)
     and seated.time >= report.service.visits[0].left + 60
 }
+
+test "a table isn't kept for a party that's due just as the stay there is expected to end" {
+  (four_due, seated) = each((clock(19, 54), "19:06:00 at 1"), (clock(19, 54) - 1, "19:50:31 at 0"))
+  bookings = [diners(clock(19), 2), diners(clock(19, 5), 2), diners(four_due, 4)]
+  shifts = [waiter("Ana", clock(18), clock(23)), cook("Marco", clock(17), clock(23))]
+  tables =
+    [2, 4].map(seats => Table { name: "for {seats}", seats: u16(seats), spot: Spot { x: 8 } })
+  expect seating(play(Evening { ..steakhouse(bookings, shifts), tables }), 1) == seated
+}

@@ -108,6 +108,22 @@ test "a soufflé is left to a later cook if the clearing is what takes too long"
   expect first_outcome(evening) == "20:04:16"
 }
 
+// Marco is in all evening, and no other cook is to come.
+fn with_clearing(clearing: Seconds) -> Evening {
+  var evening = dinner(0, [])
+  evening.shifts[1].end = clock(23)
+  Evening { ..evening, house: House { clearing } }
+}
+
+test "with no cook to come, a soufflé that the house's own timing spoils is remade" {
+  expect first_outcome(with_clearing(13 * minute)) == "20:21:52, 1 remade"
+}
+
+test "a soufflé that outlasts the clearing is still remade if Ana isn't back in time" {
+  expect first_outcome(with_clearing(9 * minute + 21)) == "20:00:37"
+  expect first_outcome(with_clearing(9 * minute + 22)) == "20:21:52, 1 remade"
+}
+
 // One party has the restaurant to itself, with a waiter who is never far from the pass. Its one or
 // two cooks leave at any second, so an order often only just fits.
 fn lone_party(seed: u32, most_courses: Int) -> Evening? {

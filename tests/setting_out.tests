@@ -3,9 +3,9 @@
 import random
 import ./steakhouse { grilled, ordering, outcome, steakhouse }
 import /friday { play }
-import /service/bistro { clock, cook, minute, waiter }
+import /service/bistro { clock, cook, minute, time_of_day, waiter }
 import /service/evening { Booking, Evening, House, Shift, Spot, Table }
-import /service/floor { run }
+import /service/floor { Service, run }
 
 const ana = waiter("Ana", clock(18), clock(23))
 const ben = waiter("Ben", clock(18), clock(23))
@@ -21,6 +21,15 @@ fn cafe(metres: i16, courses: [Str], shifts: [Shift] = [ana, marco]) -> Evening 
 }
 
 fn first_outcome(evening: Evening) -> Text { outcome(play(evening).service.visits[0]) }
+
+// Lists each trip to the pass for a party, from setting out to having picked up.
+fn pick_ups(service: Service, id: Size) -> List<Text> {
+  service.staff.flat_map(sheet => {
+    sheet.tasks
+      .filter(task => task.work == :pick_up and task.booking == id)
+      .map(task => "{sheet.person} {time_of_day(task.start)}-{time_of_day(task.end)}")
+  })
+}
 
 test "a waiter waits for a dish that she can fetch once it's ready" {
   expect first_outcome(cafe(15, ["espresso"])) == "19:20:00"
@@ -70,6 +79,22 @@ test "a waiter sets out early if that colleague is about to be called away" {
     == "19:19:29"
 }
 
+test "the table's own waiter sets out early, if a colleague is just as far away" {
+  bookings = [
+    Booking { ..ordering(clock(19), 1, ["espresso"]), waiter: "Ben" },
+    Booking { ..ordering(clock(19, 5), 1, ["steak"]), waiter: "Ana" },
+  ]
+
+  service = play(Evening {
+    ..steakhouse(bookings, [ana, ben, marco]),
+    tables: ["a", "b"].map(name => Table { name, seats: 2, spot: Spot { x: 16 } }),
+    menu: [grilled("espresso", 30, 0, 30), grilled("steak", minute, 8 * minute, 8 * minute)],
+  }).service
+
+  expect pick_ups(service, 0) == ["Ben 19:18:12-19:18:43"]
+  expect outcome(service.visits[0]) == "19:19:29"
+}
+
 // The order is taken at 19:08:30 plus the walk, and the course is already overdue.
 fn in_a_hurry(metres: i16, dishes: Str, shifts: [Shift] = [ana, marco]) -> Evening {
   Evening { ..cafe(metres, [dishes], shifts), house: House { first_course: 0 } }
@@ -87,6 +112,13 @@ test "so is one that's remade" {
 
 test "it isn't put back if a colleague is at the pass" {
   expect first_outcome(in_a_hurry(100, "espresso", [ana, ben, marco])) == "19:13:05"
+}
+
+test "it's timed for a waiter who isn't in yet, if he'll be the first at the pass" {
+  shifts = [ana, Shift { ..ben, start: clock(19, 11) }, marco]
+  service = play(in_a_hurry(100, "espresso", shifts)).service
+  expect pick_ups(service, 0) == ["Ben 19:11:15-19:11:30"]
+  expect outcome(service.visits[0]) == "19:13:40"
 }
 
 test "a party that has a waiter to itself is fed at any distance, and a lone dish isn't remade" {

@@ -3,10 +3,11 @@
 import random
 import ./evenings { at_random_pace, brief_evening, random_evening, random_settings }
 import ./steakhouse { grilled, ordering, outcome, steakhouse }
-import /friday { many_fridays, one_fewer, play }
+import /friday { many_fridays, one_fewer, one_friday, play }
 import /service/bistro { clock, cook, minute, time_of_day, waiter }
 import /service/evening { Evening, Shift, Station }
 import /service/floor { run }
+import /service/fridays { Settings }
 
 const first = cook("Marco", clock(17), clock(19, 30))
 const second = cook("Marco", clock(19, 30), clock(20))
@@ -58,6 +59,31 @@ test "a step that runs across shifts doesn't pass through one that lacks its sta
   visit =
     play(slow_dinner([first, middle, Shift { ..second, start: middle.end }])).service.visits[0]
   expect outcome(visit) == if middle.stations == ["grill"] { "19:49:39" } else { "no_cook" }
+}
+
+// Lists the people in the order of their shifts, on each of the usual hundred Fridays.
+fn rotas_drawn(cooks: [Shift]) -> List<List<Text>> {
+  shifts = [waiter("Ana", clock(18), clock(23)), waiter("Ben", clock(18), clock(23))] + cooks
+  evening = Evening {
+    ..steakhouse([ordering(clock(19), 1, ["steak"])], shifts),
+    stations: ["grill", "oven"].map(name => Station { name, places: 8 }),
+  }
+
+  List.filled_by(100, number => {
+    one_friday(evening, Settings {}, number).shifts.map(shift => shift.person)
+  })
+}
+
+test "a cook's shifts that touch are drawn as one, if they name the same stations in any order" {
+  early = Shift { ..first, stations: ["grill", "oven"] }
+  late = Shift { ..second, end: clock(23), stations: ["oven", "grill"] }
+  whole = rotas_drawn([Shift { ..early, end: late.end }])
+  for number, people in rotas_drawn([early, late]) {
+    expect people.join(" ") == whole[number].join(" ").replace("Marco", "Marco Marco")
+  }
+
+  expect rotas_drawn([early, Shift { ..late, stations: ["grill"] }])
+    .any(people => not people.join(" ").contains("Marco Marco"))
 }
 
 // The same evening, with each cook's shift written as up to this many. One piece keeps the shift's
