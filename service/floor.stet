@@ -187,7 +187,12 @@ fn Floor.update_parties(edit self) {
   // A party that gives up has its cooking canceled, and nothing else ever frees a cook.
   may_free_a_cook = @present.any(id => @parties[id].is_giving_up(@now))
   for id in @present {
-    reached = if @parties[id].has_plate_that_spoils_at(@now) { @reach(id, @now) } else { 0 }
+    reached: Int? = if @parties[id].has_plate_that_spoils_at(@now) {
+      @reach(id, @now)
+    } else {
+      none
+    }
+
     @parties[id].pass_time(edit @kitchen, edit @crew, @now, reached)
   }
 

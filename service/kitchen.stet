@@ -47,6 +47,18 @@ spec fn is_never_left_standing(dish: Dish, slots: [Slot]) -> Bool {
 // When and where a step is done. It has no cook if it has no hands-on time.
 type Slot { start: Int, place: Size, cook: Size? }
 
+// One way of booking a ticket, to start no sooner than `now` and be ready at `aim`.
+data Attempt {
+  now: Int,
+  aim: Int,
+  // No hands-on work starts before this time.
+  cooks_from: Int? = none,
+  // The cooks who come in from this time on are left out.
+  cutoff: Int? = none,
+  // No plate may spoil before this time.
+  keeps_until: Int? = none,
+}
+
 pub fn Kitchen.new(evening: Evening, crew: [Person]) -> Kitchen {
   claim result.evening == evening
 
@@ -105,7 +117,8 @@ pub fn Plate.step_starts(self) -> List<Int> {
 
 fn finish_of(plates: [Plate]) -> Int { plates.map(plate => plate.ready).max() else 0 }
 
-fn Kitchen.try_plan(
+// Books the dishes to finish together. Returns none, and books nothing, if one has no timing.
+fn Kitchen.book_ticket(
   edit self,
   edit crew: [Person],
   booking: Size,

@@ -16,9 +16,15 @@ fn Rig.is_same_as(self, other: Rig) -> Bool {
     and @crew == other.crew
 }
 
+// The party will wait until long after the last cook has left.
+fn Rig.plan(edit self, names: [Text], now: Int, aim: Int) -> List<Plate>? {
+  limits = Limits { walk_out: clock(1000), last_pick_up: clock(1000) }
+  @kitchen.plan(edit @crew, 0, names, now, aim, limits)
+}
+
 // The ticket comes in at 19:00, and is wanted this many minutes later.
 fn Rig.order(edit self, names: Str, minutes: Int) -> List<Plate>? {
-  @kitchen.plan(edit @crew, 0, names.words().map(name => "{name}"), clock(19), clock(19, minutes))
+  @plan(names.words().map(name => "{name}"), clock(19), clock(19, minutes))
 }
 
 // Gives each plate's dish, and the minutes past 19:00 at which it starts and is ready.
@@ -223,7 +229,7 @@ test "a dish is made if any timing keeps it fresh, and is as near on time as any
     possible = rig.ready_times(dish, now)
     before = copy rig
 
-    plates = rig.kitchen.plan(edit rig.crew, 0, [dish.name], now, aim) else {
+    plates = rig.plan([dish.name], now, aim) else {
       expect possible.is_empty() and rig.is_same_as(before)
       continue
     }
@@ -263,7 +269,7 @@ fn check_pairs(seed: u32, most_steps: Int) {
     (one, other) = (menu[rng.below(4)], menu[rng.below(4)])
     now = rng.below(closing / 2)
     before = copy rig
-    if rig.kitchen.plan(edit rig.crew, 0, [one.name, other.name], now, now) is some(plates) {
+    if rig.plan([one.name, other.name], now, now) is some(plates) {
       expect plates.map(plate => plate.dish.name).sorted() == [one.name, other.name].sorted()
       continue
     }
@@ -280,7 +286,7 @@ test "in a tight kitchen, the hardiest dish only finishes early if it has to" (s
     names = List.filled_by(2 + rng.below(3), _ => menu[rng.below(4)].name)
     now = rng.below(closing / 2)
     aim = rng.below(closing)
-    plates = rig.kitchen.plan(edit rig.crew, 0, names, now, aim) else continue
+    plates = rig.plan(names, now, aim) else continue
     finish = max(aim, plates.map(plate => plate.ready).max() else panic("it has dishes"))
 
     // It's moved last. The others have had two rounds, and may have missed a slot that it left.

@@ -5,7 +5,7 @@
 
 import ./crew { Person, only_adds_cooking }
 import ./evening { Booking, Evening, House }
-import ./kitchen { Kitchen, Limits, Plate }
+import ./kitchen { Clearing, Kitchen, Limits, Plate }
 import ./visit {
   CourseResult, Ending, Remake, Seating, ServedPlate, Visit, course_delay, load_by_name, load_of,
 }
@@ -235,7 +235,7 @@ pub fn Party.order(
   edit kitchen: Kitchen,
   edit crew: [Person],
   time: Int,
-  reached: Int = 0,
+  reached: Int? = none,
 ) {
   require @stage is :choosing(until) and until <= time
   proved require kitchen.evening == @evening
@@ -253,13 +253,15 @@ fn Party.send_to_kitchen(
   edit crew: [Person],
   dishes: [Text],
   now: Int,
-  reached: Int = 0,
+  reached: Int? = none,
 ) {
   proved require kitchen.evening == @evening
   claim only_adds_cooking(old crew, crew)
   claim keeps_to_its_places(old self, old kitchen, self, kitchen)
 
   limits = Limits { ..@limits(now), reached }
+
+  // allow(slow-guard): It looks up each dish once, which is little beside planning it.
   match kitchen.plan(edit crew, @id, dishes, now, @due[@served.size] - @lead(), limits) {
     some(plates) => {
       for at, plate in plates {
@@ -291,7 +293,7 @@ fn Party.limits(self, now: Int) -> Limits {
   }
 
   back_at_pass = cleared + @walk + @house.dropping_off + @house.picking_up
-  Limits { ..limits, cleared, back_at_pass }
+  Limits { ..limits, clearing: Clearing { done: cleared, back_at_pass } }
 }
 
 // A waiter's tray is chosen as they set out, but a plate may be remade before they reach the pass.
@@ -504,7 +506,7 @@ pub fn Party.pass_time(
   edit kitchen: Kitchen,
   edit crew: [Person],
   now: Int,
-  reached: Int = 0,
+  reached: Int? = none,
 ) {
   proved require kitchen.evening == @evening
   claim only_adds_cooking(old crew, crew)

@@ -44,10 +44,12 @@ fn Kitchen.nearest_timing(
 ) -> List<Slot>? {
   claim if result is some(timing) { is_never_left_standing(dish, timing) }
 
-  ready_from = attempt.keeps_until - dish.hold_limit
   var slots = List<Slot>(), start = from
   for at, step in dish.steps {
-    if at == dish.steps.size - 1 { start = max(start, ready_from - step.length()) }
+    if at == dish.steps.size - 1 and attempt.keeps_until is some(time) {
+      start = max(start, time - dish.hold_limit - step.length())
+    }
+
     slots.push(try @station_for(step).nearest_slot(crew, step, start, direction, attempt))
     start += step.length()
   }
@@ -121,7 +123,9 @@ fn nearest(count: Size, from: Int, opening_of: fn(Size) -> Int?) -> (Size, Int)?
 
 // Returns the part of a cook's time that this attempt may use.
 fn Attempt.allows(self, cover: Cover) -> Cover? {
-  if cover.start < @cutoff { Cover { ..cover, start: max(cover.start, @cooks_from) } } else { none }
+  if @cutoff is some(cutoff) and cover.start >= cutoff { return none }
+  from = @cooks_from else return cover
+  Cover { ..cover, start: max(cover.start, from) }
 }
 
 fn Cover.opening(self, crew: [Person], from: Int, length: Int, direction: Direction) -> Int? {
