@@ -276,7 +276,7 @@ fn Floor.attend(edit self, waiter: Size, call: Call) {
     }
     :take_order => {
       time = @send(waiter, :take_order, call.id, spot, @house.ordering, @now)
-      @parties[call.id].order(edit @kitchen, edit @crew, time, @reach(call.id, time))
+      @parties[call.id].order(edit @kitchen, edit @crew, time, @soonest_pick_up(call.id, time))
     }
     :clear => @clear(waiter, call.id, spot)
     :bill => {

@@ -1,6 +1,6 @@
 // Plays a service, by jumping from each moment at which something changes to the next.
 
-part errands, invariants, rescues, rules
+part errands, invariants, orders, rescues, rules
 
 import ./crew {
   Person, are_same_people, gather, is_crew_for, is_steady, next_shift_change, waiters_on_shift,
@@ -184,22 +184,7 @@ fn Floor.update_parties(edit self) {
     @coming.pop_front()
   }
 
-  // A party that gives up has its cooking canceled, and nothing else ever frees a cook.
-  may_free_a_cook = @present.any(id => @parties[id].is_giving_up(@now))
-  for id in @present {
-    reached: Int? = if @parties[id].has_plate_that_spoils_at(@now) {
-      @reach(id, @now)
-    } else {
-      none
-    }
-
-    @parties[id].pass_time(edit @kitchen, edit @crew, @now, reached)
-  }
-
-  if may_free_a_cook {
-    for id in @present { @parties[id].ask_again(edit @kitchen, edit @crew, @now) }
-  }
-
+  @update_orders()
   @close_tables()
   @present.retain(id => not @parties[id].has_vacated(@now))
 }

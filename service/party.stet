@@ -229,13 +229,13 @@ pub fn Party.seat(edit self, seating: Seating, walk: Size) {
 // this long before it's due.
 fn Party.lead(self) -> Int { 2 * @walk + @house.picking_up + @house.serving }
 
-// `reached` is the soonest that a waiter could then pick up a plate, if that's known.
+// `reached` is the soonest that a waiter could then pick up a plate, if one is free.
 pub fn Party.order(
   edit self,
   edit kitchen: Kitchen,
   edit crew: [Person],
   time: Int,
-  reached: Int? = none,
+  reached: Int?,
 ) {
   require @stage is :choosing(until) and until <= time
   proved require kitchen.evening == @evening
@@ -244,7 +244,13 @@ pub fn Party.order(
 
   @attended_until = time
   @stage = :awaiting_food(time)
-  @send_to_kitchen(edit kitchen, edit crew, @booking.courses[0].dishes, time, reached)
+  @send_to_kitchen(
+    edit kitchen,
+    edit crew,
+    @booking.courses[0].dishes,
+    time,
+    @limits(time, reached),
+  )
 }
 
 fn Party.send_to_kitchen(
@@ -253,13 +259,11 @@ fn Party.send_to_kitchen(
   edit crew: [Person],
   dishes: [Text],
   now: Int,
-  reached: Int? = none,
+  limits: Limits,
 ) {
   proved require kitchen.evening == @evening
   claim only_adds_cooking(old crew, crew)
   claim keeps_to_its_places(old self, old kitchen, self, kitchen)
-
-  limits = Limits { ..@limits(now), reached }
 
   // allow(slow-guard): It looks up each dish once, which is little beside planning it.
   match kitchen.plan(edit crew, @id, dishes, now, @due[@served.size] - @lead(), limits) {
@@ -282,18 +286,28 @@ fn Party.send_to_kitchen(
   }
 }
 
-// What the kitchen has to allow for, if it's asked for plates of the next course at this time.
-fn Party.limits(self, now: Int) -> Limits {
-  walk_out = @due[@served.size] + @house.patience
-  limits = Limits { walk_out, last_pick_up: walk_out + @lead(), go_together: not @ticket.is_split }
-  cleared = match @stage {
+// What the kitchen has to allow for, if it's asked for plates of the next course at this time. Only
+// the floor can say when a plate could be `reached`, which it does for a first course or a remake.
+fn Party.limits(self, now: Int, reached: Int?) -> Limits {
+  walk_out = @patience_ends() else panic("a party that orders is waiting for a course")
+  Limits {
+    walk_out,
+    last_pick_up: walk_out + @lead(),
+    go_together: not @ticket.is_split,
+    clearing: @soonest_clearing(now),
+    reached,
+  }
+}
+
+// This is none if the next course is the first.
+fn Party.soonest_clearing(self, now: Int) -> Clearing? {
+  done = match @stage {
     :eating(until) => max(until, now) + @clearing_time()
     :awaiting_food(since) if not @cleared.is_empty() => since
-    else => return limits
+    else => return none
   }
 
-  back_at_pass = cleared + @walk + @house.dropping_off + @house.picking_up
-  Limits { ..limits, clearing: Clearing { done: cleared, back_at_pass } }
+  Clearing { done, back_at_pass: done + @walk + @house.dropping_off + @house.picking_up }
 }
 
 // A waiter's tray is chosen as they set out, but a plate may be remade before they reach the pass.
@@ -332,7 +346,8 @@ pub fn Party.ask_again(edit self, edit kitchen: Kitchen, edit crew: [Person], no
   dishes = replace(edit @ticket.refused, [])
 
   // A waiter may still be taking the order, or bringing the course before.
-  @send_to_kitchen(edit kitchen, edit crew, dishes, max(now, @ticket.asked))
+  time = max(now, @ticket.asked)
+  @send_to_kitchen(edit kitchen, edit crew, dishes, time, @limits(time, reached: none))
 }
 
 // Returns how many plates a waiter could take from the pass for this party at this time.
@@ -445,7 +460,13 @@ pub fn Party.serve(
   @ticket = Ticket {}
   if @booking.courses.get(course + 1) is some(next) {
     @due.push(eaten + @house.pause)
-    @send_to_kitchen(edit kitchen, edit crew, next.dishes, complete)
+    @send_to_kitchen(
+      edit kitchen,
+      edit crew,
+      next.dishes,
+      complete,
+      @limits(complete, reached: none),
+    )
   }
 }
 
@@ -499,30 +520,27 @@ pub fn Party.pay(edit self, time: Int) {
   @stage = :gone(Departure { time, ending: :finished })
 }
 
-// Does what happens with no waiter: the party gives up, or a plate spoils and is ordered again.
-// `reached` is the soonest that a waiter could pick up the new one, if that's known.
-pub fn Party.pass_time(
+pub fn Party.has_spoiled_plate(self, now: Int) -> Bool {
+  @ticket.plates.any(plate => plate.spoils() <= now)
+}
+
+// Bins the plates that have spoiled, and orders them again. `reached` is the soonest that a waiter
+// could pick up a new one, if one is free.
+pub fn Party.remake(
   edit self,
   edit kitchen: Kitchen,
   edit crew: [Person],
   now: Int,
-  reached: Int? = none,
+  reached: Int?,
 ) {
-  proved require kitchen.evening == @evening
+  proved require kitchen.evening == @evening and @has_spoiled_plate(now)
   claim only_adds_cooking(old crew, crew)
   claim keeps_to_its_places(old self, old kitchen, self, kitchen)
   claim @left() == (old self).left()
-    or ((old self).left() is none and @left() is some(time) and time >= now)
   claim if (old self).left() is not none { @vacated() == (old self).vacated() }
   claim every remake in @remakes { remake.binned == now or (old @remakes).has(remake) }
 
-  if @is_giving_up(now) {
-    @give_up(edit kitchen, edit crew, now)
-    return
-  }
-
   spoiled = @ticket.plates.filter(plate => plate.spoils() <= now)
-  if spoiled.is_empty() { return }
   @ticket.plates.retain(plate => plate.spoils() > now)
   @ticket.is_split = true
   prove every station: Text {
@@ -543,7 +561,8 @@ pub fn Party.pass_time(
     @remakes.push(binned_plate(plate, @served.size, now))
   }
 
-  @send_to_kitchen(edit kitchen, edit crew, spoiled.map(plate => plate.dish.name), now, reached)
+  dishes = spoiled.map(plate => plate.dish.name)
+  @send_to_kitchen(edit kitchen, edit crew, dishes, now, @limits(now, reached))
 }
 
 fn binned_plate(plate: Plate, course: Size, binned: Int) -> Remake {
@@ -556,6 +575,7 @@ fn binned_plate(plate: Plate, course: Size, binned: Int) -> Remake {
   }
 }
 
+// When it walks out, unless its next course has come. This is none once it has had the last.
 fn Party.patience_ends(self) -> Int? {
   if @stage is :gone(_) { return none }
   (try @due.get(@served.size)) + @house.patience
@@ -563,10 +583,12 @@ fn Party.patience_ends(self) -> Int? {
 
 pub fn Party.is_giving_up(self, now: Int) -> Bool { @patience_ends() is some(time) and time <= now }
 
-fn Party.give_up(edit self, edit kitchen: Kitchen, edit crew: [Person], now: Int) {
-  proved require @left() is none and @served.size < @booking.courses.size
+pub fn Party.give_up(edit self, edit kitchen: Kitchen, edit crew: [Person], now: Int) {
+  proved require @is_giving_up(now)
   claim only_adds_cooking(old crew, crew)
   claim keeps_to_its_places(old self, old kitchen, self, kitchen)
+  claim (old self).left() is none and @left() is some(time) and time >= now
+  claim @remakes == old @remakes
 
   kitchen.cancel_all(edit crew, @ticket.plates, now)
 

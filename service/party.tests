@@ -12,7 +12,7 @@ fn Rig.new(courses: [Str], shifts: [Shift] = [cook("Al"), cook("Bo")]) -> Rig {
   var rig = Rig { party: Party(evening, 0), kitchen: Kitchen(evening, crew), crew }
 
   rig.party.seat(Seating { time: clock(19), table: 0, waiter: 0 }, 0)
-  rig.party.order(edit rig.kitchen, edit rig.crew, clock(19, 5))
+  rig.party.order(edit rig.kitchen, edit rig.crew, clock(19, 5), reached: none)
   rig
 }
 
@@ -21,8 +21,16 @@ fn Rig.serve(edit self, minutes: Int, room: Int = 6) {
   @party.serve(edit @kitchen, edit @crew, room, clock(19, minutes), clock(19, minutes + 1))
 }
 
-fn Rig.wait_until(edit self, minutes: Int) {
-  @party.pass_time(edit @kitchen, edit @crew, clock(19, minutes))
+// A plate has spoiled by this many minutes past 19:00, and the party is still waiting.
+fn Rig.remake(edit self, minutes: Int) {
+  now = clock(19, minutes)
+  expect @party.has_spoiled_plate(now) and not @party.is_giving_up(now)
+  @party.remake(edit @kitchen, edit @crew, now, reached: none)
+}
+
+fn Rig.give_up(edit self, minutes: Int) {
+  expect @party.is_giving_up(clock(19, minutes))
+  @party.give_up(edit @kitchen, edit @crew, clock(19, minutes))
 }
 
 test "a meal goes from course to course, and then to the bill" {
@@ -72,7 +80,7 @@ test "a plate that's held too long is remade, and the rest don't wait for it" {
   expect rig.party.plates_to_go(clock(19, 24)) == 2
   expect rig.party.plates_to_go(clock(19, 24) + 1) == 1
 
-  rig.wait_until(24)
+  rig.remake(24)
   expect rig.party.remakes == [
     Remake {
       course: 0,
@@ -91,16 +99,16 @@ test "a plate that's held too long is remade, and the rest don't wait for it" {
 test "a party gives up, and every course that it missed counts as the worst delay" {
   var rig = Rig(["salad", "steak"], [])
   expect rig.party.next_event(clock(19, 5)) == clock(20, 5)
-  rig.wait_until(65)
+  rig.give_up(65)
   expect rig.party.visit().ending == :no_cook
   expect rig.party.visit().courses.map(course => course.delay) == [2700, 2700]
 }
 
 test "a course is never complete if a plate can't be remade" {
   var rig = Rig(["fish salad"], [cook("Al", clock(17), clock(19, 20))])
-  rig.wait_until(24)
+  rig.remake(24)
   rig.serve(25)
-  rig.wait_until(65)
+  rig.give_up(65)
   visit = rig.party.visit()
   expect visit.ending == :no_cook and visit.plates.size == 1 and visit.courses[0].served is none
 }
@@ -108,6 +116,6 @@ test "a course is never complete if a plate can't be remade" {
 test "the kitchen doesn't cook for a party that has left" {
   var rig = Rig(["steak"], [cook("Al", clock(21))])
   expect rig.crew[0].diary.tasks.size == 2
-  rig.wait_until(65)
+  rig.give_up(65)
   expect rig.party.visit().ending == :walked_out and rig.crew[0].diary.tasks.is_empty()
 }

@@ -76,20 +76,3 @@ fn Floor.rescues(self, until: Int) -> List<Rescue> {
 
   rescues
 }
-
-// Returns the soonest that anyone could pick up a plate that's ordered for a party at this time, so
-// that the kitchen doesn't make one that spoils during the walk. If every waiter is busy then, it
-// isn't the walk that's at fault, and the kitchen doesn't wait for them.
-fn Floor.reach(self, id: Size, ordered: Int) -> Int {
-  table = @parties[id].seating?.table else panic("a party that has ordered has a table")
-  var soonest = Int.max_value(), is_anyone_free = false
-  for waiter, state in @waiters {
-    has_table = @sections.waiters[table] == waiter
-    on_shift = if has_table { @now } else { @crew[waiter].next_waiting_time(@now) else continue }
-    free = max(on_shift, state.free_at)
-    soonest = min(soonest, free + @trip_to_pass(waiter))
-    if free <= ordered { is_anyone_free = true }
-  }
-
-  if is_anyone_free { soonest } else { ordered }
-}
