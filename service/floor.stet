@@ -8,7 +8,7 @@ import ./crew {
 import ./diary { Task, Work, one_at_a_time }
 import ./evening { Evening, House, Spot, Table }
 import ./kitchen { Kitchen }
-import ./party { Errand, Party }
+import ./party { Errand, Party, PickUpWindow }
 import ./seating { Stay, best_fit, choose_table, expected_stay, tables_needed }
 import ./sections { Handover, Sections, waiter_at }
 import ./visit { Seating, Visit, load_of }
@@ -105,7 +105,9 @@ pub fn run(evening: Evening) -> Service {
   var floor = Floor(evening)
   loop {
     floor.start_work()
-    floor.rescue_plates()
+
+    // Deciding on a rescue may play the service on, and then the clock jumps to where that stopped.
+    if floor.rescue_plates() is some(ahead) { floor = ahead }
     floor.advance(floor.next_event() else break)
   }
 
@@ -264,10 +266,6 @@ fn Floor.next_event(self) -> Int? {
     }
   }
 
-  var next = try times.filter(time => time > @now).min()
-  for rescue in @rescues(next) {
-    if rescue.set_out > @now { next = min(next, rescue.set_out) }
-  }
-
-  next
+  next = try times.filter(time => time > @now).min()
+  @next_rescue_time(next) else next
 }
