@@ -36,37 +36,6 @@ fn Floor.start_errands(edit self) {
   }
 }
 
-// Sends the waiter that a party asked for to seat it, if that's their next errand. Returns false if
-// there's no such party.
-fn Floor.seat_a_regular(edit self, calls: [Call]) -> Bool {
-  claim if (old self).is_staffed() { @is_staffed() }
-
-  for call in calls {
-    if call.errand != :seat { continue }
-    waiter = @asked_for(call.id) else continue
-    next = @next_errand(waiter, calls) else continue
-    if not @may_answer(waiter, call) { continue }
-
-    // A job at a table that's nobody's may yet go to a colleague, and leave the waiter idle.
-    if next == call or (@sections.waiters[next.table] is none and @is_contested(call, calls)) {
-      @attend(waiter, call)
-      return true
-    }
-  }
-
-  false
-}
-
-// Some waiter's next errand is to seat a later party at the same table.
-fn Floor.is_contested(self, call: Call, calls: [Call]) -> Bool {
-  for waiter in 0..@waiters.size {
-    rival = @next_errand(waiter, calls) else continue
-    if rival.table == call.table and (rival.since, rival.id) > (call.since, call.id) { return true }
-  }
-
-  false
-}
-
 // Returns which of their own jobs a waiter would start now, unless they're busy, or have food to
 // fetch or dirty plates to carry.
 fn Floor.next_errand(self, waiter: Size, calls: [Call]) -> Call? {
@@ -95,24 +64,6 @@ fn Floor.may_answer(self, waiter: Size, call: Call) -> Bool {
   }
 
   is_allowed and @has_time_for(waiter, call)
-}
-
-fn Floor.may_seat(self, waiter: Size, id: Size) -> Bool {
-  claim if result {
-    is_waiting(@rota, waiter, @now) and may_start_seating(@evening, @crew[waiter].name, id, @now)
-  }
-
-  if @asked_for(id) is some(asked) { return waiter == asked }
-  @crew[waiter].is_on_shift(:waiter, @now)
-}
-
-// Returns the waiter that a party asked for, if they're on a waiting shift.
-fn Floor.asked_for(self, id: Size) -> Size? {
-  name = @parties[id].booking.waiter
-
-  // The extra waiter who is tried for a need has no name either.
-  if name.is_empty() { return none }
-  @crew.find_where(person => person.name == name and person.is_on_shift(:waiter, @now))
 }
 
 // A waiter who also cooks may have dishes to start. An errand that was put off until after those
@@ -147,56 +98,6 @@ fn Floor.calls(self, time: Int) -> List<Call> {
   }
 
   calls
-}
-
-fn Floor.table_for(self, id: Size, free_tables: [Size], time: Int) -> Size? {
-  choose_table(@tables, free_tables, @parties[id].booking.guests, seats => {
-    tables_needed(@parties_due(seats, free_tables, @stay(id, time)), @tables_due_back(seats, time))
-  })
-}
-
-// The stay that's expected of a party, if a waiter can set out to seat it from this time on.
-fn Floor.stay(self, id: Size, time: Int) -> Stay {
-  booking = @parties[id].booking
-  start = max(time, booking.time)
-  Stay { start, end: start + expected_stay(booking, @house) }
-}
-
-// Lists the parties that will need a table of this size during another's meal. None is held for a
-// party that's waiting for its waiter.
-fn Floor.parties_due(self, seats: u16, free_tables: [Size], meal: Stay) -> List<Stay> {
-  var due = @present.filter(id => {
-    @best_fits[id] == seats
-      and @parties[id].seating is none
-      and not @is_waiting_for_waiter(id, free_tables)
-  })
-
-  for id in @coming {
-    if @parties[id].booking.time >= meal.end { break }
-    if @best_fits[id] == seats { due.push(id) }
-  }
-
-  due.map(id => @stay(id, meal.start))
-}
-
-// When the taken tables of this size should be free. One that's overdue isn't counted on.
-fn Floor.tables_due_back(self, seats: u16, time: Int) -> List<Int> {
-  var times = List<Int>()
-  for table, back in @due_back {
-    if @tables[table].seats == seats and @sections.is_taken[table] and back > time {
-      times.push(back)
-    }
-  }
-
-  times
-}
-
-// A table of the party's own size is free, but the waiter that it asked for can't seat it yet.
-fn Floor.is_waiting_for_waiter(self, id: Size, free_tables: [Size]) -> Bool {
-  waiter = @asked_for(id) else return false
-  table = free_tables.first_where(table => @tables[table].seats == @best_fits[id]) else return false
-  call = Call { id, errand: :seat, since: @parties[id].booking.time, table }
-  @waiters[waiter].free_at > @now or not @has_time_for(waiter, call)
 }
 
 // Starts on one of these calls, and may combine it with others. Returns false if there's nothing
@@ -269,7 +170,7 @@ fn Floor.attend(edit self, waiter: Size, call: Call) {
   spot = @tables[call.table].spot
   match call.errand {
     :seat => {
-      @due_back[call.table] = @stay(call.id, @now).end
+      @expect_table_back(call.table, call.id)
       time = @send(waiter, :seat, call.id, spot, @house.seating, @now)
       @sections.open(call.table, call.id, waiter)
       @parties[call.id].seat(Seating { time, table: call.table, waiter }, spot.walk_to(pass))

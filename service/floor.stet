@@ -1,15 +1,15 @@
 // Plays a service, by jumping from each moment at which something changes to the next.
 
-part errands, invariants, orders, rescues, rules
+part errands, forecast, invariants, orders, requests, rescues, rules
 
 import ./crew {
   Person, are_same_people, gather, is_crew_for, is_steady, next_shift_change, waiters_on_shift,
 }
 import ./diary { Task, Work, one_at_a_time }
-import ./evening { Evening, House, Spot, Table }
+import ./evening { Booking, Evening, House, Spot, Table }
 import ./kitchen { Kitchen }
 import ./party { Errand, Party, PickUpWindow }
-import ./seating { Stay, best_fit, choose_table, expected_stay, tables_needed }
+import ./seating { best_fit, choose_table }
 import ./sections { Handover, Sections, waiter_at }
 import ./visit { Seating, Visit, load_of }
 
@@ -42,10 +42,7 @@ type Floor {
   // One for each of the crew, since a cook may have a later shift as a waiter.
   waiters: List<Waiter>,
   parties: List<Party>,
-  // The size of table that suits each party best.
-  best_fits: List<u16>,
-  // When each table that's taken would be free again, if nothing were late for its party.
-  due_back: List<Int>,
+  forecast: Forecast,
   // The parties that are still to come, and those that are at the door or a table, or whose plates
   // still are. Both are in the order of their booked times.
   coming: Deque<Size>,
@@ -171,8 +168,7 @@ fn Floor.new(evening: Evening) -> Floor {
     waiters: List.filled(crew.size, Waiter {}),
     crew,
     parties: ids.map(id => Party(evening, id)),
-    best_fits: bookings.map(booking => best_fit(evening.tables, booking.guests)),
-    due_back: List.filled(evening.tables.size, 0),
+    forecast: Forecast(evening),
     coming: Deque.of(ids.sorted_by(id => bookings[id].time)),
   }
 }

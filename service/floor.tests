@@ -1,5 +1,5 @@
 import ./bistro { bistro, clock, cook, party, waiter }
-import ./evening { Booking, Shift, Station }
+import ./evening { Shift, Station }
 import ./validation { validate }
 
 // Plays the bistro with these waiters, and with more cooks than it needs.
@@ -38,6 +38,8 @@ test "a couple only gets the big table if no big party is due" {
   expect (service.visits[2].seating?.table == 2) == (big_time == clock(21))
   expect service.visits[3].seating?.table == 2
 }
+
+expect expected_stay(party(clock(19), 2, ["salad", "steak"]), House {}) == 62 * 60
 
 test "new parties are shared among the waiters" {
   bookings = [party(clock(19), 2, ["salad"]), party(clock(19, 3), 2, ["salad"])]

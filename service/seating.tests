@@ -1,5 +1,3 @@
-import ./bistro { clock, party }
-
 fn room() -> List<Table> {
   [6, 4, 2, 4].map(seats => Table { name: "", seats: u16(seats) })
 }
@@ -19,5 +17,3 @@ test "a larger table is kept for a party that needs it" {
 test "a table of the right size goes to whoever comes first" {
   expect choose_table(room(), [1], 3, _ => 5) == 1
 }
-
-expect expected_stay(party(clock(19), 2, ["salad", "steak"]), House {}) == 62 * 60

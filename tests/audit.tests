@@ -8,8 +8,8 @@ import ./evenings {
 import /service/bistro { is_at_station }
 import /service/diary { Task, Work }
 import /service/evening { Dish, Evening, House, Spot, Step }
-import /service/floor { Service, run }
-import /service/seating { best_fit, expected_stay }
+import /service/floor { Service, expected_stay, run }
+import /service/seating { best_fit }
 import /service/totals { Totals, add_up }
 import /service/validation { validate }
 import /service/visit { ServedPlate, Visit }
