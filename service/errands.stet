@@ -5,8 +5,10 @@ part of floor
 // A party that's waiting for a waiter, or that has left plates for one to clear.
 type Call { id: Size, errand: Errand, since: Int, table: Size }
 
-// Food comes first, since it's cooling. Then it's whoever has waited longest, allowing for the
-// walk.
+// A waiter with dirty plates has to see to those, by clearing another table or dropping them off.
+type Choice = see_to_dirty_plates | run_food(Call) | attend(Call)
+
+// Gives each free waiter an errand, if there's one for them.
 fn Floor.start_errands(edit self) {
   claim if (old self).is_staffed() { @is_staffed() }
 
@@ -34,16 +36,6 @@ fn Floor.start_errands(edit self) {
       if @start_errand(waiter, open) { calls = @calls(@now) }
     }
   }
-}
-
-// Returns which of their own jobs a waiter would start now, unless they're busy, or have food to
-// fetch or dirty plates to carry.
-fn Floor.next_errand(self, waiter: Size, calls: [Call]) -> Call? {
-  if @waiters[waiter].free_at > @now or @waiters[waiter].dirty_plates > 0 { return none }
-  own = calls.filter(call => @may_answer(waiter, call) and @is_own(waiter, call))
-  picked_up = @pick_up_time(waiter)
-  if own.any(call => @parties[call.id].plates_to_go(picked_up) > 0) { return none }
-  @longest_waiting(waiter, own)
 }
 
 // Seating a party, and clearing up after one, are at tables that are nobody's, and so are every
@@ -106,24 +98,36 @@ fn Floor.start_errand(edit self, waiter: Size, calls: [Call]) -> Bool {
   proved require every call in calls { @is_fit_to_seat(waiter, call) }
   claim if (old self).is_staffed() { @is_staffed() }
 
-  if @waiters[waiter].dirty_plates > 0 {
-    is_food_waiting = calls.any(call => call.errand == :serve)
-    if is_food_waiting or not @clear_another(waiter) { @drop_off(waiter) }
-    return true
+  choice = @choose(waiter, calls) else return false
+  match choice {
+    :see_to_dirty_plates => {
+      is_food_waiting = calls.any(call => call.errand == :serve)
+      if is_food_waiting or not @clear_another(waiter) { @drop_off(waiter) }
+    }
+    :run_food(call) => @run_food(waiter, call)
+    :attend(call) => @attend(waiter, call)
   }
 
-  if @run_food(waiter, calls) { return true }
-
-  call = @longest_waiting(waiter, calls) else return false
-  @attend(waiter, call)
   true
 }
 
-// Of the calls that aren't for food, returns the one that has waited longest, allowing for the
-// walk.
-fn Floor.longest_waiting(self, waiter: Size, calls: [Call]) -> Call? {
-  open = calls.filter(call => call.errand != :serve)
-  open.min_by(call => call.since + @walk(waiter, call.table))
+// Returns what a free waiter would do about these calls. Once their hands are empty, food comes
+// first, since it's cooling. Then it's whoever has waited longest, allowing for the walk.
+fn Floor.choose(self, waiter: Size, calls: [Call]) -> Choice? {
+  claim if result is some(:attend(call)) { calls.has(call) }
+
+  if @waiters[waiter].dirty_plates > 0 { return :see_to_dirty_plates }
+  if @food_to_fetch(waiter, calls) is some(call) { return :run_food(call) }
+
+  others = calls.filter(call => call.errand != :serve)
+  :attend(try others.min_by(call => call.since + @walk(waiter, call.table)))
+}
+
+// Returns the call for the food that has waited longest, of any that would still be good when the
+// waiter got to the pass.
+fn Floor.food_to_fetch(self, waiter: Size, calls: [Call]) -> Call? {
+  picked_up = @pick_up_time(waiter)
+  calls.filter(call => @parties[call.id].plates_to_go(picked_up) > 0).min_by(call => call.since)
 }
 
 // Clears the nearest table whose plates fit on the tray. Returns false if there's none.
@@ -211,13 +215,10 @@ fn Floor.pick_up_time(self, waiter: Size) -> Int {
   @crew[waiter].diary.opening_after(@now, length) + length
 }
 
-// Fetches the food that has waited longest, and fills the tray with other tables' if all that's
-// ready for them fits. Returns false if there's none that would still be good when the waiter got
-// to the pass.
-fn Floor.run_food(edit self, waiter: Size, calls: [Call]) -> Bool {
+// Fetches one table's food, and fills the tray with other tables' if all that's ready for them
+// fits.
+fn Floor.run_food(edit self, waiter: Size, first: Call) {
   picked_up = @pick_up_time(waiter)
-  hungry = calls.filter(call => @parties[call.id].plates_to_go(picked_up) > 0)
-  first = hungry.min_by(call => call.since) else return false
   _ = @send(waiter, :pick_up, first.id, pass, @house.picking_up, @now)
 
   // This includes food that comes up while the waiter is on the way.
@@ -233,6 +234,4 @@ fn Floor.run_food(edit self, waiter: Size, calls: [Call]) -> Bool {
     @parties[call.id].serve(edit @kitchen, edit @crew, room, picked_up, served)
     room -= min(plates, room)
   }
-
-  true
 }

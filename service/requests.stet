@@ -28,7 +28,7 @@ fn Floor.seat_a_regular(edit self, calls: [Call]) -> Bool {
   for call in calls {
     if call.errand != :seat { continue }
     waiter = @asked_for(call.id) else continue
-    next = @next_errand(waiter, calls) else continue
+    next = @next_own_job(waiter, calls) else continue
     if not @may_answer(waiter, call) { continue }
 
     // A job at a table that's nobody's may yet go to a colleague, and leave the waiter idle.
@@ -44,11 +44,19 @@ fn Floor.seat_a_regular(edit self, calls: [Call]) -> Bool {
 // Some waiter's next errand is to seat a later party at the same table.
 fn Floor.is_contested(self, call: Call, calls: [Call]) -> Bool {
   for waiter in 0..@waiters.size {
-    rival = @next_errand(waiter, calls) else continue
+    rival = @next_own_job(waiter, calls) else continue
     if rival.table == call.table and (rival.since, rival.id) > (call.since, call.id) { return true }
   }
 
   false
+}
+
+// Returns the job of their own that a waiter would go to now, unless they're busy, or have food to
+// fetch or dirty plates to carry.
+fn Floor.next_own_job(self, waiter: Size, calls: [Call]) -> Call? {
+  if @waiters[waiter].free_at > @now { return none }
+  own = calls.filter(call => @may_answer(waiter, call) and @is_own(waiter, call))
+  if @choose(waiter, own) is some(:attend(call)) { call } else { none }
 }
 
 // A table of this size is free, but the waiter that the party asked for can't seat it yet. No table

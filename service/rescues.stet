@@ -24,7 +24,9 @@ fn Floor.rescue_plates(edit self) -> Floor? {
 
     rescue = rescues.min_by(each => (each.call.id != lost, not @is_own(each.waiter, each.call)))
       else panic("there's a rescue")
-    if not @run_food(rescue.waiter, [rescue.call]) { panic("a rescue is in time for its plate") }
+    call =
+      @food_to_fetch(rescue.waiter, [rescue.call]) else panic("a rescue is in time for its plate")
+    @run_food(rescue.waiter, call)
   }
 }
 
