@@ -1,4 +1,4 @@
-// What a free waiter does next.
+// Chooses what a free waiter does next. trips.stet carries it out.
 
 part of floor
 
@@ -56,23 +56,6 @@ fn Floor.may_answer(self, waiter: Size, call: Call) -> Bool {
   }
 
   is_allowed and @has_time_for(waiter, call)
-}
-
-// A waiter who also cooks may have dishes to start. An errand that was put off until after those
-// would keep the table waiting, even once it had passed to a colleague.
-fn Floor.has_time_for(self, waiter: Size, call: Call) -> Bool {
-  state = @waiters[waiter]
-  spot = @tables[call.table].spot
-  length = match call.errand {
-    :seat => state.spot.walk_to(spot) + @house.seating
-    :take_order => state.spot.walk_to(spot) + @house.ordering
-    :serve => state.spot.walk_to(pass) + @house.picking_up + pass.walk_to(spot) + @house.serving
-    :clear => state.spot.walk_to(spot) + @parties[call.id].clearing_time()
-    :bill => state.spot.walk_to(spot) + @house.billing
-  }
-
-  from = max(@now, state.free_at)
-  @crew[waiter].diary.opening_after(from, length) == from
 }
 
 fn Floor.has_work_left(self, waiter: Size) -> Bool {
@@ -138,100 +121,4 @@ fn Floor.clear_another(edit self, waiter: Size) -> Bool {
   call = fitting.min_by(call => @walk(waiter, call.table)) else return false
   @attend(waiter, call)
   true
-}
-
-fn Floor.walk(self, waiter: Size, table: Size) -> Size {
-  @waiters[waiter].spot.walk_to(@tables[table].spot)
-}
-
-// Sends a waiter to a spot to do something there, as soon as they can, and returns when it's done.
-fn Floor.send(
-  edit self,
-  waiter: Size,
-  work: Work,
-  id: Size,
-  spot: Spot,
-  length: Int,
-  earliest: Int,
-) -> Int {
-  proved require if work == :seat {
-    earliest == @now and @can_start_seating(waiter, id, spot, length)
-  }
-
-  edit state = @waiters[waiter]
-  from = max(earliest, state.free_at)
-  task = @crew[waiter].diary.book(work, id, from, state.spot.walk_to(spot) + length)
-  state.free_at = task.end
-  state.spot = spot
-  state.last_booking = id
-  task.end
-}
-
-fn Floor.attend(edit self, waiter: Size, call: Call) {
-  proved require @is_fit_to_seat(waiter, call)
-  claim if (old self).is_staffed() { @is_staffed() }
-
-  spot = @tables[call.table].spot
-  match call.errand {
-    :seat => {
-      @expect_table_back(call.table, call.id)
-      time = @send(waiter, :seat, call.id, spot, @house.seating, @now)
-      @sections.open(call.table, call.id, waiter)
-      @parties[call.id].seat(Seating { time, table: call.table, waiter }, spot.walk_to(pass))
-    }
-    :take_order => {
-      time = @send(waiter, :take_order, call.id, spot, @house.ordering, @now)
-      @parties[call.id].order(edit @kitchen, edit @crew, time, @soonest_pick_up(call.id, time))
-    }
-    :clear => @clear(waiter, call.id, spot)
-    :bill => {
-      time = @send(waiter, :bill, call.id, spot, @house.billing, @now)
-      @parties[call.id].pay(time)
-    }
-    :serve => panic("food is fetched from the pass")
-  }
-}
-
-fn Floor.clear(edit self, waiter: Size, id: Size, spot: Spot) {
-  time = @send(waiter, :clear, id, spot, @parties[id].clearing_time(), @now)
-  @waiters[waiter].dirty_plates += @parties[id].plates_to_clear()
-    - @parties[id].extra_trips() * @house.tray
-  @parties[id].clear(time)
-}
-
-fn Floor.drop_off(edit self, waiter: Size) {
-  _ = @send(waiter, :drop_off, @waiters[waiter].last_booking, pass, @house.dropping_off, @now)
-  @waiters[waiter].dirty_plates = 0
-}
-
-// How long it takes a waiter to walk to the pass and pick up.
-fn Floor.trip_to_pass(self, waiter: Size) -> Int {
-  @waiters[waiter].spot.walk_to(pass) + @house.picking_up
-}
-
-// When a waiter who set out for the pass now would have picked up.
-fn Floor.pick_up_time(self, waiter: Size) -> Int {
-  length = @trip_to_pass(waiter)
-  @crew[waiter].diary.opening_after(@now, length) + length
-}
-
-// Fetches one table's food, and fills the tray with other tables' if all that's ready for them
-// fits.
-fn Floor.run_food(edit self, waiter: Size, first: Call) {
-  picked_up = @pick_up_time(waiter)
-  _ = @send(waiter, :pick_up, first.id, pass, @house.picking_up, @now)
-
-  // This includes food that comes up while the waiter is on the way.
-  others = @calls(picked_up).filter(call => call.id != first.id)
-
-  var room = Int(@house.tray)
-  for call in [first] + others.sorted_by(call => call.since) {
-    plates = @parties[call.id].plates_to_go(picked_up)
-    if plates == 0 { continue }
-    if call.id != first.id and (plates > room or not @may_answer(waiter, call)) { continue }
-
-    served = @send(waiter, :serve, call.id, @tables[call.table].spot, @house.serving, picked_up)
-    @parties[call.id].serve(edit @kitchen, edit @crew, room, picked_up, served)
-    room -= min(plates, room)
-  }
 }

@@ -1,6 +1,6 @@
 // Plays a service, by jumping from each moment at which something changes to the next.
 
-part errands, forecast, invariants, orders, requests, rescues, rules
+part errands, forecast, invariants, orders, requests, rescues, rules, trips
 
 import ./crew {
   Person, are_same_people, gather, is_crew_for, is_steady, next_shift_change, waiters_on_shift,

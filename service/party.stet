@@ -489,7 +489,10 @@ pub fn Party.plates_to_clear(self) -> Size {
 }
 
 // A table with more plates than a tray holds takes extra trips to the pass and back.
-pub fn Party.extra_trips(self) -> Int { (@plates_to_clear() - 1) / @house.tray }
+fn Party.extra_trips(self) -> Int { (@plates_to_clear() - 1) / @house.tray }
+
+// The waiter is still holding these once the table is clear.
+pub fn Party.plates_on_last_tray(self) -> Int { @plates_to_clear() - @extra_trips() * @house.tray }
 
 pub fn Party.clearing_time(self) -> Int {
   trip = 2 * @walk + @house.dropping_off + @house.clearing
