@@ -2,6 +2,11 @@
 //
 // An errand is recorded as soon as a waiter sets out on it, with the time at which it will be done.
 // So the times here may still be in the future.
+//
+// This file has the party's stages. ticket.stet has its plates while they're with the kitchen, and
+// trays.stet once a waiter comes for them.
+
+part ticket, trays
 
 import ./crew { Person, only_adds_cooking }
 import ./evening { Booking, Evening, House }
@@ -107,77 +112,16 @@ type Stage =
 
 data Departure { time: Int, ending: Ending }
 
-// A plate that a waiter has brought, or has set out for.
-type Delivery { plate: Plate, course: Size, picked_up: Int, served: Int }
-
-// The plates of the next course that are cooking or waiting at the pass.
-type Ticket {
-  plates: List<Plate> = [],
-  // When the last of them is ready. That may be one that a waiter has already set out for.
-  all_ready: Int = 0,
-  // Once a plate has been remade, the rest go out as they're ready. Otherwise they would spoil
-  // while they waited for it, and the course might never be served.
-  is_split: Bool = false,
-  // The dishes that the kitchen had no cook for, and when it was last asked.
-  refused: List<Text> = [],
-  asked: Int = 0,
-}
-
 pub type Errand = seat | take_order | serve | clear | bill
 
 // What a party needs from a waiter next, and from when.
 pub data Want { errand: Errand, since: Int }
-
-// The times between which a pick-up saves a plate, and when that plate spoils.
-pub data PickUpWindow { from: Int, until: Int, spoils: Int }
 
 pub fn Party.new(evening: Evening, id: Size) -> Party {
   booking = evening.bookings[id]
   if booking.courses.is_empty() { panic("a booking with no courses is refused") }
   due = Int(booking.time) + evening.house.first_course
   Party { evening: proof_only(evening), id, booking, house: evening.house, due: [due] }
-}
-
-spec fn is_good(plate: Plate, time: Int) -> Bool { plate.ready <= time <= good_until(plate) }
-
-spec fn good_until(plate: Plate) -> Int { plate.ready + plate.dish.hold_limit }
-
-// If another plate of its course could have gone with it, that one spoils no sooner.
-spec fn Delivery.is_due_before(self, other: Plate, course: Int) -> Bool {
-  if @course == course and is_good(other, @picked_up) { good_until(@plate) <= good_until(other) }
-}
-
-spec fn are_soonest_first(deliveries: [Delivery]) -> Bool {
-  every at, delivery in deliveries {
-    every later, other in deliveries {
-      if at < later and delivery.picked_up < other.picked_up {
-        delivery.is_due_before(other.plate, other.course)
-      }
-    }
-  }
-}
-
-// How many of a station's places this party's plates fill at a time.
-pub spec fn Party.load(self, station: Text, time: Int) -> Int {
-  load_of([], @remakes, @evening.menu, station, time)
-    + @deliveries.sum(delivery => delivery.plate.load(station, time))
-    + @ticket.plates.sum(plate => plate.load(station, time))
-}
-
-// Any places that a change gives to the party's plates were booked for them, and it frees no
-// others.
-spec fn keeps_to_its_places(
-  was: Party,
-  kitchen_was: Kitchen,
-  party: Party,
-  kitchen: Kitchen,
-) -> Bool {
-  every station: Text {
-    every time: Int {
-      party.load(station, time) - was.load(station, time)
-        <= kitchen.load(station, time) - kitchen_was.load(station, time)
-    }
-  }
 }
 
 pub fn Party.want(self) -> Want? {
@@ -193,13 +137,6 @@ pub fn Party.want(self) -> Want? {
 }
 
 fn Party.has_leftovers(self) -> Bool { @leftovers_cleared is none and @plates_to_clear() > 0 }
-
-fn Ticket.lacks_cook(self) -> Bool { not @refused.is_empty() }
-
-fn Ticket.ready(self) -> Int? {
-  if @plates.is_empty() { return none }
-  if @is_split { @plates.map(plate => plate.ready).min() } else { @all_ready }
-}
 
 pub fn Party.left(self) -> Int? {
   if @stage is :gone(departure) { departure.time } else { none }
@@ -225,10 +162,6 @@ pub fn Party.seat(edit self, seating: Seating, walk: Size) {
   @walk = walk
 }
 
-// How long a waiter at its table takes to fetch a tray. The kitchen aims to have a course ready
-// this long before it's due.
-fn Party.lead(self) -> Int { 2 * @walk + @house.picking_up + @house.serving }
-
 // `reached` is the soonest that a waiter could then pick up a plate, if one is free.
 pub fn Party.order(
   edit self,
@@ -251,166 +184,6 @@ pub fn Party.order(
     time,
     @limits(time, reached),
   )
-}
-
-fn Party.send_to_kitchen(
-  edit self,
-  edit kitchen: Kitchen,
-  edit crew: [Person],
-  dishes: [Text],
-  now: Int,
-  limits: Limits,
-) {
-  proved require kitchen.evening == @evening
-  claim only_adds_cooking(old crew, crew)
-  claim keeps_to_its_places(old self, old kitchen, self, kitchen)
-
-  // allow(slow-guard): It looks up each dish once, which is little beside planning it.
-  match kitchen.plan(edit crew, @id, dishes, now, @due[@served.size] - @lead(), limits) {
-    some(plates) => {
-      for at, plate in plates {
-        invariant every station: Text {
-          every time: Int {
-            @load(station, time)
-              == (old self).load(station, time) + plates[..at].sum(each => each.load(station, time))
-          }
-        }
-
-        @add_to_ticket(plate)
-      }
-    }
-    none => {
-      @ticket.refused.extend(dishes)
-      @ticket.asked = now
-    }
-  }
-}
-
-// What the kitchen has to allow for, if it's asked for plates of the next course at this time. Only
-// the floor can say when a plate could be `reached`, which it does for a first course or a remake.
-fn Party.limits(self, now: Int, reached: Int?) -> Limits {
-  walk_out = @patience_ends() else panic("a party that orders is waiting for a course")
-  Limits {
-    walk_out,
-    last_pick_up: walk_out + @lead(),
-    go_together: not @ticket.is_split,
-    clearing: @soonest_clearing(now),
-    reached,
-  }
-}
-
-// This is none if the next course is the first.
-fn Party.soonest_clearing(self, now: Int) -> Clearing? {
-  done = match @stage {
-    :eating(until) => max(until, now) + @clearing_time()
-    :awaiting_food(since) if not @cleared.is_empty() => since
-    else => return none
-  }
-
-  Clearing { done, back_at_pass: done + @walk + @house.dropping_off + @house.picking_up }
-}
-
-// A waiter's tray is chosen as they set out, but a plate may be remade before they reach the pass.
-// It then takes the place of one that keeps longer, which waits for the next trip instead.
-fn Party.add_to_ticket(edit self, take plate: Plate) {
-  proved require @evening.menu.has(plate.dish)
-  claim every station: Text {
-    every time: Int {
-      @load(station, time) == (old self).load(station, time) + plate.load(station, time)
-    }
-  }
-
-  @ticket.all_ready = max(@ticket.all_ready, plate.ready)
-
-  var waiting = plate
-  while @deliveries.find_where(each => each.passes_over(waiting, @served.size)) is some(at) {
-    swap(edit waiting, edit @deliveries[at].plate)
-  }
-
-  @ticket.plates.push(waiting)
-}
-
-// Another plate of this course could go in its place, and spoils sooner.
-fn Delivery.passes_over(self, other: Plate, course: Size) -> Bool {
-  @course == course and can_go(other, @picked_up) and other.spoils() < @plate.spoils()
-}
-
-// Sends the kitchen any dishes that it had no cook for, now that it may have.
-pub fn Party.ask_again(edit self, edit kitchen: Kitchen, edit crew: [Person], now: Int) {
-  proved require kitchen.evening == @evening
-  claim only_adds_cooking(old crew, crew)
-  claim keeps_to_its_places(old self, old kitchen, self, kitchen)
-  claim @vacated() == (old self).vacated()
-
-  if not @ticket.lacks_cook() { return }
-  dishes = replace(edit @ticket.refused, [])
-
-  // A waiter may still be taking the order, or bringing the course before.
-  time = max(now, @ticket.asked)
-  @send_to_kitchen(edit kitchen, edit crew, dishes, time, @limits(time, reached: none))
-}
-
-// Returns how many plates a waiter could take from the pass for this party at this time.
-pub fn Party.plates_to_go(self, time: Int) -> Int {
-  if not @can_be_served(time) { return 0 }
-  @ticket.plates.count(plate => can_go(plate, time))
-}
-
-fn Party.can_be_served(self, time: Int) -> Bool {
-  @want() is some(want) and want.errand == :serve and want.since <= time
-}
-
-// Each plate that can go before it spoils or the party gives up has a window. One that won't fit on
-// the first tray has another too, for that first pick-up, if one waiter is to come back for it.
-pub fn Party.pick_up_windows(self) -> List<PickUpWindow> {
-  :awaiting_food(since) = @stage else return []
-
-  var windows = List<PickUpWindow>(), plates_ahead = 0
-  for (spoils, ready) in @ticket.plates.map(plate => (plate.spoils(), plate.ready)).sorted() {
-    from = max(since, if @ticket.is_split { ready } else { @ticket.all_ready })
-    if spoils < from or @is_giving_up(from) { continue }
-
-    // It isn't the walk that spoils a dish which keeps for less time than picking it up takes.
-    if spoils - ready < @house.picking_up { continue }
-    windows.push(PickUpWindow { from, until: spoils, spoils })
-
-    trips = plates_ahead / @house.tray
-    if trips > 0 {
-      windows.push(PickUpWindow { from, until: spoils - trips * @lead(), spoils })
-    }
-
-    plates_ahead += 1
-  }
-
-  windows
-}
-
-pub fn Party.has_plate_that_spoils_at(self, time: Int) -> Bool {
-  @ticket.plates.any(plate => plate.spoils() == time)
-}
-
-fn can_go(plate: Plate, time: Int) -> Bool { plate.ready <= time <= plate.spoils() }
-
-// Returns the position of the next plate for a tray. Those that spoil soonest go first if some will
-// be left behind, and otherwise, or in a tie, they go in the kitchen's order.
-fn Ticket.next_to_go(self, time: Int, is_tray_short: Bool) -> Size? {
-  claim (result is none) == every plate in @plates { not is_good(plate, time) }
-  claim if result is some(at) { at < @plates.size and is_good(@plates[at], time) }
-  claim if is_tray_short and result is some(at) {
-    every plate in @plates {
-      if is_good(plate, time) { good_until(@plates[at]) <= good_until(plate) }
-    }
-  }
-
-  var next: Size? = none
-  for at, plate in @plates {
-    if not can_go(plate, time) { continue }
-    if not is_tray_short { return at }
-    if next is some(other) and @plates[other].spoils() <= plate.spoils() { continue }
-    next = at
-  }
-
-  next
 }
 
 // Brings up to `room` of the plates that can go. If that completes the course, the kitchen is told
@@ -470,35 +243,6 @@ pub fn Party.serve(
   }
 }
 
-fn Delivery.served_plate(self) -> ServedPlate {
-  ServedPlate {
-    course: @course,
-    dish: @plate.dish.name,
-    step_starts: @plate.step_starts(),
-    ready: @plate.ready,
-    spoils: @plate.spoils(),
-    picked_up: @picked_up,
-    served: @served,
-    has_cooled: @plate.dish.stays_hot is some(limit) and @served - @plate.ready > limit,
-  }
-}
-
-// A party that has walked out may have had only part of the course.
-pub fn Party.plates_to_clear(self) -> Size {
-  @deliveries.count(delivery => delivery.course == @cleared.size)
-}
-
-// A table with more plates than a tray holds takes extra trips to the pass and back.
-fn Party.extra_trips(self) -> Int { (@plates_to_clear() - 1) / @house.tray }
-
-// The waiter is still holding these once the table is clear.
-pub fn Party.plates_on_last_tray(self) -> Int { @plates_to_clear() - @extra_trips() * @house.tray }
-
-pub fn Party.clearing_time(self) -> Int {
-  trip = 2 * @walk + @house.dropping_off + @house.clearing
-  @house.clearing + @extra_trips() * trip
-}
-
 pub fn Party.clear(edit self, time: Int) {
   require match @stage {
     :eating(until) => until <= time
@@ -521,61 +265,6 @@ pub fn Party.pay(edit self, time: Int) {
   require @stage is :awaiting_bill(since) and since <= time
 
   @stage = :gone(Departure { time, ending: :finished })
-}
-
-pub fn Party.has_spoiled_plate(self, now: Int) -> Bool {
-  @ticket.plates.any(plate => plate.spoils() <= now)
-}
-
-// Bins the plates that have spoiled, and orders them again. `reached` is the soonest that a waiter
-// could pick up a new one, if one is free.
-pub fn Party.remake(
-  edit self,
-  edit kitchen: Kitchen,
-  edit crew: [Person],
-  now: Int,
-  reached: Int?,
-) {
-  proved require kitchen.evening == @evening and @has_spoiled_plate(now)
-  claim only_adds_cooking(old crew, crew)
-  claim keeps_to_its_places(old self, old kitchen, self, kitchen)
-  claim @left() == (old self).left()
-  claim if (old self).left() is not none { @vacated() == (old self).vacated() }
-  claim every remake in @remakes { remake.binned == now or (old @remakes).has(remake) }
-
-  spoiled = @ticket.plates.filter(plate => plate.spoils() <= now)
-  @ticket.plates.retain(plate => plate.spoils() > now)
-  @ticket.is_split = true
-  prove every station: Text {
-    every time: Int {
-      @load(station, time) + spoiled.sum(plate => plate.load(station, time))
-        == (old self).load(station, time)
-    }
-  }
-
-  for at, plate in spoiled {
-    invariant every station: Text {
-      every time: Int {
-        @load(station, time) + spoiled[at..].sum(each => each.load(station, time))
-          == (old self).load(station, time)
-      }
-    }
-
-    @remakes.push(binned_plate(plate, @served.size, now))
-  }
-
-  dishes = spoiled.map(plate => plate.dish.name)
-  @send_to_kitchen(edit kitchen, edit crew, dishes, now, @limits(now, reached))
-}
-
-fn binned_plate(plate: Plate, course: Size, binned: Int) -> Remake {
-  Remake {
-    course,
-    dish: plate.dish.name,
-    step_starts: plate.step_starts(),
-    ready: plate.ready,
-    binned,
-  }
 }
 
 // When it walks out, unless its next course has come. This is none once it has had the last.
