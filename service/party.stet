@@ -124,6 +124,13 @@ pub fn Party.new(evening: Evening, id: Size) -> Party {
   Party { evening: proof_only(evening), id, booking, house: evening.house, due: [due] }
 }
 
+// The course that the party is to be served next, which is the one that the kitchen has. It's one
+// ahead of the course on the table, from when that has all been served until it's cleared.
+fn Party.next_course(self) -> Size { @served.size }
+
+// The course that any plates on its table belong to, which is the one to be cleared next.
+fn Party.course_on_table(self) -> Size { @cleared.size }
+
 pub fn Party.want(self) -> Want? {
   match @stage {
     :expected => Want { errand: :seat, since: @booking.time }
@@ -177,13 +184,8 @@ pub fn Party.order(
 
   @attended_until = time
   @stage = :awaiting_food(time)
-  @send_to_kitchen(
-    edit kitchen,
-    edit crew,
-    @booking.courses[0].dishes,
-    time,
-    @limits(time, reached),
-  )
+  limits = @limits(time, reached)
+  @send_to_kitchen(edit kitchen, edit crew, @booking.courses[0].dishes, time, limits)
 }
 
 // Brings up to `room` of the plates that can go. If that completes the course, the kitchen is told
@@ -203,27 +205,9 @@ pub fn Party.serve(
   claim keeps_to_its_places(old self, old kitchen, self, kitchen)
   claim @left() is none
 
-  course = @cleared.size
-  @attended_until = max(@attended_until, served)
-  is_tray_short = @plates_to_go(picked_up) > room
-  for count in 0..room {
-    invariant is_tray_short
-      or @ticket.plates.count(plate => is_good(plate, picked_up)) <= room - count
-    invariant every delivery in @deliveries {
-      (not is_tray_short and delivery.picked_up == picked_up)
-        or every plate in @ticket.plates { delivery.is_due_before(plate, course) }
-    }
-
-    at = @ticket.next_to_go(picked_up, is_tray_short) else break
-    @deliveries.push(Delivery { plate: @ticket.plates.remove(at), course, picked_up, served })
-  }
-
-  prove is_tray_short or every plate in @ticket.plates { not is_good(plate, picked_up) }
-  prove every delivery in @deliveries {
-    every plate in @ticket.plates { delivery.is_due_before(plate, @served.size) }
-  }
-
-  if not @ticket.plates.is_empty() or @ticket.lacks_cook() { return }
+  course = @next_course()
+  @load_tray(room, picked_up, served)
+  if not @ticket.is_done() { return }
 
   // Another waiter may still be on the way with the rest of the course.
   complete = @attended_until
@@ -233,32 +217,26 @@ pub fn Party.serve(
   @ticket = Ticket {}
   if @booking.courses.get(course + 1) is some(next) {
     @due.push(eaten + @house.pause)
-    @send_to_kitchen(
-      edit kitchen,
-      edit crew,
-      next.dishes,
-      complete,
-      @limits(complete, reached: none),
-    )
+    limits = @limits(complete, reached: none)
+    @send_to_kitchen(edit kitchen, edit crew, next.dishes, complete, limits)
   }
 }
 
-pub fn Party.clear(edit self, time: Int) {
-  require match @stage {
-    :eating(until) => until <= time
-    :gone(departure) => departure.time <= time and @leftovers_cleared is none
-    else => false
-  }
-
-  if @stage is :gone(_) {
-    @leftovers_cleared = time
-    return
-  }
+// Clears a course that has been eaten.
+pub fn Party.clear_course(edit self, time: Int) {
+  require @stage is :eating(until) and until <= time
 
   @cleared.push(time)
   @attended_until = time
   is_last = @cleared.size == @booking.courses.size
   @stage = if is_last { :awaiting_bill(time) } else { :awaiting_food(time) }
+}
+
+// Clears the plates that it left on the table when it walked out.
+pub fn Party.clear_leftovers(edit self, time: Int) {
+  require @stage is :gone(departure) and departure.time <= time and @leftovers_cleared is none
+
+  @leftovers_cleared = time
 }
 
 pub fn Party.pay(edit self, time: Int) {
@@ -270,7 +248,7 @@ pub fn Party.pay(edit self, time: Int) {
 // When it walks out, unless its next course has come. This is none once it has had the last.
 fn Party.patience_ends(self) -> Int? {
   if @stage is :gone(_) { return none }
-  (try @due.get(@served.size)) + @house.patience
+  (try @due.get(@next_course())) + @house.patience
 }
 
 pub fn Party.is_giving_up(self, now: Int) -> Bool { @patience_ends() is some(time) and time <= now }

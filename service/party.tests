@@ -38,10 +38,10 @@ test "a meal goes from course to course, and then to the bill" {
   expect rig.party.want() == Want { errand: :serve, since: clock(19, 19) }
   rig.serve(19)
   expect rig.party.want() == Want { errand: :clear, since: clock(19, 35) }
-  rig.party.clear(clock(19, 36))
+  rig.party.clear_course(clock(19, 36))
   expect rig.party.want() == Want { errand: :serve, since: clock(19, 42) }
   rig.serve(44)
-  rig.party.clear(clock(20, 1))
+  rig.party.clear_course(clock(20, 1))
   expect rig.party.want() == Want { errand: :bill, since: clock(20, 1) }
   rig.party.pay(clock(20, 4))
 
@@ -55,7 +55,7 @@ test "food that's ready stays at the pass until the table is cleared" {
   var rig = Rig(["salad", "steak"])
   rig.serve(19)
   expect rig.party.plates_to_go(clock(19, 43)) == 0
-  rig.party.clear(clock(19, 45))
+  rig.party.clear_course(clock(19, 45))
   expect rig.party.plates_to_go(clock(19, 44)) == 0
   expect rig.party.plates_to_go(clock(19, 45)) == 1
 }

@@ -17,10 +17,16 @@ type Ticket {
 
 fn Ticket.lacks_cook(self) -> Bool { not @refused.is_empty() }
 
-fn Ticket.ready(self) -> Int? {
-  if @plates.is_empty() { return none }
-  if @is_split { @plates.map(plate => plate.ready).min() } else { @all_ready }
+// A waiter has set out for every plate of the course.
+fn Ticket.is_done(self) -> Bool { @plates.is_empty() and not @lacks_cook() }
+
+// When one of its plates may leave the pass, as far as the rest of the ticket is concerned.
+fn Ticket.may_go_from(self, plate: Plate) -> Int {
+  if @is_split { plate.ready } else { @all_ready }
 }
+
+// When the first of its plates may.
+fn Ticket.ready(self) -> Int? { @may_go_from(try @plates.min_by(plate => plate.ready)) }
 
 // How long a waiter at its table takes to fetch a tray. The kitchen aims to have a course ready
 // this long before it's due.
@@ -39,7 +45,7 @@ fn Party.send_to_kitchen(
   claim keeps_to_its_places(old self, old kitchen, self, kitchen)
 
   // allow(slow-guard): It looks up each dish once, which is little beside planning it.
-  match kitchen.plan(edit crew, @id, dishes, now, @due[@served.size] - @lead(), limits) {
+  match kitchen.plan(edit crew, @id, dishes, now, @due[@next_course()] - @lead(), limits) {
     some(plates) => {
       for at, plate in plates {
         invariant every station: Text {
@@ -140,7 +146,7 @@ pub fn Party.remake(
       }
     }
 
-    @remakes.push(binned_plate(plate, @served.size, now))
+    @remakes.push(binned_plate(plate, @next_course(), now))
   }
 
   dishes = spoiled.map(plate => plate.dish.name)

@@ -45,8 +45,9 @@ pub fn Party.pick_up_windows(self) -> List<PickUpWindow> {
   :awaiting_food(since) = @stage else return []
 
   var windows = List<PickUpWindow>(), plates_ahead = 0
-  for (spoils, ready) in @ticket.plates.map(plate => (plate.spoils(), plate.ready)).sorted() {
-    from = max(since, if @ticket.is_split { ready } else { @ticket.all_ready })
+  times = @ticket.plates.map(plate => (plate.spoils(), plate.ready, @ticket.may_go_from(plate)))
+  for (spoils, ready, may_go) in times.sorted() {
+    from = max(since, may_go)
     if spoils < from or @is_giving_up(from) { continue }
 
     // It isn't the walk that spoils a dish which keeps for less time than picking it up takes.
@@ -62,6 +63,35 @@ pub fn Party.pick_up_windows(self) -> List<PickUpWindow> {
   }
 
   windows
+}
+
+// Moves up to `room` of the plates that can go from the ticket to a waiter's tray.
+fn Party.load_tray(edit self, room: Int, picked_up: Int, served: Int) {
+  proved require @can_be_served(picked_up) and picked_up <= served
+  proved require every remake in @remakes { remake.binned < picked_up }
+  claim every station: Text {
+    every time: Int { @load(station, time) == (old self).load(station, time) }
+  }
+
+  course = @next_course()
+  @attended_until = max(@attended_until, served)
+  is_tray_short = @plates_to_go(picked_up) > room
+  for count in 0..room {
+    invariant is_tray_short
+      or @ticket.plates.count(plate => is_good(plate, picked_up)) <= room - count
+    invariant every delivery in @deliveries {
+      (not is_tray_short and delivery.picked_up == picked_up)
+        or every plate in @ticket.plates { delivery.is_due_before(plate, course) }
+    }
+
+    at = @ticket.next_to_go(picked_up, is_tray_short) else break
+    @deliveries.push(Delivery { plate: @ticket.plates.remove(at), course, picked_up, served })
+  }
+
+  prove is_tray_short or every plate in @ticket.plates { not is_good(plate, picked_up) }
+  prove every delivery in @deliveries {
+    every plate in @ticket.plates { delivery.is_due_before(plate, @served.size) }
+  }
 }
 
 // Returns the position of the next plate for a tray. Those that spoil soonest go first if some will
@@ -99,7 +129,7 @@ fn Party.add_to_ticket(edit self, take plate: Plate) {
   @ticket.all_ready = max(@ticket.all_ready, plate.ready)
 
   var waiting = plate
-  while @deliveries.find_where(each => each.passes_over(waiting, @served.size)) is some(at) {
+  while @deliveries.find_where(each => each.passes_over(waiting, @next_course())) is some(at) {
     swap(edit waiting, edit @deliveries[at].plate)
   }
 
@@ -126,7 +156,7 @@ fn Delivery.served_plate(self) -> ServedPlate {
 
 // A party that has walked out may have had only part of the course.
 pub fn Party.plates_to_clear(self) -> Size {
-  @deliveries.count(delivery => delivery.course == @cleared.size)
+  @deliveries.count(delivery => delivery.course == @course_on_table())
 }
 
 // A table with more plates than a tray holds takes extra trips to the pass and back.

@@ -85,8 +85,9 @@ fn Floor.attend(edit self, waiter: Size, call: Call) {
       @parties[call.id].order(edit @kitchen, edit @crew, time, @soonest_pick_up(call.id, time))
     }
     :clear => {
-      @waiters[waiter].dirty_plates += @parties[call.id].plates_on_last_tray()
-      @parties[call.id].clear(time)
+      edit party = @parties[call.id]
+      @waiters[waiter].dirty_plates += party.plates_on_last_tray()
+      if party.has_left(@now) { party.clear_leftovers(time) } else { party.clear_course(time) }
     }
     :bill => @parties[call.id].pay(time)
     :serve => panic("food is fetched from the pass")
