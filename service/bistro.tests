@@ -18,16 +18,13 @@ pub fn waiter(person: Str, start: Seconds = clock(17), end: Seconds = clock(24))
   Shift { person, role: :waiter, start, end }
 }
 
-// Each course is the names of its dishes, as in "steak fish", and takes 15 minutes to eat.
-pub fn party(time: Seconds, guests: u16, courses: [Str]) -> Booking {
+// Each course is the names of its dishes, as in "steak fish".
+pub fn party(time: Seconds, guests: u16, courses: [Str], eating: Seconds = 15 * minute) -> Booking {
   Booking {
     name: "party of {guests}",
     time,
     guests,
-    courses: courses.map(names => Course {
-      dishes: names.words().map(name => "{name}"),
-      eating: 900,
-    }),
+    courses: courses.map(names => Course { dishes: names.words().map(name => "{name}"), eating }),
   }
 }
 

@@ -46,8 +46,7 @@ test "any evening keeps the rules when everything takes seconds" (seed: u32) {
   Audit(brief_evening(seed)).check()
 }
 
-// The audit's finds have been as rare as one evening in thousands, which the tests above would
-// miss.
+// A fault may show on just one evening in thousands, which the tests above would miss.
 test "five thousand evenings keep the rules" {
   set_time_limit(120s)
   for seed in 0..2500 {

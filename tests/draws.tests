@@ -1,9 +1,11 @@
 // Looks at the Fridays that are drawn, and at the settings that are refused.
 
 import ./evenings { random_evening, random_settings, with_requests }
-import ./steakhouse { ana, couple, diners, marco, no_luck, priya, steady, steakhouse }
+import ./steakhouse {
+  ana, couple, diners, early_cook, late_cook, marco, no_luck, steady, steakhouse,
+}
 import /friday { default_settings, one_friday }
-import /service/bistro { clock, cook, minute }
+import /service/bistro { clock, minute }
 import /service/evening { Booking, Course, Evening }
 import /service/fridays { Allowance, Luck, Settings }
 import /service/validation { validate }
@@ -21,7 +23,7 @@ test "the usual settings" {
 }
 
 test "a couple's Fridays vary within the settings, and only the seed changes them" {
-  shifts = [ana, cook("Marco", clock(17), clock(22))]
+  shifts = [ana, marco]
   evening = steakhouse(shifts: shifts)
   luck = Luck { early: 10 * minute, late: 30 * minute, pace: 20, no_shows: 0 }
   settings = Settings { fridays: 100, luck }
@@ -35,7 +37,8 @@ test "a couple's Fridays vary within the settings, and only the seed changes the
 
   expect drawn.any(friday => friday.bookings != drawn[0].bookings)
   expect one_friday(evening, Settings { fridays: 8, luck }, 7).bookings == drawn[7].bookings
-  expect one_friday(steakhouse(shifts: shifts + [priya]), settings, 7).bookings == drawn[7].bookings
+  expect one_friday(steakhouse(shifts: shifts + [late_cook]), settings, 7).bookings
+    == drawn[7].bookings
 
   // They aren't even the same Fridays under other numbers.
   others = fridays(evening, Settings { ..settings, luck: Luck { ..luck, seed: 2 } })
@@ -182,6 +185,6 @@ test "a booking that could be drawn out of range is refused, whatever is drawn" 
 }
 
 test "a bad shift is refused even if it's the one that's cut" {
-  expect refusal(steakhouse(shifts: [ana, marco, marco]), steady, 0, 2)
+  expect refusal(steakhouse(shifts: [ana, early_cook, early_cook]), steady, 0, 2)
     == "shifts[2]: overlaps another shift for Marco"
 }

@@ -1,8 +1,8 @@
 // Plays one table of steaks, to show that the hold limit covers the wait between a dish's steps.
 
-import /friday { play }
-import /service/bistro { clock, cook, time_of_day, waiter }
-import /service/evening { Booking, Course, Dish, Evening, Shift, Spot, Station, Step, Table }
+import ./steakhouse { ana, counter, diners, first_visit, grill, steakhouse, tables_for }
+import /service/bistro { clock, cook, minute, time_of_day }
+import /service/evening { Dish, Shift, Station, Step }
 import /service/visit { Visit }
 
 const grill_then_plate: List<Step> = [
@@ -12,16 +12,15 @@ const grill_then_plate: List<Step> = [
 
 // The party is booked for 19:00, and each guest has a steak that may be held for five minutes.
 fn dinner(guests: u16, cooks: [Shift], steps: [Step] = grill_then_plate) -> Visit {
-  course = Course { dishes: List.filled(guests, "steak"), eating: 1200 }
-  evening = Evening {
-    tables: [Table { name: "long", seats: 8, spot: Spot { x: 5 } }],
-    stations: [Station { name: "grill", places: 2 }, Station { name: "counter", places: 8 }],
-    menu: [Dish { name: "steak", steps, hold_limit: 300, stays_hot: 240 }],
-    bookings: [Booking { name: "Okafor", time: clock(19), guests, courses: [course] }],
-    shifts: [waiter("Wu", clock(18), clock(23))] + cooks,
-  }
-
-  play(evening).service.visits[0]
+  first_visit(
+    steakhouse(
+      [diners(clock(19), guests, 20 * minute)],
+      [ana] + cooks,
+      tables_for([8], 5),
+      stations: [Station { ..grill, places: 2 }, counter],
+      menu: [Dish { name: "steak", steps, hold_limit: 300, stays_hot: 240 }],
+    )
+  )
 }
 
 fn lone_cook() -> List<Shift> { [cook("Al", clock(18), clock(23))] }

@@ -1,9 +1,9 @@
 // When a small party gets a larger table than it needs.
 
-import ./steakhouse { diners, steakhouse }
+import ./steakhouse { ana, ben, diners, marco, steakhouse, tables_for }
 import /friday { Report, play }
-import /service/bistro { clock, cook, minute, time_of_day, waiter }
-import /service/evening { Booking, Evening, Spot, Table }
+import /service/bistro { clock, minute, time_of_day }
+import /service/evening { Booking }
 
 const couples: List<Booking> = [
   diners(clock(19), 2, 60 * minute),
@@ -11,19 +11,7 @@ const couples: List<Booking> = [
 ]
 
 fn dinner(seats: [u16], bookings: [Booking]) -> Report {
-  shifts = [
-    waiter("Ana", clock(18), clock(23)),
-    waiter("Ben", clock(18), clock(23)),
-    cook("Marco", clock(17), clock(23)),
-  ]
-
-  tables = List.filled_by(seats.size, at => Table {
-    name: "table {at}",
-    seats: seats[at],
-    spot: Spot { x: 8 },
-  })
-
-  play(Evening { ..steakhouse(bookings, shifts), tables })
+  play(steakhouse(bookings, [ana, ben, marco], tables_for(seats)))
 }
 
 // Says when a party was seated, and at which table.
@@ -78,8 +66,5 @@ test "a table that's overdue isn't counted on" {
 test "a table isn't kept for a party that's due just as the stay there is expected to end" {
   (four_due, seated) = each((clock(19, 54), "19:06:00 at 1"), (clock(19, 54) - 1, "19:50:31 at 0"))
   bookings = [diners(clock(19), 2), diners(clock(19, 5), 2), diners(four_due, 4)]
-  shifts = [waiter("Ana", clock(18), clock(23)), cook("Marco", clock(17), clock(23))]
-  tables =
-    [2, 4].map(seats => Table { name: "for {seats}", seats: u16(seats), spot: Spot { x: 8 } })
-  expect seating(play(Evening { ..steakhouse(bookings, shifts), tables }), 1) == seated
+  expect seating(play(steakhouse(bookings, [ana, marco], tables_for([2, 4]))), 1) == seated
 }

@@ -2,9 +2,9 @@
 
 import random
 import ./evenings { brief_evening }
-import ./steakhouse { grilled, ordering, outcome, steakhouse }
-import /friday { many_fridays, play }
-import /service/bistro { clock, cook, minute, waiter }
+import ./steakhouse { ana, first_outcome, first_visit, grilled, marco, outcome, steak, steakhouse }
+import /friday { many_fridays }
+import /service/bistro { clock, cook, minute, party, waiter }
 import /service/evening { Booking, Course, Dish, Evening, House, Seconds, Shift, Step, Table }
 import /service/floor { run }
 import /service/fridays { Luck, Settings }
@@ -20,16 +20,9 @@ fn lunch(time: Seconds, later: [Shift]) -> Evening {
   ]
 
   shifts = [waiter("Ana", clock(11), clock(23)), cook("Marco", clock(11), clock(15))] + later
-  Evening {
-    ..steakhouse([ordering(time, 2, ["pie steak"])], shifts),
-    menu: [
-      grilled("pie", 2 * minute, 12 * minute, 8 * minute),
-      Dish { name: "steak", steps, hold_limit: 8 * minute },
-    ],
-  }
+  menu = [grilled("pie", 2 * minute, 12 * minute, 8 * minute), Dish { ..steak, steps }]
+  steakhouse([party(time, 2, ["pie steak"], 25 * minute)], shifts, menu: menu)
 }
-
-fn first_outcome(evening: Evening) -> Text { outcome(play(evening).service.visits[0]) }
 
 test "a later cook doesn't spoil a lunch that just fits" {
   (minutes, served) = each((39, "15:02:39"), (40, "15:04:39"), (41, "15:05:39"))
@@ -60,59 +53,63 @@ test "the only waiter and the only lunch cook are needed" {
 }
 
 // One guest at 19:00 has a steak and then a soufflé, and eats each for half an hour.
-fn dinner(marco_leaves: Int, later: [Shift], second_course: Str = "soufflé") -> Evening {
-  shifts = [waiter("Ana", clock(18), clock(23)), cook("Marco", clock(17), clock(19, marco_leaves))]
-  evening =
-    steakhouse([ordering(clock(19), 1, ["steak", second_course], 30 * minute)], shifts + later)
+fn dinner(cooks: [Shift], second_course: Str = "soufflé") -> Evening {
+  guest = party(clock(19), 1, ["steak", second_course], 30 * minute)
   souffle = grilled("soufflé", minute, 20 * minute, 3 * minute)
-  Evening { ..evening, menu: evening.menu + [souffle] }
+  steakhouse([guest], [ana] + cooks, menu: [steak, souffle])
 }
+
+// Marco leaves at this many minutes past 19:00.
+fn marco_until(minutes: Int) -> Shift { Shift { ..marco, end: clock(19, minutes) } }
 
 const late_priya = Shift { ..priya, start: clock(19, 40) }
 
 test "a soufflé is left to a later cook, if it would spoil before the steak could be cleared" {
   later = each(late_priya, Shift { ..late_priya, person: "Marco" })
-  visit = play(dinner(each(15, 21, 25, 27), [later])).service.visits[0]
+  visit = first_visit(dinner([marco_until(each(15, 21, 25, 27)), later]))
   expect outcome(visit) == "20:01:53" and visit.plates[1].step_starts == [Int(clock(19, 40))]
 }
 
 test "the rest of the course is timed for that soufflé" {
-  visit = play(dinner(25, [late_priya], "soufflé steak soufflé")).service.visits[0]
+  visit = first_visit(dinner([marco_until(25), late_priya], "soufflé steak soufflé"))
   expect outcome(visit) == "20:02:53"
 }
 
 test "soufflés are all left to the later cook, if the first could only make some in time" {
-  expect first_outcome(dinner(29, [late_priya], "soufflé soufflé soufflé")) == "20:03:53"
+  expect first_outcome(dinner([marco_until(29), late_priya], "soufflé soufflé soufflé"))
+    == "20:03:53"
 }
 
 test "soufflés don't wait for a cook who comes long after they could be remade" {
   // Priya can't make five that all keep until the last is ready, but could with Jonas.
   jonas = cook("Jonas", clock(20, 15))
   five = "soufflé ".repeat(5)
-  expect first_outcome(dinner(25, [late_priya, jonas], five))
-    == first_outcome(dinner(25, [late_priya], five))
+  expect first_outcome(dinner([marco_until(25), late_priya, jonas], five))
+    == first_outcome(dinner([marco_until(25), late_priya], five))
 }
 
 test "a soufflé that will keep until then is made by the cook who is leaving" {
-  expect first_outcome(dinner(30, [late_priya])) == "19:52:16"
+  expect first_outcome(dinner([marco_until(30), late_priya])) == "19:52:16"
 }
 
-test "it's made as before if no later cook could make one in time" {
-  expect first_outcome(dinner(25, [])) == "no_cook, 1 remade"
+test "a soufflé is made for the bin if no later cook could make one in time" {
+  expect first_outcome(dinner([marco_until(25)])) == "no_cook, 1 remade"
   too_late = Shift { ..priya, start: clock(20, 22) }
-  expect first_outcome(dinner(25, [too_late])) == "walked_out, 1 remade"
+  expect first_outcome(dinner([marco_until(25), too_late])) == "walked_out, 1 remade"
 }
 
 test "a soufflé is left to a later cook if the clearing is what takes too long" {
-  evening = Evening { ..dinner(38, [late_priya]), house: House { clearing: 13 * minute } }
+  evening = Evening {
+    ..dinner([marco_until(38), late_priya]),
+    house: House { clearing: 13 * minute },
+  }
+
   expect first_outcome(evening) == "20:04:16"
 }
 
 // Marco is in all evening, and no other cook is to come.
 fn with_clearing(clearing: Seconds) -> Evening {
-  var evening = dinner(0, [])
-  evening.shifts[1].end = clock(23)
-  Evening { ..evening, house: House { clearing } }
+  Evening { ..dinner([marco]), house: House { clearing } }
 }
 
 test "with no cook to come, a soufflé that the house's own timing spoils is remade" {
@@ -178,12 +175,12 @@ test "no plate is made for the bin by one cook, if the next could make one that'
     var evening = lone_party(u32(seed), 2) else continue
     [starter, main] = evening.bookings[0].courses else continue
     evening.bookings[0].courses = [Course { ..starter, eating: u32(seed % 50) }, main]
-    ana = evening.shifts[0]
+    only_waiter = evening.shifts[0]
 
     // Marco leaves as the first course is served, and Priya makes the second.
-    evening.shifts = [ana, cook("Marco", 0, 1000)]
+    evening.shifts = [only_waiter, cook("Marco", 0, 1000)]
     ordered = run(evening).visits[0].courses[0].served else continue
-    evening.shifts = [ana, cook("Marco", 0, u32(ordered))]
+    evening.shifts = [only_waiter, cook("Marco", 0, u32(ordered))]
     evening = with_cook_from(evening, ordered + 1 + seed % 47)
     visit = run(evening).visits[0]
     if visit.ending != :finished or not visit.remakes.is_empty() { continue }

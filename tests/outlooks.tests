@@ -1,6 +1,8 @@
 // Plays many Fridays of evenings whose answers can be worked out by hand.
 
-import ./steakhouse { ana, couple, diners, marco, no_luck, priya, steady, steakhouse }
+import ./steakhouse {
+  ana, couple, diners, early_cook, late_cook, marco, no_luck, steady, steakhouse,
+}
 import /friday { many_fridays, one_friday }
 import /service/bistro { bistro, clock, cook, minute, party, waiter }
 import /service/evening { Booking, Evening, House, Shift, Table }
@@ -44,14 +46,14 @@ test "a delay of just the allowance spoils nothing" {
 }
 
 test "shifts that are missed equally are in the caller's order" {
-  outlook = many_fridays(steakhouse(shifts: each([ana, priya], [priya, ana])), steady)
+  outlook = many_fridays(steakhouse(shifts: each([ana, late_cook], [late_cook, ana])), steady)
   expect outlook.full_rota.average_delay == 2522.0
   expect outlook.cuts.map(cut => (cut.shift, cut.added_delay))
     == [(0, always_adds(2878)), (1, always_adds(2878))]
 }
 
 test "a cook is needed until the late one comes in, and a little after" {
-  expect many_fridays(steakhouse(shifts: [ana, priya]), steady).needs == [
+  expect many_fridays(steakhouse(shifts: [ana, late_cook]), steady).needs == [
     AverageNeed { role: :cook, start: clock(19), delay_saved: 2522.0, fridays_helped: 20 },
     AverageNeed { role: :cook, start: clock(19, 30), delay_saved: 120.0, fridays_helped: 20 },
   ]
@@ -59,7 +61,7 @@ test "a cook is needed until the late one comes in, and a little after" {
 
 test "a need is averaged over the Fridays with no guests too" {
   settings = Settings { fridays: 100, luck: Luck { ..no_luck, no_shows: 70 } }
-  outlook = many_fridays(steakhouse(shifts: [ana, priya]), settings)
+  outlook = many_fridays(steakhouse(shifts: [ana, late_cook]), settings)
   came = outlook.full_rota.fridays.count(friday => friday.guests > 0)
   expect 0 < came < 100
   expect outlook.needs[0].delay_saved == F64(2522 * came) / 100.0
@@ -86,7 +88,7 @@ test "a shift can be needed for overtime alone" {
   evening = steakhouse(shifts: [
     waiter("Ana", clock(18), clock(19, 15)),
     waiter("Ben", clock(19, 15), clock(22)),
-    marco,
+    early_cook,
   ])
 
   overtime: u32 = 34 * minute + 31
@@ -102,11 +104,7 @@ test "a shift can be needed for overtime alone" {
 test "a shift whose cut lowers the delay by losing guests is needed" {
   evening = steakhouse(
     [diners(clock(18), 2, 90 * minute), diners(clock(19, 30), 4)],
-    [
-      waiter("Ana", clock(18), clock(23)),
-      cook("Marco", clock(17), clock(19)),
-      cook("Priya", clock(19), clock(23)),
-    ],
+    [ana, cook("Marco", clock(17), clock(19)), cook("Priya", clock(19), clock(23))],
   )
 
   outlook = many_fridays(evening, steady)
@@ -118,7 +116,7 @@ test "a shift whose cut lowers the delay by losing guests is needed" {
 }
 
 test "a party that's early or late is due from when it comes" {
-  evening = steakhouse(shifts: [ana, cook("Marco", clock(17), clock(22))])
+  evening = steakhouse(shifts: [ana, marco])
   luck = Luck { early: 10 * minute, late: 30 * minute, pace: 20, no_shows: 0 }
   fridays = many_fridays(evening, Settings { fridays: 100, luck }).full_rota.fridays
   expect fridays.map(friday => friday.totals.guest_delay) == List.filled(100, 0)

@@ -1,16 +1,12 @@
 // Parties that ask for a waiter.
 
 import ./evenings { brief_evening }
-import ./steakhouse { diners, steady, steakhouse }
+import ./steakhouse { ana, ben, diners, marco, steady, steakhouse }
 import /friday { Report, many_fridays, one_fewer, one_friday, play }
-import /service/bistro { clock, cook, time_of_day, waiter }
+import /service/bistro { clock, cook, time_of_day }
 import /service/diary { Work }
 import /service/evening { Booking, Evening, House, Seconds, Shift, Spot, Table }
 import /service/what_if { Need }
-
-const ana = waiter("Ana", clock(18), clock(23))
-const ben = waiter("Ben", clock(18), clock(23))
-const marco = cook("Marco", clock(17), clock(23))
 
 fn asking(name: Str, time: Seconds = clock(19), guests: u16 = 2) -> Booking {
   Booking { ..diners(time, guests), waiter: name }
@@ -28,7 +24,7 @@ fn room(
     spot: Spot { x: i16(8 + 2 * at) },
   })
 
-  Evening { ..steakhouse(bookings, shifts), tables }
+  steakhouse(bookings, shifts, tables)
 }
 
 // Says who had each party seated, at which table, and when.

@@ -1,34 +1,26 @@
 // Dishes that keep for less time than it takes a waiter to get to the pass.
 
 import random
-import ./steakhouse { grilled, ordering, outcome, steakhouse }
-import /friday { play }
-import /service/bistro { clock, cook, minute, time_of_day, waiter }
-import /service/evening { Booking, Evening, House, Shift, Spot, Table }
-import /service/floor { Service, run }
-
-const ana = waiter("Ana", clock(18), clock(23))
-const ben = waiter("Ben", clock(18), clock(23))
-const marco = cook("Marco", clock(17), clock(23))
-
-// One party at 19:00 has these courses, this far from the pass.
-fn cafe(metres: i16, courses: [Str], shifts: [Shift] = [ana, marco]) -> Evening {
-  Evening {
-    ..steakhouse([ordering(clock(19), 2, courses)], shifts),
-    tables: [Table { name: "only", seats: 2, spot: Spot { x: metres } }],
-    menu: [grilled("espresso", 30, 0, 30), grilled("steak", minute, 8 * minute, minute)],
-  }
+import ./steakhouse {
+  ana, ben, diners, first_outcome, first_visit, grilled, marco, outcome, steak, steakhouse,
+  tables_for, tasks_where,
 }
+import /friday { play }
+import /service/bistro { clock, cook, minute, party }
+import /service/evening { Booking, Dish, Evening, House, Shift, Table }
+import /service/floor { run }
 
-fn first_outcome(evening: Evening) -> Text { outcome(play(evening).service.visits[0]) }
+const espresso = grilled("espresso", 30, 0, 30)
 
-// Lists each trip to the pass for a party, from setting out to having picked up.
-fn pick_ups(service: Service, id: Size) -> List<Text> {
-  service.staff.flat_map(sheet => {
-    sheet.tasks
-      .filter(task => task.work == :pick_up and task.booking == id)
-      .map(task => "{sheet.person} {time_of_day(task.start)}-{time_of_day(task.end)}")
-  })
+// One party at 19:00 has these courses, this far from the pass. A steak only keeps for a minute.
+fn cafe(metres: i16, courses: [Str], shifts: [Shift] = [ana, marco]) -> Evening {
+  menu = [espresso, Dish { ..steak, hold_limit: minute }]
+  steakhouse(
+    [party(clock(19), 2, courses, 25 * minute)],
+    shifts,
+    tables_for([2], metres),
+    menu: menu,
+  )
 }
 
 test "a waiter waits for a dish that she can fetch once it's ready" {
@@ -63,7 +55,7 @@ test "a waiter sets out early for a party that's about to give up" {
 
 test "nobody sets out early for a dish that keeps for less time than picking up takes" {
   house = House { picking_up: each(30, 31) }
-  visit = play(Evening { ..cafe(16, ["espresso"]), house }).service.visits[0]
+  visit = first_visit(Evening { ..cafe(16, ["espresso"]), house })
   expect visit.ending == if house.picking_up == 30 { :finished } else { :walked_out }
 }
 
@@ -73,7 +65,7 @@ test "nobody sets out early for a dish that a colleague at the pass will fetch" 
 
 test "a waiter sets out early if that colleague is about to be called away" {
   evening = cafe(16, ["espresso"], [ana, ben, marco])
-  newcomers = Booking { ..ordering(clock(19, 18) + 40, 2, ["steak"]), waiter: "Ben" }
+  newcomers = Booking { ..party(clock(19, 18) + 40, 2, ["steak"], 25 * minute), waiter: "Ben" }
   tables = evening.tables + [Table { name: "other", seats: 2 }]
   expect first_outcome(Evening { ..evening, tables, bookings: evening.bookings + [newcomers] })
     == "19:19:29"
@@ -81,17 +73,14 @@ test "a waiter sets out early if that colleague is about to be called away" {
 
 test "the table's own waiter sets out early, if a colleague is just as far away" {
   bookings = [
-    Booking { ..ordering(clock(19), 1, ["espresso"]), waiter: "Ben" },
-    Booking { ..ordering(clock(19, 5), 1, ["steak"]), waiter: "Ana" },
+    Booking { ..party(clock(19), 1, ["espresso"], 25 * minute), waiter: "Ben" },
+    Booking { ..diners(clock(19, 5), 1), waiter: "Ana" },
   ]
 
-  service = play(Evening {
-    ..steakhouse(bookings, [ana, ben, marco]),
-    tables: ["a", "b"].map(name => Table { name, seats: 2, spot: Spot { x: 16 } }),
-    menu: [grilled("espresso", 30, 0, 30), grilled("steak", minute, 8 * minute, 8 * minute)],
-  }).service
-
-  expect pick_ups(service, 0) == ["Ben 19:18:12-19:18:43"]
+  evening = steakhouse(bookings, [ana, ben, marco], tables_for([2, 2], 16), menu: [espresso, steak])
+  service = play(evening).service
+  expect tasks_where(service, task => task.work == :pick_up and task.booking == 0)
+    == ["Ben pick_up 19:18:12-19:18:43"]
   expect outcome(service.visits[0]) == "19:19:29"
 }
 
@@ -117,7 +106,7 @@ test "it isn't put back if a colleague is at the pass" {
 test "it's timed for a waiter who isn't in yet, if he'll be the first at the pass" {
   shifts = [ana, Shift { ..ben, start: clock(19, 11) }, marco]
   service = play(in_a_hurry(100, "espresso", shifts)).service
-  expect pick_ups(service, 0) == ["Ben 19:11:15-19:11:30"]
+  expect tasks_where(service, task => task.work == :pick_up) == ["Ben pick_up 19:11:15-19:11:30"]
   expect outcome(service.visits[0]) == "19:13:40"
 }
 

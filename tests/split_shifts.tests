@@ -2,9 +2,11 @@
 
 import random
 import ./evenings { at_random_pace, brief_evening, random_evening, random_settings }
-import ./steakhouse { grilled, ordering, outcome, steakhouse }
+import ./steakhouse {
+  ana, ben, diners, first_outcome, grill, grilled, outcome, steakhouse, tasks_where,
+}
 import /friday { many_fridays, one_fewer, one_friday, play }
-import /service/bistro { clock, cook, minute, time_of_day, waiter }
+import /service/bistro { clock, cook, minute, party }
 import /service/evening { Evening, Shift, Station }
 import /service/floor { run }
 import /service/fridays { Settings }
@@ -14,12 +16,12 @@ const second = cook("Marco", clock(19, 30), clock(20))
 
 // One guest at 19:05 has a dish that takes 35 minutes hands-on.
 fn slow_dinner(cooks: [Shift]) -> Evening {
-  shifts = [waiter("Ana", clock(18), clock(23))] + cooks
-  Evening {
-    ..steakhouse([ordering(clock(19, 5), 1, ["risotto"])], shifts),
-    stations: [Station { name: "grill", places: 8 }, Station { name: "larder", places: 1 }],
+  steakhouse(
+    [party(clock(19, 5), 1, ["risotto"], 25 * minute)],
+    [ana] + cooks,
+    stations: [grill, Station { name: "larder", places: 1 }],
     menu: [grilled("risotto", 35 * minute, 0, 8 * minute)],
-  }
+  )
 }
 
 test "a step runs across a cook's shifts that touch" {
@@ -32,8 +34,8 @@ test "a step runs across a cook's shifts that touch" {
 
   service = play(slow_dinner(cooks)).service
   expect outcome(service.visits[0]) == "19:49:39"
-  expect service.staff[1].tasks.map(task => "{time_of_day(task.start)} {time_of_day(task.end)}")
-    == ["19:13:38 19:48:38"]
+  expect tasks_where(service, task => task.work == :cook) == ["Marco cook 19:13:38-19:48:38"]
+  expect service.staff[1].tasks.size == 1
 }
 
 test "each of a cook's shifts is still cut by itself" {
@@ -51,24 +53,19 @@ test "a step doesn't run across a break, or into another cook's, station's or ro
     Shift { ..second, role: :waiter },
   )
 
-  expect outcome(play(slow_dinner([first, other])).service.visits[0]) == "no_cook"
+  expect first_outcome(slow_dinner([first, other])) == "no_cook"
 }
 
 test "a step that runs across shifts doesn't pass through one that lacks its station" {
   middle = Shift { ..second, end: clock(19, 31), stations: [each("grill", "larder")] }
-  visit =
-    play(slow_dinner([first, middle, Shift { ..second, start: middle.end }])).service.visits[0]
-  expect outcome(visit) == if middle.stations == ["grill"] { "19:49:39" } else { "no_cook" }
+  evening = slow_dinner([first, middle, Shift { ..second, start: middle.end }])
+  expect first_outcome(evening) == if middle.stations == ["grill"] { "19:49:39" } else { "no_cook" }
 }
 
 // Lists the people in the order of their shifts, on each of the usual hundred Fridays.
 fn rotas_drawn(cooks: [Shift]) -> List<List<Text>> {
-  shifts = [waiter("Ana", clock(18), clock(23)), waiter("Ben", clock(18), clock(23))] + cooks
-  evening = Evening {
-    ..steakhouse([ordering(clock(19), 1, ["steak"])], shifts),
-    stations: ["grill", "oven"].map(name => Station { name, places: 8 }),
-  }
-
+  stations = [grill, Station { ..grill, name: "oven" }]
+  evening = steakhouse([diners(clock(19), 1)], [ana, ben] + cooks, stations: stations)
   List.filled_by(100, number => {
     one_friday(evening, Settings {}, number).shifts.map(shift => shift.person)
   })

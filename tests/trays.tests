@@ -1,30 +1,22 @@
 // Plays one course of fish and salads, to show which plates a waiter takes first.
 
-import /friday { play }
-import /service/bistro { clock, cook, time_of_day, waiter }
-import /service/evening { Booking, Course, Dish, Evening, House, Spot, Station, Step, Table }
+import ./steakhouse { ana, counter, first_visit, plated, steakhouse, tables_for }
+import /service/bistro { clock, cook, minute, party, time_of_day }
+import /service/evening { House }
 import /service/visit { Visit }
 
-// The party is booked for 19:00. Each dish takes 30 seconds, and all but the salad keep for four
-// minutes.
+// The party is booked for 19:00, and sits 5 metres from the pass.
 fn dinner(dishes: Str, house: House = House {}, cooks: [Str] = ["Al"]) -> Visit {
-  steps: List<Step> = [Step { station: "counter", hands_on: 30 }]
-  course = Course { dishes: dishes.words().map(name => "{name}"), eating: 1200 }
-  evening = Evening {
-    tables: [Table { name: "long", seats: 8, spot: Spot { x: 5 } }],
-    stations: [Station { name: "counter", places: 8 }],
-    menu: [
-      Dish { name: "fish", steps, hold_limit: 240 },
-      Dish { name: "crab", steps, hold_limit: 240 },
-      Dish { name: "salad", steps, hold_limit: 1200 },
-    ],
-    bookings: [Booking { name: "Okafor", time: clock(19), guests: 8, courses: [course] }],
-    shifts: [waiter("Ana", clock(18), clock(23))]
-      + cooks.map(name => cook(name, clock(18), clock(23))),
-    house,
-  }
-
-  play(evening).service.visits[0]
+  first_visit(
+    steakhouse(
+      [party(clock(19), 8, [dishes], 20 * minute)],
+      [ana] + cooks.map(name => cook(name, clock(18), clock(23))),
+      tables_for([8], 5),
+      stations: [counter],
+      menu: [plated("fish", 4 * minute), plated("crab", 4 * minute), plated("salad", 20 * minute)],
+      house: house,
+    )
+  )
 }
 
 // Lists what each trip brings, and when it arrives.

@@ -24,7 +24,7 @@ fn figures(change: fn(Evening) -> Evening) -> (Int, Int) {
 }
 
 // These figures should only move when a rule does.
-test "random evenings play as they did" {
+test "random evenings give the recorded figures" {
   expect figures(evening => evening) == (50_115, 3_405_705_610)
 }
 
@@ -43,7 +43,8 @@ fn simplified(evening: Evening) -> Evening {
   }
 }
 
-// These are the figures of the library before it had requests.
-test "simple evenings play as they always did" {
+// No rule about requests, table sizes, spoiling or later cooks applies here, so these figures
+// should stay as they are even when one of those changes.
+test "simple evenings give the recorded figures" {
   expect figures(simplified) == (59_796, 5_419_746_998)
 }
